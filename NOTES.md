@@ -1,0 +1,21 @@
+# Notes
+
+## Open questions about the spec
+- **May narrowing close a gap that the operand already had?** "The narrowest gap closes first" says
+  yes, but then narrowing would bring back values that were ruled out, and a loop that narrows until
+  nothing changes might never end. So narrowing closes only the gaps that it opened itself,
+  narrowest first.
+- **How hard should it look for gaps?** `2.. * 2..` has a gap at every prime, and narrowing a
+  product is factoring. So the search has a limit that the caller can raise, and the gaps that it
+  doesn't reach stay filled, whatever their width.
+- **How does division round, and what about 0?** Toward zero, as Stet's `/` does. A divisor of 0
+  produces no value.
+
+## Rules that must always hold
+1. No possible value is ever lost: a result has every value that its operands could produce.
+2. A result that's marked exact has no other values.
+3. A set's ranges are sorted, and never overlap or touch.
+4. A result has no more pieces than the cap. To get there the narrowest gap closes first, and no
+   more gaps close than have to.
+5. Narrowing keeps every value that's part of a solution, and never adds one to an operand.
+6. No set, however large or unbounded, makes an operation overflow, panic or run forever.
