@@ -1,0 +1,67 @@
+// Sorted lists of spans, which are what every operation works on.
+//
+// A span's ends are wider than an Int, so that a sum or a product of two Ints is held exactly. An
+// end with no bound is held as `far` or `-far`, which no such result reaches.
+
+pub const far: i128 = 3 << 125
+
+pub type Point = i128 where -far <= it <= far
+
+// The integers from low to high, including both.
+pub data Span { low: Point, high: Point } where low <= high
+
+pub const everything = Span { low: -far, high: far }
+
+pub spec fn holds(spans: [Span], n: Int) -> Bool {
+  any span in spans { span.low <= n <= span.high }
+}
+
+// The spans are in order, with at least one integer between any two.
+pub spec fn is_normal(spans: [Span]) -> Bool {
+  every j in 0..spans.size {
+    every i in 0..j { spans[i].high + 1 < spans[j].low }
+  }
+}
+
+// Sorts the spans, and joins those that overlap or touch.
+pub fn normalize(take spans: List<Span>) -> List<Span> {
+  claim is_normal(result)
+  claim every n: i128 { holds(result, n) == holds(old spans, n) }
+
+  spans.sort_with((a, b) => a.low < b.low)
+  join_sorted(spans)
+}
+
+fn join_sorted(spans: [Span]) -> List<Span> {
+  proved require every j in 0..spans.size {
+    every i in 0..j { spans[i].low <= spans[j].low }
+  }
+
+  claim is_normal(result)
+  claim every n: i128 { holds(result, n) == holds(spans, n) }
+
+  var joined = List<Span>()
+  for at, span in spans {
+    invariant is_normal(joined)
+    invariant every n: i128 { holds(joined, n) == holds(spans[..at], n) }
+    invariant every done in joined { at > 0 and done.low <= spans[at - 1].low }
+
+    if joined.last() is some(last) and span.low <= last.high + 1 {
+      joined[joined.size - 1] = Span { low: last.low, high: max(last.high, span.high) }
+    } else {
+      joined.push(span)
+    }
+  }
+
+  joined
+}
+
+// Returns the span that has n in it.
+pub fn find(spans: [Span], n: i128) -> Span? {
+  proved require is_normal(spans)
+  claim (result is not none) == holds(spans, n)
+  claim if result is some(span) { spans.has(span) and span.low <= n <= span.high }
+
+  span = try spans.get(spans.partition_point(each => each.high < n))
+  if span.low <= n { span } else { none }
+}
