@@ -4,7 +4,8 @@ pub module
 
 must only panic explicitly
 
-import ./spans { Span, far, holds, is_normal }
+import ./gaps
+import ./spans { Span, everything, far, has_int_ends, holds, is_normal }
 
 // The integers from low to high, including both. An end that's none has no bound.
 pub data Range { low: Int?, high: Int? }
@@ -22,16 +23,20 @@ Range is Shown {
   }
 }
 
-// A set of integers.
-pub type RangeSet { spans: List<Span> }
+pub type PieceCount = gaps.PieceCount
+
+// A set of integers. If it isn't exact, it has all the values that it should, and maybe others.
+pub type RangeSet { spans: List<Span>, pub readonly is_exact: Bool }
   claim is_normal(@spans)
-  claim every span in @spans { has_int_ends(span) }
+  claim has_int_ends(@spans)
 
 pub RangeSet is Equal
 
 pub RangeSet is Shown {
   fn text(self) -> Text {
-    if @is_empty() { "empty" } else { @ranges().map(range => "{range}").join(", ") }
+    if @is_empty() { return "empty" }
+    pieces = @ranges().map(range => "{range}").join(", ")
+    if @is_exact { pieces } else { "{pieces} (approximate)" }
   }
 }
 
@@ -42,7 +47,7 @@ pub fn RangeSet.of(ranges: [Range]) -> RangeSet {
     result.has(n) == any range in ranges { range.covers(n) }
   }
 
-  RangeSet { spans: spans.normalize(ranges.filter_map(range => range.to_span())) }
+  RangeSet { spans: spans.normalize(ranges.filter_map(range => range.to_span())), is_exact: true }
 }
 
 pub fn RangeSet.of_values(values: [Int]) -> RangeSet {
@@ -71,6 +76,26 @@ pub fn RangeSet.bounds(self) -> Range? {
   Range(to_range(try @spans.first()).low, to_range(try @spans.last()).high)
 }
 
+// Closes the narrowest gaps until no more than max_pieces are left.
+pub fn RangeSet.capped(self, max_pieces: PieceCount) -> RangeSet {
+  claim result.spans.size == min(@spans.size, max_pieces)
+  claim every n: Int {
+    if @has(n) { result.has(n) }
+  }
+
+  claim result.is_exact == (@is_exact and @spans.size <= max_pieces)
+  claim if @spans.size <= max_pieces { result == self }
+  claim gaps.is_narrowest_first(@spans, result.spans)
+
+  RangeSet {
+    spans: gaps.close_narrowest(@spans, max_pieces, [everything]),
+    is_exact: @is_exact and @spans.size <= max_pieces,
+  }
+}
+
+// Returns a set with the same values that's marked exact.
+pub fn RangeSet.as_exact(self) -> RangeSet { RangeSet { ..self, is_exact: true } }
+
 fn Range.to_span(self) -> Span? {
   low: i128 = if @low is some(n) { n } else { -far }
   high: i128 = if @high is some(n) { n } else { far }
@@ -82,9 +107,4 @@ fn to_range(span: Span) -> Range { Range(Int.of(span.low), Int.of(span.high)) }
 
 pub spec fn Range.covers(self, n: Int) -> Bool {
   (if @low is some(low) { low <= n }) and (if @high is some(high) { n <= high })
-}
-
-spec fn has_int_ends(span: Span) -> Bool {
-  (span.low == -far or Int.min_value() <= span.low <= Int.max_value())
-    and (span.high == far or Int.min_value() <= span.high <= Int.max_value())
 }

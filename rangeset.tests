@@ -1,3 +1,5 @@
+import ./model { Cap, Sample, values_of }
+
 const top = Int.max_value()
 const bottom = Int.min_value()
 
@@ -28,4 +30,36 @@ test "the largest Int is an end like any other" {
   expect RangeSet.between(bottom, top) != RangeSet.all()
   expect RangeSet.at_least(top).ranges() == [Range(top, none)]
   expect RangeSet.at_most(bottom).ranges() == [Range(none, bottom)]
+}
+
+// Checks that a result is just what the spec asks for, given the values that are really possible.
+fn expect_result(set: RangeSet, possible: [Int], cap: Int) {
+  values = model.tidy(possible)
+  expect set.ranges() == model.capped(values, cap, (_, _) => true).map(((a, b)) => Range(a, b))
+  expect set.is_exact == (model.runs(values).size <= cap)
+}
+
+test "the narrowest gap closes first" {
+  set = RangeSet.of_values([0, 10, 12, 17, 100])
+  expect set.capped(5) == set
+  expect "{set.capped(4)}" == "0, 10..=12, 17, 100 (approximate)"
+  expect "{set.capped(3)}" == "0, 10..=17, 100 (approximate)"
+  expect "{set.capped(1)}" == "0..=100 (approximate)"
+  expect "{set.capped(1).as_exact()}" == "0..=100"
+}
+
+test "of gaps that are equally narrow, the furthest from zero closes first" {
+  set = RangeSet.of_values([-4, -2, 0, 2, 4, 6])
+  expect "{set.capped(5)}" == "-4, -2, 0, 2, 4..=6 (approximate)"
+  expect "{set.capped(4)}" == "-4..=-2, 0, 2, 4..=6 (approximate)"
+}
+
+test "a gap may be wider than the largest Int" {
+  set = RangeSet.of([Range(none, bottom), Range(top - 2, top - 2), Range(top, none)])
+  expect set.capped(2).ranges() == [Range(none, bottom), Range(top - 2, none)]
+}
+
+test "capping agrees with the model" (a: Sample, b: Sample, cap: Cap) {
+  values = values_of(a) + values_of(b).map(n => n * 3)
+  expect_result(RangeSet.of_values(values).capped(cap), values, cap)
 }

@@ -23,10 +23,19 @@ pub spec fn is_normal(spans: [Span]) -> Bool {
   }
 }
 
+// Each end is an Int or has no bound, as in a set that a caller holds.
+pub spec fn has_int_ends(spans: [Span]) -> Bool {
+  every span in spans {
+    (span.low == -far or Int.min_value() <= span.low <= Int.max_value())
+      and (span.high == far or Int.min_value() <= span.high <= Int.max_value())
+  }
+}
+
 // Sorts the spans, and joins those that overlap or touch.
 pub fn normalize(take spans: List<Span>) -> List<Span> {
   claim is_normal(result)
   claim every n: i128 { holds(result, n) == holds(old spans, n) }
+  claim if has_int_ends(old spans) { has_int_ends(result) }
 
   spans.sort_with((a, b) => a.low < b.low)
   join_sorted(spans)
@@ -39,11 +48,13 @@ fn join_sorted(spans: [Span]) -> List<Span> {
 
   claim is_normal(result)
   claim every n: i128 { holds(result, n) == holds(spans, n) }
+  claim if has_int_ends(spans) { has_int_ends(result) }
 
   var joined = List<Span>()
   for at, span in spans {
     invariant is_normal(joined)
     invariant every n: i128 { holds(joined, n) == holds(spans[..at], n) }
+    invariant if has_int_ends(spans) { has_int_ends(joined) }
     invariant every done in joined { at > 0 and done.low <= spans[at - 1].low }
 
     if joined.last() is some(last) and span.low <= last.high + 1 {
@@ -64,4 +75,12 @@ pub fn find(spans: [Span], n: i128) -> Span? {
 
   span = try spans.get(spans.partition_point(each => each.high < n))
   if span.low <= n { span } else { none }
+}
+
+// Whether all of the part is in the spans.
+pub fn covers(spans: [Span], part: Span) -> Bool {
+  proved require is_normal(spans)
+  claim result == any span in spans { span.low <= part.low and part.high <= span.high }
+
+  find(spans, part.low) is some(span) and part.high <= span.high
 }

@@ -1,0 +1,45 @@
+// A slow, plain model of the package, in which a set is a sorted list of its values. It shares no
+// code with the package.
+
+pub type Small = Int where -24 <= it <= 24
+pub type Cap = Int where 1 <= it <= 8
+
+// A few short runs of small numbers.
+pub type Sample = List<Run> where it.size <= 4
+pub data Run { start: Small, extra: Int } where 0 <= extra <= 9
+
+pub fn values_of(sample: Sample) -> List<Int> {
+  tidy(sample.flat_map(run => List.filled_by(run.extra + 1, i => run.start + i)))
+}
+
+pub fn tidy(values: [Int]) -> List<Int> { Set.of(values).keys().sorted() }
+
+// Returns the first and last value of each run of neighbors.
+pub fn runs(values: [Int]) -> List<(Int, Int)> {
+  var found = List<(Int, Int)>()
+  for at, value in values {
+    if at > 0 and values[at - 1] == value - 1 {
+      found[found.size - 1].1 = value
+    } else {
+      found.push((value, value))
+    }
+  }
+
+  found
+}
+
+// Closes one gap at a time, always the narrowest one that's allowed to close.
+pub fn capped(values: [Int], cap: Int, may_close: fn(Int, Int) -> Bool) -> List<(Int, Int)> {
+  var pieces = runs(values)
+  while pieces.size > cap {
+    gaps = List.filled_by(pieces.size - 1, at => (at, pieces[at].1 + 1, pieces[at + 1].0 - 1))
+    (at, _, _) = gaps
+        .filter(((_, low, high)) => may_close(low, high))
+        .min_by(((_, low, high)) => (high - low, 0 - (0).clamp(low, high).abs(), low))
+      else break
+    pieces[at].1 = pieces[at + 1].1
+    _ = pieces.remove(at + 1)
+  }
+
+  pieces
+}
