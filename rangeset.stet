@@ -25,6 +25,11 @@ Range is Shown {
 
 pub type PieceCount = gaps.PieceCount
 
+pub data Limits {
+  // The most ranges that a result may have.
+  max_pieces: PieceCount = 64,
+}
+
 // A set of integers. If it isn't exact, it has all the values that it should, and maybe others.
 pub type RangeSet { spans: List<Span>, pub readonly is_exact: Bool }
   claim is_normal(@spans)
@@ -96,10 +101,93 @@ pub fn RangeSet.capped(self, max_pieces: PieceCount) -> RangeSet {
 // Returns a set with the same values that's marked exact.
 pub fn RangeSet.as_exact(self) -> RangeSet { RangeSet { ..self, is_exact: true } }
 
+pub fn RangeSet.union(self, other: RangeSet, limits: Limits = Limits {}) -> RangeSet {
+  claim result.spans.size <= limits.max_pieces
+  claim every n: Int {
+    if @has(n) or other.has(n) { result.has(n) }
+  }
+
+  claim every n: Int {
+    if result.is_exact and result.has(n) { @has(n) or other.has(n) }
+  }
+
+  finish(spans.normalize(@spans + other.spans), @is_exact and other.is_exact, limits)
+}
+
+pub fn RangeSet.intersection(self, other: RangeSet, limits: Limits = Limits {}) -> RangeSet {
+  claim result.spans.size <= limits.max_pieces
+  claim every n: Int {
+    if @has(n) and other.has(n) { result.has(n) }
+  }
+
+  claim every n: Int {
+    if result.is_exact and result.has(n) { @has(n) and other.has(n) }
+  }
+
+  finish(spans.intersect(@spans, other.spans), @is_exact and other.is_exact, limits)
+}
+
+// Removes the other set's values. If that set is approximate, nothing is removed, since any of its
+// values may be one that was only filled in. To remove them anyway, pass `other.as_exact()`.
+pub fn RangeSet.difference(self, other: RangeSet, limits: Limits = Limits {}) -> RangeSet {
+  claim result.spans.size <= limits.max_pieces
+  claim every n: Int {
+    if @has(n) and not (other.is_exact and other.has(n)) { result.has(n) }
+  }
+
+  claim every n: Int {
+    if result.is_exact and result.has(n) { @has(n) and not other.has(n) }
+  }
+
+  if not other.is_exact { return finish(@spans, false, limits) }
+  finish(spans.difference(@spans, other.spans), @is_exact, limits)
+}
+
+// Returns the integers that aren't in the set. As with `difference`, an approximate set rules none
+// of them out.
+pub fn RangeSet.complement(self, limits: Limits = Limits {}) -> RangeSet {
+  claim result.spans.size <= limits.max_pieces
+  claim every n: Int {
+    if not (@is_exact and @has(n)) { result.has(n) }
+  }
+
+  claim every n: Int {
+    if result.is_exact and result.has(n) { not @has(n) }
+  }
+
+  RangeSet.all().difference(self, limits)
+}
+
+// Whether the other set has every value that this one has. It doesn't matter if either is exact.
+pub fn RangeSet.is_subset_of(self, other: RangeSet) -> Bool {
+  spans.difference(@spans, other.spans).is_empty()
+}
+
+// Turns what an operation worked out into its result. Only gaps that lie in `within` may close.
+fn finish(
+  found: [Span],
+  is_exact: Bool,
+  limits: Limits,
+  within: [Span] = [everything],
+) -> RangeSet {
+  proved require is_normal(within)
+  claim if within == [everything] { result.spans.size <= limits.max_pieces }
+  claim every n: i128 {
+    if holds(found, n) { holds(result.spans, n) }
+  }
+
+  claim if result.is_exact { result.spans == found and (is_exact or found.is_empty()) }
+
+  kept = gaps.close_narrowest(spans.widen_to_ints(found), limits.max_pieces, within)
+
+  // No value is ever lost, so an empty result is exact whatever it came from.
+  RangeSet { is_exact: (is_exact or found.is_empty()) and kept == found, spans: kept }
+}
+
 fn Range.to_span(self) -> Span? {
   low: i128 = if @low is some(n) { n } else { -far }
   high: i128 = if @high is some(n) { n } else { far }
-  if low <= high { Span { low, high } } else { none }
+  spans.between(low, high)
 }
 
 // The only ends in a set that don't fit in an Int are those with no bound.

@@ -63,3 +63,46 @@ test "capping agrees with the model" (a: Sample, b: Sample, cap: Cap) {
   values = values_of(a) + values_of(b).map(n => n * 3)
   expect_result(RangeSet.of_values(values).capped(cap), values, cap)
 }
+
+fn set_of(sample: Sample) -> RangeSet { RangeSet.of_values(values_of(sample)) }
+
+test "set operations agree with the model" (a: Sample, b: Sample, cap: Cap) {
+  xs = values_of(a)
+  ys = values_of(b)
+  limits = Limits { max_pieces: cap }
+  expect_result(set_of(a).union(set_of(b), limits), xs + ys, cap)
+  expect_result(set_of(a).intersection(set_of(b), limits), xs.filter(x => ys.has(x)), cap)
+  expect_result(set_of(a).difference(set_of(b), limits), xs.filter(x => not ys.has(x)), cap)
+  expect set_of(a).is_subset_of(set_of(b)) == xs.all(x => ys.has(x))
+  expect set_of(a).complement().complement() == set_of(a)
+}
+
+test "a complement is unbounded where its set isn't" {
+  expect "{RangeSet.of([Range(2, 5), Range(10, 12)]).complement()}" == "..=1, 6..=9, 13.."
+  expect "{RangeSet.at_least(0).complement()}" == "..=-1"
+  expect RangeSet.all().complement() == RangeSet.empty()
+  expect RangeSet.empty().complement() == RangeSet.all()
+}
+
+test "an end that doesn't fit in an Int moves outward" {
+  expect "{RangeSet.between(bottom, top).complement()}" == "..={bottom}, {top}.. (approximate)"
+  expect RangeSet.between(0, top).difference(RangeSet.at_most(top)) == RangeSet.empty()
+}
+
+test "taking away an approximate set loses no value that was only filled in" {
+  rough = RangeSet.of_values([1, 3]).capped(1)
+  expect "{RangeSet.between(0, 4).difference(rough)}" == "0..=4 (approximate)"
+  expect "{rough.complement()}" == ".. (approximate)"
+  expect "{RangeSet.between(0, 4).difference(rough.as_exact())}" == "0, 4"
+}
+
+test "what comes from an approximate set is approximate, unless it's empty" {
+  rough = RangeSet.of_values([1, 3]).capped(1)
+  two = RangeSet.of_values([2])
+  for (a, b) in [(rough, two), (two, rough)] {
+    expect not a.union(b).is_exact and not a.intersection(b).is_exact
+    expect not a.difference(b).is_exact
+  }
+
+  expect rough.intersection(RangeSet.at_least(9)) == RangeSet.empty()
+}

@@ -12,6 +12,15 @@ pub data Span { low: Point, high: Point } where low <= high
 
 pub const everything = Span { low: -far, high: far }
 
+// Returns none if low is above high.
+pub fn between(low: Point, high: Point) -> Span? {
+  if low <= high { Span { low, high } } else { none }
+}
+
+pub fn Span.overlap(self, other: Span) -> Span? {
+  between(max(@low, other.low), min(@high, other.high))
+}
+
 pub spec fn holds(spans: [Span], n: Int) -> Bool {
   any span in spans { span.low <= n <= span.high }
 }
@@ -83,4 +92,73 @@ pub fn covers(spans: [Span], part: Span) -> Bool {
   claim result == any span in spans { span.low <= part.low and part.high <= span.high }
 
   find(spans, part.low) is some(span) and part.high <= span.high
+}
+
+pub fn intersect(a: [Span], b: [Span]) -> List<Span> {
+  proved require is_normal(a) and is_normal(b)
+  claim is_normal(result)
+  claim every n: i128 { holds(result, n) == (holds(a, n) and holds(b, n)) }
+
+  var both = List<Span>(), i = 0, j = 0
+  while i < a.size and j < b.size {
+    invariant 0 <= i <= a.size and 0 <= j <= b.size and is_normal(both)
+    invariant every span in both {
+      if i < a.size and j < b.size { span.high + 1 < max(a[i].low, b[j].low) }
+    }
+
+    invariant every n: i128 {
+      (holds(both, n) or holds(a[i..], n) and holds(b[j..], n)) == (holds(a, n) and holds(b, n))
+    }
+
+    decreases a.size - i + b.size - j
+
+    if a[i].overlap(b[j]) is some(part) { both.push(part) }
+    if a[i].high < b[j].high { i += 1 } else { j += 1 }
+  }
+
+  both
+}
+
+pub fn complement(spans: [Span]) -> List<Span> {
+  proved require is_normal(spans)
+  claim is_normal(result)
+  claim every n: Point { holds(result, n) != holds(spans, n) }
+
+  var rest = List<Span>(), next: i128 = -far
+  for at, span in spans {
+    invariant next == if at == 0 { -far } else { spans[at - 1].high + 1 }
+    invariant is_normal(rest) and every done in rest { done.high + 1 < next }
+    invariant every n: Point { holds(rest, n) == (n < next and not holds(spans, n)) }
+
+    if next < span.low { rest.push(Span { low: next, high: span.low - 1 }) }
+    next = span.high + 1
+  }
+
+  if next <= far { rest.push(Span { low: next, high: far }) }
+  rest
+}
+
+pub fn difference(a: [Span], b: [Span]) -> List<Span> {
+  proved require is_normal(a) and is_normal(b)
+  claim is_normal(result)
+  claim every n: i128 { holds(result, n) == (holds(a, n) and not holds(b, n)) }
+
+  intersect(a, complement(b))
+}
+
+// Moves each end that doesn't fit in an Int outward, to the nearest one that a set can hold.
+pub fn widen_to_ints(spans: [Span]) -> List<Span> {
+  claim is_normal(result) and has_int_ends(result)
+  claim every n: i128 {
+    if holds(spans, n) { holds(result, n) }
+  }
+
+  normalize(spans.map(span => span.widened()))
+}
+
+fn Span.widened(self) -> Span {
+  Span {
+    low: if @low < Int.min_value() { -far } else { min(@low, Int.max_value()) },
+    high: if @high > Int.max_value() { far } else { max(@high, Int.min_value()) },
+  }
 }
