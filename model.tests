@@ -43,3 +43,8 @@ pub fn capped(values: [Int], cap: Int, may_close: fn(Int, Int) -> Bool) -> List<
 
   pieces
 }
+
+// Returns what the operation gives for every pair. It returns none for a pair that gives nothing.
+pub fn results(xs: [Int], ys: [Int], operation: fn(Int, Int) -> Int?) -> List<Int> {
+  tidy(xs.flat_map(x => ys.filter_map(y => operation(x, y))))
+}

@@ -6,6 +6,7 @@ must only panic explicitly
 
 import ./gaps
 import ./spans { Span, everything, far, has_int_ends, holds, is_normal }
+import ./sums
 
 // The integers from low to high, including both. An end that's none has no bound.
 pub data Range { low: Int?, high: Int? }
@@ -161,6 +162,43 @@ pub fn RangeSet.complement(self, limits: Limits = Limits {}) -> RangeSet {
 // Whether the other set has every value that this one has. It doesn't matter if either is exact.
 pub fn RangeSet.is_subset_of(self, other: RangeSet) -> Bool {
   spans.difference(@spans, other.spans).is_empty()
+}
+
+// Returns every x + y, for x in this set and y in the other.
+pub fn RangeSet.add(self, other: RangeSet, limits: Limits = Limits {}) -> RangeSet {
+  claim result.spans.size <= limits.max_pieces
+  claim every x: Int {
+    every y: Int {
+      if @has(x) and other.has(y) { holds(result.spans, x + y) }
+    }
+  }
+
+  claim every n: Int {
+    if result.is_exact and result.has(n) { sums.can_give(@spans, :plus, other.spans, n) }
+  }
+
+  finish(sums.combine(@spans, :plus, other.spans), @is_exact and other.is_exact, limits)
+}
+
+// Returns every x - y, for x in this set and y in the other.
+pub fn RangeSet.sub(self, other: RangeSet, limits: Limits = Limits {}) -> RangeSet {
+  claim result.spans.size <= limits.max_pieces
+  claim every x: Int {
+    every y: Int {
+      if @has(x) and other.has(y) { holds(result.spans, x - y) }
+    }
+  }
+
+  claim every n: Int {
+    if result.is_exact and result.has(n) { sums.can_give(@spans, :minus, other.spans, n) }
+  }
+
+  finish(sums.combine(@spans, :minus, other.spans), @is_exact and other.is_exact, limits)
+}
+
+// Returns every -x, for x in this set.
+pub fn RangeSet.neg(self, limits: Limits = Limits {}) -> RangeSet {
+  RangeSet.between(0, 0).sub(self, limits)
 }
 
 // Turns what an operation worked out into its result. Only gaps that lie in `within` may close.

@@ -106,3 +106,29 @@ test "what comes from an approximate set is approximate, unless it's empty" {
 
   expect rough.intersection(RangeSet.at_least(9)) == RangeSet.empty()
 }
+
+test "sums and differences agree with the model" (a: Sample, b: Sample, cap: Cap) {
+  xs = values_of(a)
+  ys = values_of(b)
+  limits = Limits { max_pieces: cap }
+  expect_result(set_of(a).add(set_of(b), limits), model.results(xs, ys, (x, y) => x + y), cap)
+  expect_result(set_of(a).sub(set_of(b), limits), model.results(xs, ys, (x, y) => x - y), cap)
+  expect_result(set_of(a).neg(limits), xs.map(x => -x), cap)
+}
+
+test "sums of unbounded sets" {
+  quantity = RangeSet.of([Range(2, 5), Range(10, 12)])
+  expect "{quantity.add(RangeSet.at_least(1))}" == "3.."
+  expect "{quantity.sub(RangeSet.at_least(1))}" == "..=11"
+  expect RangeSet.at_least(top).add(RangeSet.at_most(bottom)) == RangeSet.all()
+  expect RangeSet.all().add(RangeSet.empty()) == RangeSet.empty()
+}
+
+test "a sum that doesn't fit in an Int is kept, in an approximate set" {
+  one = RangeSet.of_values([1])
+  expect "{RangeSet.of_values([top - 1]).add(one)}" == "{top}"
+  expect "{RangeSet.of_values([top]).add(one)}" == "{top}.. (approximate)"
+  expect "{RangeSet.of_values([bottom]).sub(one)}" == "..={bottom} (approximate)"
+  expect "{RangeSet.of_values([bottom]).neg()}" == "{top}.. (approximate)"
+  expect "{RangeSet.of_values([-1]).sub(RangeSet.of_values([bottom]))}" == "{top}"
+}

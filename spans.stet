@@ -21,6 +21,8 @@ pub fn Span.overlap(self, other: Span) -> Span? {
   between(max(@low, other.low), min(@high, other.high))
 }
 
+pub fn Span.negated(self) -> Span { Span { low: -@high, high: -@low } }
+
 pub spec fn holds(spans: [Span], n: Int) -> Bool {
   any span in spans { span.low <= n <= span.high }
 }
