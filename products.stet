@@ -1,0 +1,86 @@
+// The products of two spans of positive numbers. Picture them as a multiplication table, with a row
+// for each number in one span. The table may be far too large to list, so these functions answer
+// questions about it, and look only at the rows that matter.
+
+import ./magnitudes { Magnitude, Magnitudes, largest, over_up, times }
+import ./spans { Point, Span, far }
+
+// A span that's all values or all gap, and how many steps it took to find that out.
+pub data Stretch { span: Span, is_gap: Bool, steps: Size = 1 }
+
+pub fn hull(a: Magnitudes, b: Magnitudes) -> Span {
+  if a.is_zero() or b.is_zero() { return Span { low: 0, high: 0 } }
+  Span { low: a.low * b.low, high: times(a.high, b.high) }
+}
+
+// Returns a span that's all products.
+pub fn core(a: Magnitudes, b: Magnitudes) -> Span {
+  if a.is_zero() or b.is_zero() { return Span { low: 0, high: 0 } }
+  if a.low == 1 and b.low == 1 { return Span { low: 1, high: max(a.high, b.high) } }
+  if a.low == 1 { return b.span() }
+  if b.low == 1 { return a.span() }
+  Span { low: a.low * b.low, high: a.low * b.low }
+}
+
+// Finds out whether n is a product. If it isn't, this returns the whole gap that it's in.
+pub fn probe(a: Magnitudes, b: Magnitudes, n: Magnitude) -> Stretch {
+  proved require a.low >= 1 and b.low >= 1 and hull(a, b).low <= n <= hull(a, b).high
+
+  if count_rows(a, b, n) <= count_rows(b, a, n) { scan_rows(a, b, n) } else { scan_rows(b, a, n) }
+}
+
+// Counts the rows that start at or below n, and end at or above it.
+fn count_rows(rows: Magnitudes, columns: Magnitudes, n: Magnitude) -> i128 {
+  proved require columns.low >= 1 and n >= 1
+
+  min(rows.high, n / columns.low) - max(rows.low, over_up(n, columns.high)) + 1
+}
+
+fn scan_rows(rows: Magnitudes, columns: Magnitudes, n: Magnitude) -> Stretch {
+  proved require rows.low >= 1 and columns.low >= 1 and n >= 1
+
+  first = max(rows.low, over_up(n, columns.high))
+  last = min(rows.high, n / columns.low)
+
+  // Of the rows that lie wholly on one side of n, only the nearest matters.
+  var below: i128 = if first > rows.low { (first - 1) * columns.high } else { 0 }
+  var above: i128 = if last < rows.high { (last + 1) * columns.low } else { far }
+  var steps: Size = 1
+  for row in u64(first)..u64(last) + 1 {
+    remainder = u64(n) % row
+    if remainder == 0 {
+      return Stretch { span: Span { low: n, high: n }, is_gap: false, steps }
+    }
+
+    below = max(below, n - remainder)
+    above = min(above, n - remainder + row)
+    steps += 1
+  }
+
+  Stretch { span: Span { low: below + 1, high: above - 1 }, is_gap: true, steps }
+}
+
+// Returns the middle of the table, in which a probe might have to scan more than about max_rows
+// rows. With so many rows crossing it, its gaps tend to be the narrowest.
+pub fn crowded_middle(a: Magnitudes, b: Magnitudes, max_rows: u32) -> Span? {
+  if a.high - a.low <= max_rows or b.high - b.low <= max_rows { return none }
+  low = max((a.low + max_rows) * b.low, (b.low + max_rows) * a.low)
+  if a.high == far or b.high == far { return Span { low, high: far } }
+  spans.between(low, min((a.high - max_rows) * b.high, (b.high - max_rows) * a.high))
+}
+
+// No gap between products is wider than this, among those that start at or below n.
+pub fn widest_gap(a: Magnitudes, b: Magnitudes, n: Magnitude) -> i128 {
+  proved require a.low >= 1 and b.low >= 1 and n >= 1
+
+  min(longest_stride(a, b, n), longest_stride(b, a, n)) - 1
+}
+
+// One way to get past n is to go down the first column, and then along the first row that's long
+// enough. Each stride on the way lands on a product.
+fn longest_stride(rows: Magnitudes, columns: Magnitudes, n: Magnitude) -> i128 {
+  proved require columns.low >= 1 and n >= 1
+
+  row = min(over_up(n, columns.high), rows.high)
+  if row <= rows.low { rows.low } else { max(columns.low, row) }
+}
