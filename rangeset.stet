@@ -5,6 +5,8 @@ pub module
 must only panic explicitly
 
 import ./gaps
+import ./patches { Kind }
+import ./search
 import ./spans { Span, everything, far, has_int_ends, holds, is_normal }
 import ./sums
 
@@ -29,6 +31,9 @@ pub type PieceCount = gaps.PieceCount
 pub data Limits {
   // The most ranges that a result may have.
   max_pieces: PieceCount = 64,
+  // Roughly how much work to spend looking for the gaps in a product. A step is about one division.
+  // Gaps that aren't found in time stay filled, and the result is approximate.
+  max_steps: Size = 1_000_000,
 }
 
 // A set of integers. If it isn't exact, it has all the values that it should, and maybe others.
@@ -199,6 +204,16 @@ pub fn RangeSet.sub(self, other: RangeSet, limits: Limits = Limits {}) -> RangeS
 // Returns every -x, for x in this set.
 pub fn RangeSet.neg(self, limits: Limits = Limits {}) -> RangeSet {
   RangeSet.between(0, 0).sub(self, limits)
+}
+
+// Returns every x * y, for x in this set and y in the other.
+pub fn RangeSet.mul(self, other: RangeSet, limits: Limits = Limits {}) -> RangeSet {
+  evaluate(:product, self, other, limits)
+}
+
+fn evaluate(kind: Kind, a: RangeSet, b: RangeSet, limits: Limits) -> RangeSet {
+  found = search.find_values(kind, a.spans, b.spans, limits.max_pieces, limits.max_steps)
+  finish(found.spans, found.is_exact and a.is_exact and b.is_exact, limits)
 }
 
 // Turns what an operation worked out into its result. Only gaps that lie in `within` may close.

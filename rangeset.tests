@@ -132,3 +132,44 @@ test "a sum that doesn't fit in an Int is kept, in an approximate set" {
   expect "{RangeSet.of_values([bottom]).neg()}" == "{top}.. (approximate)"
   expect "{RangeSet.of_values([-1]).sub(RangeSet.of_values([bottom]))}" == "{top}"
 }
+
+test "products agree with the model" (a: Sample, b: Sample, cap: Cap) {
+  products = model.results(values_of(a), values_of(b), (x, y) => x * y)
+  expect_result(set_of(a).mul(set_of(b), Limits { max_pieces: cap }), products, cap)
+  expect_result(set_of(a).mul(set_of(b), Limits { max_pieces: cap * 200 }), products, cap * 200)
+}
+
+test "a product has gaps" {
+  product = RangeSet.between(2, 5).mul(RangeSet.between(10, 12))
+  expect "{product}" == "20, 22, 24, 30, 33, 36, 40, 44, 48, 50, 55, 60"
+}
+
+test "a huge product is exact if it has few gaps" {
+  expect RangeSet.at_least(1).mul(RangeSet.at_least(1)) == RangeSet.at_least(1)
+  expect RangeSet.between(-1, 1).mul(RangeSet.between(0, top)) == RangeSet.between(-top, top)
+  expect "{RangeSet.of_values([0]).mul(RangeSet.all())}" == "0"
+  expect RangeSet.all().mul(RangeSet.empty()) == RangeSet.empty()
+}
+
+test "a huge product keeps its widest gaps" {
+  three = Limits { max_pieces: 3 }
+  billion = RangeSet.between(1, 1_000_000_000)
+  expect "{billion.mul(billion, three)}"
+    == "1..=999999998000000001, 999999999000000000, 1000000000000000000 (approximate)"
+  expect "{RangeSet.of_values([2]).mul(RangeSet.all(), three)}" == "..=-2, 0, 2.. (approximate)"
+  expect "{RangeSet.between(10, 12).mul(RangeSet.at_least(10), three)}"
+    == "100, 110, 120.. (approximate)"
+  expect "{RangeSet.at_least(2).mul(RangeSet.at_least(2), three)}" == "4, 6, 8.. (approximate)"
+}
+
+test "a product that doesn't fit in an Int is kept, in an approximate set" {
+  expect "{RangeSet.of_values([bottom]).mul(RangeSet.of_values([bottom]))}"
+    == "{top}.. (approximate)"
+  expect "{RangeSet.between(1, 9).mul(RangeSet.of_values([1 << 62]))}"
+    == "{1 << 62}, {top}.. (approximate)"
+}
+
+test "with no steps to spend, a product is its bounds" {
+  product = RangeSet.between(2, 5).mul(RangeSet.between(10, 12), Limits { max_steps: 0 })
+  expect "{product}" == "20..=60 (approximate)"
+}

@@ -1,0 +1,68 @@
+// A patch is the values that come from one part of each operand. It knows their signs, and leaves
+// the rest to the module for its kind.
+
+import ./magnitudes { Magnitudes, Part, with_sign }
+import ./products { Stretch }
+import ./spans { Span, far }
+
+// What a patch's values are, for x in its first operand and y in its second.
+pub type Kind = product  // x * y
+
+pub data Patch {
+  kind: Kind,
+  is_negative: Bool,
+  first: Magnitudes,
+  second: Magnitudes,
+  // All of the patch's values are in here.
+  hull: Span,
+}
+
+// Returns none if the parts give no values.
+pub fn Patch.of(kind: Kind, first: Part, second: Part) -> Patch? {
+  a = first.magnitudes
+  b = second.magnitudes
+  is_negative = first.is_negative != second.is_negative
+  hull = match kind {
+    :product => products.hull(a, b)
+  }
+
+  Patch { kind, is_negative, first: a, second: b, hull: with_sign(hull, is_negative) }
+}
+
+// Returns a span that's all values. A patch whose core is its hull needs no search.
+pub fn Patch.core(self) -> Span? {
+  core = match @kind {
+    :product => products.core(@first, @second)
+  }
+
+  with_sign(core, @is_negative)
+}
+
+// Returns a span around n that's all values of this patch, or all gap.
+pub fn Patch.probe(self, n: Int) -> Stretch {
+  if n < @hull.low {
+    return Stretch { span: Span { low: -far, high: @hull.low - 1 }, is_gap: true }
+  }
+
+  if n > @hull.high {
+    return Stretch { span: Span { low: @hull.high + 1, high: far }, is_gap: true }
+  }
+
+  size = i128(n).abs()
+  stretch = match @kind {
+    :product => products.probe(@first, @second, size)
+  }
+
+  Stretch { ..stretch, span: with_sign(stretch.span, @is_negative) }
+}
+
+// Returns the span in which a probe might take more than about max_steps steps.
+pub fn Patch.costly_span(self, max_steps: u32) -> Span? {
+  with_sign(try products.crowded_middle(@first, @second, max_steps), @is_negative)
+}
+
+// No gap of this patch is wider than this, within a part of its hull.
+pub fn Patch.widest_gap(self, low: Int, high: Int) -> i128 {
+  width = i128(high) - low + 1
+  min(width, products.widest_gap(@first, @second, max(i128(low).abs(), i128(high).abs())))
+}

@@ -1,0 +1,179 @@
+// Finds the values of an operation whose results have gaps, such as multiplication.
+//
+// There may be too many values to list, so this works from the outside in. It starts with spans
+// that cover them all, and cuts out the gaps that it finds, looking first wherever the widest could
+// be. So it can stop at any time without losing a value.
+
+import ./gaps { PieceCount, Rank }
+import ./magnitudes
+import ./patches { Kind, Patch }
+import ./products { Stretch }
+import ./spans { Span, difference, everything, far, intersect, normalize }
+
+pub data Found { spans: List<Span>, is_exact: Bool }
+
+// What's known before any search.
+data Survey {
+  // Has every value.
+  outer: List<Span>,
+  // Has only values.
+  inner: List<Span>,
+  // The patches that may have gaps.
+  patches: List<Patch>,
+}
+
+// A span of Ints that's yet to be searched.
+data Window {
+  low: Int,
+  high: Int,
+  // No gap in the window ranks higher than this.
+  best: Rank,
+  // The index of each patch whose hull reaches into the window.
+  patches: List<Size>,
+}
+
+// Returns spans that have every value of this kind that a and b give. It stops looking for gaps
+// after about max_steps, or once the rest would be closed anyway to leave max_pieces.
+pub fn find_values(
+  kind: Kind,
+  a: [Span],
+  b: [Span],
+  max_pieces: PieceCount,
+  max_steps: Size,
+) -> Found {
+  Survey { outer, inner, patches } = survey(kind, a, b)
+
+  // No probe of a patch may use up more than a small share of the steps.
+  costly = patches.filter_map(patch => patch.costly_span(u32(max_steps.isqrt())))
+  open = difference(outer, normalize(inner + costly))
+  if open.is_empty() { return conclude(outer, inner, []) }
+
+  var widest = Widest { capacity: max_pieces }
+  ints = spans.widen_to_ints(outer)
+  for at in 1..ints.size { widest.offer(gaps.rank_after(ints, at - 1)) }
+
+  stretches = explore(patches, open, widest, max_steps)
+  conclude(outer, inner, stretches)
+}
+
+fn survey(kind: Kind, a: [Span], b: [Span]) -> Survey {
+  var hulls = List<Span>(), cores = List<Span>(), patches = List<Patch>()
+  seconds = magnitudes.split(b)
+  for first in magnitudes.split(a) {
+    for second in seconds {
+      patch = Patch.of(kind, first, second) else continue
+      core = patch.core()
+      hulls.push(patch.hull)
+      if core is some(span) { cores.push(span) }
+      if core != patch.hull { patches.push(patch) }
+    }
+  }
+
+  Survey { outer: normalize(hulls), inner: normalize(cores), patches }
+}
+
+// Probes the open spans, and returns what the probes found.
+fn explore(patches: [Patch], open: [Span], take widest: Widest, max_steps: Size) -> List<Stretch> {
+  settled = spans.complement(open)
+  var stretches = List<Stretch>(), windows = Heap<Window>(), steps_left: Int = max_steps
+  all = List.filled_by(patches.size, at => Size(at))
+  if Window.of(Int.min_value(), Int.max_value(), patches, all) is some(window) {
+    windows.push(window, is_better)
+  }
+
+  while steps_left > 0 {
+    window = windows.pop(is_better) else break
+    if not widest.would_keep(window.best) { break }
+
+    middle = Int((i128(window.low) + window.high) >> 1)
+    steps_left -= window.patches.size
+    done = if spans.find(open, middle) is some(region) {
+      bounds = Span { low: max(region.low, window.low), high: min(region.high, window.high) }
+      stretch = probe(patches, window.patches, middle, bounds, edit steps_left) else break
+      if stretch.is_gap { widest.offer_gap(stretch.span) }
+      stretches.push(stretch)
+      stretch.span
+    } else {
+      spans.find(settled, middle) else panic("what isn't open is settled")
+    }
+
+    if window.low < done.low
+        and Window.of(window.low, Int(done.low - 1), patches, window.patches) is some(lower) {
+      windows.push(lower, is_better)
+    }
+
+    if done.high < window.high
+        and Window.of(Int(done.high + 1), window.high, patches, window.patches) is some(upper) {
+      windows.push(upper, is_better)
+    }
+  }
+
+  stretches
+}
+
+// Returns some patch's values around n, or else the gap within bounds that the nearby patches all
+// have there. Returns none if the steps run out first.
+fn probe(patches: [Patch], nearby: [Size], n: Int, bounds: Span, edit steps_left: Int) -> Stretch? {
+  var gap = bounds
+  for at in nearby {
+    if steps_left <= 0 { return none }
+    stretch = patches[at].probe(n)
+    steps_left -= stretch.steps
+    if not stretch.is_gap { return stretch }
+    gap = Span { low: max(gap.low, stretch.span.low), high: min(gap.high, stretch.span.high) }
+  }
+
+  Stretch { span: gap, is_gap: true }
+}
+
+fn conclude(outer: [Span], inner: [Span], stretches: [Stretch]) -> Found {
+  holes = stretches.filter(stretch => stretch.is_gap).map(stretch => stretch.span)
+  values = stretches.filter(stretch => not stretch.is_gap).map(stretch => stretch.span)
+  kept = difference(outer, normalize(holes))
+  Found { is_exact: difference(kept, normalize(values + inner)).is_empty(), spans: kept }
+}
+
+// Returns the part of low..=high that the candidates' hulls reach, or none if they don't.
+fn Window.of(low: Int, high: Int, patches: [Patch], candidates: [Size]) -> Window? {
+  var nearby = List<Size>(), start = high, end = low
+
+  // A gap lies in some patch's hull, so it's no wider than the widest that any patch has. Nor is it
+  // wider than those of a patch that spans the whole window.
+  var widest_in_any: i128 = 0, widest_in_all: i128 = far
+  for at in candidates {
+    patch = patches[at]
+    if patch.hull.high < low or high < patch.hull.low { continue }
+    from = Int(max(patch.hull.low, low))
+    to = Int(min(patch.hull.high, high))
+    width = patch.widest_gap(from, to)
+    widest_in_any = max(widest_in_any, width)
+    if from == low and to == high { widest_in_all = min(widest_in_all, width) }
+    start = min(start, from)
+    end = max(end, to)
+    nearby.push(at)
+  }
+
+  if nearby.is_empty() { return none }
+  best = Rank { ..gaps.rank(start, end), width: min(widest_in_any, widest_in_all), low: end }
+  Window { low: start, high: end, best, patches: nearby }
+}
+
+fn is_better(a: Window, b: Window) -> Bool { a.best > b.best }
+
+// The highest ranks among the gaps that are known so far.
+data Widest { capacity: PieceCount, ranks: Heap<Rank> = Heap() }
+
+fn Widest.would_keep(self, rank: Rank) -> Bool {
+  @ranks.size < @capacity or @ranks.peek() is some(lowest) and lowest < rank
+}
+
+fn Widest.offer(edit self, rank: Rank) {
+  @ranks.push(rank, (a, b) => a < b)
+  if @ranks.size > @capacity { @ranks.pop((a, b) => a < b) }
+}
+
+// The lowest and highest Ints don't count, since they're filled in for any values beyond them.
+fn Widest.offer_gap(edit self, gap: Span) {
+  part = gap.overlap(Span { low: Int.min_value() + 1, high: Int.max_value() - 1 }) else return
+  @offer(gaps.rank(Int(part.low), Int(part.high)))
+}
