@@ -48,3 +48,7 @@ pub fn capped(values: [Int], cap: Int, may_close: fn(Int, Int) -> Bool) -> List<
 pub fn results(xs: [Int], ys: [Int], operation: fn(Int, Int) -> Int?) -> List<Int> {
   tidy(xs.flat_map(x => ys.filter_map(y => operation(x, y))))
 }
+
+pub fn divide(x: Int, y: Int) -> Int? {
+  if y == 0 { none } else { x / y }
+}

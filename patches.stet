@@ -3,10 +3,13 @@
 
 import ./magnitudes { Magnitudes, Part, with_sign }
 import ./products { Stretch }
+import ./quotients
 import ./spans { Span, far }
 
 // What a patch's values are, for x in its first operand and y in its second.
-pub type Kind = product  // x * y
+pub type Kind =
+  | product   // x * y
+  | quotient  // x / y
 
 pub data Patch {
   kind: Kind,
@@ -24,6 +27,7 @@ pub fn Patch.of(kind: Kind, first: Part, second: Part) -> Patch? {
   is_negative = first.is_negative != second.is_negative
   hull = match kind {
     :product => products.hull(a, b)
+    :quotient => try quotients.hull(a, b)
   }
 
   Patch { kind, is_negative, first: a, second: b, hull: with_sign(hull, is_negative) }
@@ -33,6 +37,7 @@ pub fn Patch.of(kind: Kind, first: Part, second: Part) -> Patch? {
 pub fn Patch.core(self) -> Span? {
   core = match @kind {
     :product => products.core(@first, @second)
+    :quotient => try quotients.core(@first, @second)
   }
 
   with_sign(core, @is_negative)
@@ -51,6 +56,7 @@ pub fn Patch.probe(self, n: Int) -> Stretch {
   size = i128(n).abs()
   stretch = match @kind {
     :product => products.probe(@first, @second, size)
+    :quotient => quotients.probe(@first, @second, size)
   }
 
   Stretch { ..stretch, span: with_sign(stretch.span, @is_negative) }
@@ -58,11 +64,13 @@ pub fn Patch.probe(self, n: Int) -> Stretch {
 
 // Returns the span in which a probe might take more than about max_steps steps.
 pub fn Patch.costly_span(self, max_steps: u32) -> Span? {
+  if @kind is not :product { return none }
   with_sign(try products.crowded_middle(@first, @second, max_steps), @is_negative)
 }
 
 // No gap of this patch is wider than this, within a part of its hull.
 pub fn Patch.widest_gap(self, low: Int, high: Int) -> i128 {
   width = i128(high) - low + 1
+  if @kind is not :product { return width }
   min(width, products.widest_gap(@first, @second, max(i128(low).abs(), i128(high).abs())))
 }

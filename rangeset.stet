@@ -31,8 +31,8 @@ pub type PieceCount = gaps.PieceCount
 pub data Limits {
   // The most ranges that a result may have.
   max_pieces: PieceCount = 64,
-  // Roughly how much work to spend looking for the gaps in a product. A step is about one division.
-  // Gaps that aren't found in time stay filled, and the result is approximate.
+  // Roughly how much work to spend looking for the gaps in a product or a quotient. A step is
+  // about one division. Gaps that aren't found in time stay filled, and the result is approximate.
   max_steps: Size = 1_000_000,
 }
 
@@ -209,6 +209,12 @@ pub fn RangeSet.neg(self, limits: Limits = Limits {}) -> RangeSet {
 // Returns every x * y, for x in this set and y in the other.
 pub fn RangeSet.mul(self, other: RangeSet, limits: Limits = Limits {}) -> RangeSet {
   evaluate(:product, self, other, limits)
+}
+
+// Returns every x / y, rounded toward zero, for x in this set and y in the other. A divisor of 0
+// gives no value.
+pub fn RangeSet.div(self, other: RangeSet, limits: Limits = Limits {}) -> RangeSet {
+  evaluate(:quotient, self, other, limits)
 }
 
 fn evaluate(kind: Kind, a: RangeSet, b: RangeSet, limits: Limits) -> RangeSet {

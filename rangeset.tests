@@ -173,3 +173,29 @@ test "with no steps to spend, a product is its bounds" {
   product = RangeSet.between(2, 5).mul(RangeSet.between(10, 12), Limits { max_steps: 0 })
   expect "{product}" == "20..=60 (approximate)"
 }
+
+test "quotients agree with the model" (a: Sample, b: Sample, scale: Cap, cap: Cap) {
+  // Small dividends would leave few gaps.
+  xs = values_of(a).map(x => x + x.sign() * (scale - 1) * 150)
+  quotients = model.results(xs, values_of(b), model.divide)
+  for max_pieces in [Int(cap), 1000] {
+    quotient = RangeSet.of_values(xs).div(set_of(b), Limits { max_pieces })
+    expect_result(quotient, quotients, max_pieces)
+  }
+}
+
+test "division rounds toward zero, and a divisor of 0 gives nothing" {
+  expect "{RangeSet.of_values([-7, 7]).div(RangeSet.between(0, 2))}" == "-7, -3, 3, 7"
+  expect RangeSet.all().div(RangeSet.of_values([0])) == RangeSet.empty()
+}
+
+test "quotients of huge sets" {
+  expect "{RangeSet.of_values([100]).div(RangeSet.at_least(1))}"
+    == "0..=12, 14, 16, 20, 25, 33, 50, 100"
+  expect "{RangeSet.at_least(100).div(RangeSet.between(3, 7))}" == "14.."
+  expect "{RangeSet.at_least(100).div(RangeSet.at_most(-3))}" == "..=0"
+  expect "{RangeSet.of_values([1 << 60]).div(RangeSet.at_least(1 << 30))}" == "0..={1 << 30}"
+  expect "{RangeSet.of_values([1 << 60]).div(RangeSet.at_least(1), Limits { max_pieces: 3 })}"
+    == "0..={(1 << 60) / 3}, {1 << 59}, {1 << 60} (approximate)"
+  expect "{RangeSet.of_values([bottom]).div(RangeSet.of_values([-1]))}" == "{top}.. (approximate)"
+}
