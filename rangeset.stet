@@ -6,9 +6,9 @@ must only panic explicitly
 
 import ./gaps
 import ./patches { Kind }
-import ./search
+import ./search { Found }
 import ./spans { Span, everything, far, has_int_ends, holds, is_normal }
-import ./sums
+import ./sums { Operator }
 
 // The integers from low to high, including both. An end that's none has no bound.
 pub data Range { low: Int?, high: Int? }
@@ -220,6 +220,58 @@ pub fn RangeSet.div(self, other: RangeSet, limits: Limits = Limits {}) -> RangeS
 fn evaluate(kind: Kind, a: RangeSet, b: RangeSet, limits: Limits) -> RangeSet {
   found = search.find_values(kind, a.spans, b.spans, limits.max_pieces, limits.max_steps)
   finish(found.spans, found.is_exact and a.is_exact and b.is_exact, limits)
+}
+
+// What's left of two operands, once the values that can't give a required result are taken out.
+// Neither has a value that its operand didn't, so the gaps that an operand had never close. If
+// those alone are too many for max_pieces, it has more pieces than that, but no more than before.
+pub data Narrowed { left: RangeSet, right: RangeSet }
+
+// Keeps the values of x in left and y in right for which x + y can be in required.
+pub fn narrow_add(
+  left: RangeSet,
+  right: RangeSet,
+  required: RangeSet,
+  limits: Limits = Limits {},
+) -> Narrowed {
+  lefts = narrow_term(left, required, :minus, right)
+  rights = narrow_term(right, required, :minus, left)
+  narrowed(left, right, required, lefts, rights, limits)
+}
+
+// Keeps the values of x in left and y in right for which x - y can be in required.
+pub fn narrow_sub(
+  left: RangeSet,
+  right: RangeSet,
+  required: RangeSet,
+  limits: Limits = Limits {},
+) -> Narrowed {
+  lefts = narrow_term(left, required, :plus, right)
+  rights = narrow_term(right, left, :minus, required)
+  narrowed(left, right, required, lefts, rights, limits)
+}
+
+// Returns the operand's values that a and b can give.
+fn narrow_term(operand: RangeSet, a: RangeSet, operator: Operator, b: RangeSet) -> Found {
+  Found {
+    spans: spans.intersect(operand.spans, sums.combine(a.spans, operator, b.spans)),
+    is_exact: true,
+  }
+}
+
+fn narrowed(
+  left: RangeSet,
+  right: RangeSet,
+  required: RangeSet,
+  lefts: Found,
+  rights: Found,
+  limits: Limits,
+) -> Narrowed {
+  is_exact = left.is_exact and right.is_exact and required.is_exact
+  Narrowed {
+    left: finish(lefts.spans, is_exact and lefts.is_exact, limits, left.spans),
+    right: finish(rights.spans, is_exact and rights.is_exact, limits, right.spans),
+  }
 }
 
 // Turns what an operation worked out into its result. Only gaps that lie in `within` may close.

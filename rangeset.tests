@@ -199,3 +199,60 @@ test "quotients of huge sets" {
     == "0..={(1 << 60) / 3}, {1 << 59}, {1 << 60} (approximate)"
   expect "{RangeSet.of_values([bottom]).div(RangeSet.of_values([-1]))}" == "{top}.. (approximate)"
 }
+
+// Checks both operands against every pair of their values.
+fn expect_narrowed(
+  narrowed: Narrowed,
+  xs: [Int],
+  ys: [Int],
+  cap: Int,
+  is_solution: fn(Int, Int) -> Bool,
+) {
+  expect_operand(narrowed.left, xs, xs.filter(x => ys.any(y => is_solution(x, y))), cap)
+  expect_operand(narrowed.right, ys, ys.filter(y => xs.any(x => is_solution(x, y))), cap)
+}
+
+fn expect_operand(set: RangeSet, before: [Int], useful: [Int], cap: Int) {
+  pieces =
+    model.capped(useful, cap, (low, high) => before.count(n => low <= n <= high) > high - low)
+  expect set.ranges() == pieces.map(((low, high)) => Range(low, high))
+  expect set.is_exact == (pieces == model.runs(useful))
+  expect pieces.size <= max(cap, model.runs(before).size)
+}
+
+test "narrowing sums and differences agrees with the model" (
+  a: Sample,
+  b: Sample,
+  c: Sample,
+  cap: Cap,
+) {
+  (xs, ys, zs) = (values_of(a), values_of(b), values_of(c))
+  limits = Limits { max_pieces: cap }
+  added = narrow_add(set_of(a), set_of(b), set_of(c), limits)
+  expect_narrowed(added, xs, ys, cap, (x, y) => zs.has(x + y))
+  subtracted = narrow_sub(set_of(a), set_of(b), set_of(c), limits)
+  expect_narrowed(subtracted, xs, ys, cap, (x, y) => zs.has(x - y))
+}
+
+test "a required sum narrows both terms" {
+  quantity = RangeSet.of([Range(2, 5), Range(10, 12)])
+  Narrowed { left, right } = narrow_add(quantity, RangeSet.at_least(0), RangeSet.of_values([11]))
+  expect "{left}" == "2..=5, 10..=11" and "{right}" == "0..=1, 6..=9"
+}
+
+test "narrowing doesn't bring back a value that an operand had ruled out" {
+  operand = RangeSet.of([Range(1, 1), Range(3, 100)])
+  required = RangeSet.of_values([1, 3, 10, 100])
+  zero = RangeSet.of_values([0])
+  expect "{narrow_add(operand, zero, required, Limits { max_pieces: 3 }).left}"
+    == "1, 3..=10, 100 (approximate)"
+  expect "{narrow_add(operand, zero, required, Limits { max_pieces: 1 }).left}"
+    == "1, 3..=100 (approximate)"
+}
+
+test "narrowing stays exact when only the values that it rules out overflow" {
+  small = RangeSet.between(0, 9)
+  required = RangeSet.of_values([bottom, top])
+  Narrowed { left, right } = narrow_add(small, RangeSet.between(top - 1, top), required)
+  expect "{left}" == "0..=1" and right == RangeSet.between(top - 1, top)
+}
