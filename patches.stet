@@ -1,6 +1,7 @@
 // A patch is the values that come from one part of each operand. It knows their signs, and leaves
 // the rest to the module for its kind.
 
+import ./factors
 import ./magnitudes { Magnitudes, Part, with_sign }
 import ./products { Stretch }
 import ./quotients
@@ -10,6 +11,7 @@ import ./spans { Span, far }
 pub type Kind =
   | product   // x * y
   | quotient  // x / y
+  | factor    // Each n for which n * y == x.
 
 pub data Patch {
   kind: Kind,
@@ -28,6 +30,7 @@ pub fn Patch.of(kind: Kind, first: Part, second: Part) -> Patch? {
   hull = match kind {
     :product => products.hull(a, b)
     :quotient => try quotients.hull(a, b)
+    :factor => try factors.hull(a, b)
   }
 
   Patch { kind, is_negative, first: a, second: b, hull: with_sign(hull, is_negative) }
@@ -38,6 +41,7 @@ pub fn Patch.core(self) -> Span? {
   core = match @kind {
     :product => products.core(@first, @second)
     :quotient => try quotients.core(@first, @second)
+    :factor => try factors.core(@first, @second)
   }
 
   with_sign(core, @is_negative)
@@ -57,6 +61,7 @@ pub fn Patch.probe(self, n: Int) -> Stretch {
   stretch = match @kind {
     :product => products.probe(@first, @second, size)
     :quotient => quotients.probe(@first, @second, size)
+    :factor => factors.probe(@first, @second, size)
   }
 
   Stretch { ..stretch, span: with_sign(stretch.span, @is_negative) }

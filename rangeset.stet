@@ -218,7 +218,8 @@ pub fn RangeSet.div(self, other: RangeSet, limits: Limits = Limits {}) -> RangeS
 }
 
 fn evaluate(kind: Kind, a: RangeSet, b: RangeSet, limits: Limits) -> RangeSet {
-  found = search.find_values(kind, a.spans, b.spans, limits.max_pieces, limits.max_steps)
+  found =
+    search.find_values(kind, a.spans, b.spans, [everything], limits.max_pieces, limits.max_steps)
   finish(found.spans, found.is_exact and a.is_exact and b.is_exact, limits)
 }
 
@@ -251,12 +252,35 @@ pub fn narrow_sub(
   narrowed(left, right, required, lefts, rights, limits)
 }
 
+// Keeps the values of x in left and y in right for which x * y can be in required.
+pub fn narrow_mul(
+  left: RangeSet,
+  right: RangeSet,
+  required: RangeSet,
+  limits: Limits = Limits {},
+) -> Narrowed {
+  lefts = narrow_by_search(left, :factor, required, right, limits)
+  rights = narrow_by_search(right, :factor, required, left, limits)
+  narrowed(left, right, required, lefts, rights, limits)
+}
+
 // Returns the operand's values that a and b can give.
 fn narrow_term(operand: RangeSet, a: RangeSet, operator: Operator, b: RangeSet) -> Found {
   Found {
     spans: spans.intersect(operand.spans, sums.combine(a.spans, operator, b.spans)),
     is_exact: true,
   }
+}
+
+fn narrow_by_search(
+  operand: RangeSet,
+  kind: Kind,
+  a: RangeSet,
+  b: RangeSet,
+  limits: Limits,
+) -> Found {
+  // The search mustn't stop at max_pieces, since gaps that look narrow may join up, or trim an end.
+  search.find_values(kind, a.spans, b.spans, operand.spans, Int.max_value(), limits.max_steps)
 }
 
 fn narrowed(
@@ -267,6 +291,11 @@ fn narrowed(
   rights: Found,
   limits: Limits,
 ) -> Narrowed {
+  // One search may show that there's no solution when the other ran out of steps.
+  if lefts.spans.is_empty() or rights.spans.is_empty() {
+    return Narrowed { left: RangeSet.empty(), right: RangeSet.empty() }
+  }
+
   is_exact = left.is_exact and right.is_exact and required.is_exact
   Narrowed {
     left: finish(lefts.spans, is_exact and lefts.is_exact, limits, left.spans),

@@ -256,3 +256,47 @@ test "narrowing stays exact when only the values that it rules out overflow" {
   Narrowed { left, right } = narrow_add(small, RangeSet.between(top - 1, top), required)
   expect "{left}" == "0..=1" and right == RangeSet.between(top - 1, top)
 }
+
+test "narrowing a product agrees with the model" (
+  a: Sample,
+  b: Sample,
+  c: Sample,
+  scale: Cap,
+  cap: Cap,
+) {
+  (xs, ys) = (values_of(a), values_of(b))
+  zs = values_of(c).map(z => z + z.sign() * (scale - 1) * 20)
+  result = narrow_mul(set_of(a), set_of(b), RangeSet.of_values(zs), Limits { max_pieces: cap })
+  expect_narrowed(result, xs, ys, cap, (x, y) => zs.has(x * y))
+}
+
+test "a required product narrows its factors to its divisors" {
+  Narrowed { left, right } =
+    narrow_mul(RangeSet.at_least(0), RangeSet.at_most(9), RangeSet.of_values([60]))
+  expect "{left}" == "10, 12, 15, 20, 30, 60" and "{right}" == "1..=6"
+  prime = RangeSet.of_values([1_000_003])
+  expect narrow_mul(RangeSet.at_least(2), RangeSet.at_least(2), prime).left == RangeSet.empty()
+}
+
+test "a factor of 0 lets the other be anything, if the product may be 0" {
+  Narrowed { left, right } =
+    narrow_mul(RangeSet.all(), RangeSet.between(0, 5), RangeSet.between(0, 1))
+  expect left == RangeSet.all() and right == RangeSet.between(0, 5)
+}
+
+test "a product that's too hard to factor keeps its factors" {
+  (p, q) = (1_000_000_007, 998_244_353)
+  many = RangeSet.at_least(2)
+  left = narrow_mul(many, many, RangeSet.of_values([p * q]), Limits { max_steps: 1000 }).left
+  expect left.has(p) and left.has(q) and not left.is_exact
+}
+
+test "if one operand has no solution, neither has" {
+  required = RangeSet.of_values([1_000_003])
+  none_left = Narrowed { left: RangeSet.empty(), right: RangeSet.empty() }
+  for max_steps in 0..40 {
+    result =
+      narrow_mul(RangeSet.between(2, 5), RangeSet.at_least(2), required, Limits { max_steps })
+    expect result == none_left or not result.left.is_empty() and not result.right.is_empty()
+  }
+}

@@ -15,7 +15,7 @@ pub data Found { spans: List<Span>, is_exact: Bool }
 // What's known before any search.
 data Survey {
   // Has every value.
-  outer: List<Span>,
+  hulls: List<Span>,
   // Has only values.
   inner: List<Span>,
   // The patches that may have gaps.
@@ -32,16 +32,19 @@ data Window {
   patches: List<Size>,
 }
 
-// Returns spans that have every value of this kind that a and b give. It stops looking for gaps
-// after about max_steps, or once the rest would be closed anyway to leave max_pieces.
+// Returns spans that have every value of this kind that a and b give, among those in `within`. It
+// stops looking for gaps after about max_steps, or once the rest would be closed anyway to leave
+// max_pieces.
 pub fn find_values(
   kind: Kind,
   a: [Span],
   b: [Span],
+  within: [Span],
   max_pieces: PieceCount,
   max_steps: Size,
 ) -> Found {
-  Survey { outer, inner, patches } = survey(kind, a, b)
+  Survey { hulls, inner, patches } = survey(kind, a, b)
+  outer = intersect(hulls, within)
 
   // No probe of a patch may use up more than a small share of the steps.
   costly = patches.filter_map(patch => patch.costly_span(u32(max_steps.isqrt())))
@@ -69,7 +72,7 @@ fn survey(kind: Kind, a: [Span], b: [Span]) -> Survey {
     }
   }
 
-  Survey { outer: normalize(hulls), inner: normalize(cores), patches }
+  Survey { hulls: normalize(hulls), inner: normalize(cores), patches }
 }
 
 // Probes the open spans, and returns what the probes found.
