@@ -1,6 +1,8 @@
 // A patch is the values that come from one part of each operand. It knows their signs, and leaves
 // the rest to the module for its kind.
 
+import ./dividends
+import ./divisors
 import ./factors
 import ./magnitudes { Magnitudes, Part, with_sign }
 import ./products { Stretch }
@@ -12,6 +14,8 @@ pub type Kind =
   | product   // x * y
   | quotient  // x / y
   | factor    // Each n for which n * y == x.
+  | dividend  // Each n for which n / y == x.
+  | divisor   // Each n for which x / n == y.
 
 pub data Patch {
   kind: Kind,
@@ -31,6 +35,8 @@ pub fn Patch.of(kind: Kind, first: Part, second: Part) -> Patch? {
     :product => products.hull(a, b)
     :quotient => try quotients.hull(a, b)
     :factor => try factors.hull(a, b)
+    :dividend => try dividends.hull(a, b)
+    :divisor => try divisors.all(a, b)
   }
 
   Patch { kind, is_negative, first: a, second: b, hull: with_sign(hull, is_negative) }
@@ -42,6 +48,8 @@ pub fn Patch.core(self) -> Span? {
     :product => products.core(@first, @second)
     :quotient => try quotients.core(@first, @second)
     :factor => try factors.core(@first, @second)
+    :dividend => try dividends.core(@first, @second)
+    :divisor => return @hull
   }
 
   with_sign(core, @is_negative)
@@ -62,6 +70,8 @@ pub fn Patch.probe(self, n: Int) -> Stretch {
     :product => products.probe(@first, @second, size)
     :quotient => quotients.probe(@first, @second, size)
     :factor => factors.probe(@first, @second, size)
+    :dividend => dividends.probe(@first, @second, size)
+    :divisor => return Stretch { span: @hull, is_gap: false }
   }
 
   Stretch { ..stretch, span: with_sign(stretch.span, @is_negative) }

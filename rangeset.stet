@@ -264,6 +264,19 @@ pub fn narrow_mul(
   narrowed(left, right, required, lefts, rights, limits)
 }
 
+// Keeps the values of x in left and y in right for which x / y, rounded toward zero, can be in
+// required. That rules out a divisor of 0.
+pub fn narrow_div(
+  left: RangeSet,
+  right: RangeSet,
+  required: RangeSet,
+  limits: Limits = Limits {},
+) -> Narrowed {
+  lefts = narrow_by_search(left, :dividend, required, right, limits)
+  rights = narrow_by_search(right, :divisor, left, required, limits)
+  narrowed(left, right, required, lefts, rights, limits)
+}
+
 // Returns the operand's values that a and b can give.
 fn narrow_term(operand: RangeSet, a: RangeSet, operator: Operator, b: RangeSet) -> Found {
   Found {

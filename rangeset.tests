@@ -300,3 +300,25 @@ test "if one operand has no solution, neither has" {
     expect result == none_left or not result.left.is_empty() and not result.right.is_empty()
   }
 }
+
+test "narrowing a quotient agrees with the model" (
+  a: Sample,
+  b: Sample,
+  c: Sample,
+  scale: Cap,
+  cap: Cap,
+) {
+  (ys, zs) = (values_of(b), values_of(c))
+  xs = model.tidy(values_of(a).flat_map(x => List.filled_by(scale, i => x * scale + i)))
+  result = narrow_div(RangeSet.of_values(xs), set_of(b), set_of(c), Limits { max_pieces: cap })
+  expect_narrowed(result, xs, ys, cap, (x, y) => y != 0 and zs.has(x / y))
+}
+
+test "a required quotient narrows the dividend and the divisor" {
+  Narrowed { left, right } =
+    narrow_div(RangeSet.at_least(0), RangeSet.all(), RangeSet.of_values([3]))
+  expect "{left}" == "3, 6..=7, 9.." and "{right}" == "1.."
+  small = RangeSet.between(5, 7)
+  expect "{narrow_div(small, RangeSet.all(), RangeSet.of_values([0])).right}" == "..=-6, 6.."
+  expect "{narrow_div(small, RangeSet.all(), RangeSet.all()).right}" == "..=-1, 1.."
+}
