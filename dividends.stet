@@ -41,6 +41,15 @@ pub fn probe(quotients: Magnitudes, divisors: Magnitudes, n: Magnitude) -> Stret
   }
 }
 
+// No gap that reaches n or beyond is wider than this, since the gaps narrow as the divisors grow.
+pub fn widest_gap(quotients: Magnitudes, divisors: Magnitudes, n: Magnitude) -> i128 {
+  proved require divisors.low >= 1
+
+  if quotients.high == far { return 0 }
+  divisor = max(divisors.low, n / (quotients.high + 1))
+  max(quotients.low * (divisor + 1) - (quotients.high + 1) * divisor, 0)
+}
+
 fn row_end(quotients: Magnitudes, divisor: Point) -> Point {
   proved require 1 <= divisor <= magnitudes.largest + 1 or divisor == far
 

@@ -86,6 +86,10 @@ pub fn Patch.costly_span(self, max_steps: u32) -> Span? {
 // No gap of this patch is wider than this, within a part of its hull.
 pub fn Patch.widest_gap(self, low: Int, high: Int) -> i128 {
   width = i128(high) - low + 1
-  if @kind is not :product { return width }
-  min(width, products.widest_gap(@first, @second, max(i128(low).abs(), i128(high).abs())))
+  (one_end, other_end) = (i128(low).abs(), i128(high).abs())
+  match @kind {
+    :product => min(width, products.widest_gap(@first, @second, max(one_end, other_end)))
+    :dividend => min(width, dividends.widest_gap(@first, @second, min(one_end, other_end)))
+    :quotient | :factor | :divisor => width
+  }
 }

@@ -322,3 +322,10 @@ test "a required quotient narrows the dividend and the divisor" {
   expect "{narrow_div(small, RangeSet.all(), RangeSet.of_values([0])).right}" == "..=-6, 6.."
   expect "{narrow_div(small, RangeSet.all(), RangeSet.all()).right}" == "..=-1, 1.."
 }
+
+test "a dividend with more gaps than can be searched keeps its widest" {
+  million = RangeSet.of_values([1_000_000])
+  limits = Limits { max_pieces: 3, max_steps: 1000 }
+  expect "{narrow_div(RangeSet.all(), RangeSet.at_least(1), million, limits).left}"
+    == "1000000, 2000000..=2000001, 3000000.. (approximate)"
+}
