@@ -1,12 +1,26 @@
 // The magnitudes y for which x / y is among some quotients, for some dividend x.
 
-import ./magnitudes { Magnitudes, over }
+import ./kinds { gives, is_hull, is_solid, witness }
+import ./magnitudes { Magnitudes, largest, over }
 import ./spans { Span, far }
 
 // Returns all of them. They have no gaps, so they need no search.
 pub fn all(dividends: Magnitudes, quotients: Magnitudes) -> Span? {
-  spans.between(
+  claim is_hull(:divisor, dividends, quotients, result)
+  claim if result is some(span) { is_solid(:divisor, dividends, quotients, span) }
+
+  found = try spans.between(
     dividends.low / (quotients.high + 1) + 1,
     if quotients.is_zero() { far } else { over(dividends.high, quotients.low) },
   )
+
+  prove every n in found.low..min(found.high, largest) + 1 {
+    gives(:divisor, dividends, quotients, n)
+  } by {
+    spec x = max(dividends.low, quotients.low * n)
+    prove quotients.low * n <= x < (quotients.high + 1) * n
+    witness(:divisor, dividends, quotients, x, x / n, n)
+  }
+
+  found
 }

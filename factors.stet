@@ -1,12 +1,16 @@
 // The magnitudes x for which x * y is among some products, for some multiplier y. Each multiplier
 // gives a row of them with no gaps, which may be empty, and larger multipliers give lower rows.
 
-import ./magnitudes { Magnitude, Magnitudes, over, over_up }
-import ./products { Stretch }
+part proofs/factors
+
+import ./magnitudes { Magnitude, Magnitudes, largest, over, over_up }
+import ./kinds { Stretch, gives, is_hull, is_solid, is_stretch_at, is_vacant, witness }
 import ./spans { Span, far }
 
 // Returns none if there are plainly no factors.
 pub fn hull(products: Magnitudes, multipliers: Magnitudes) -> Span? {
+  claim is_hull(:factor, products, multipliers, result)
+
   if products.is_zero() {
     return Span { low: 0, high: if multipliers.is_zero() { far } else { 0 } }
   }
@@ -17,32 +21,50 @@ pub fn hull(products: Magnitudes, multipliers: Magnitudes) -> Span? {
 
 // Returns a span that's all factors.
 pub fn core(products: Magnitudes, multipliers: Magnitudes) -> Span? {
+  claim if result is some(span) { is_solid(:factor, products, multipliers, span) }
+
   all = try hull(products, multipliers)
-  if products.is_zero() or products.high == far or multipliers.low == multipliers.high {
+  if products.is_zero() {
+    prove every n in 0..min(all.high, largest) + 1 { gives(:factor, products, multipliers, n) } by {
+      witness(:factor, products, multipliers, 0, multipliers.low, n)
+    }
+
     return all
   }
 
   // Any n numbers in a row include a multiple of n.
-  spans.between(all.low, min(all.high, products.high - products.low + 1))
+  is_whole = products.high == far or multipliers.low == multipliers.high
+  span = if is_whole {
+    all
+  } else {
+    try spans.between(all.low, min(all.high, products.high - products.low + 1))
+  }
+
+  prove every n in span.low..min(span.high, largest) + 1 {
+    gives(:factor, products, multipliers, n)
+  } by {
+    first_multiplier_fits(products, multipliers, n)
+  }
+
+  span
 }
 
 // Returns factors around n, or a gap. The rows beside a gap may be empty, so it may go further.
 pub fn probe(products: Magnitudes, multipliers: Magnitudes, n: Magnitude) -> Stretch {
   proved require products.low >= 1
   proved require hull(products, multipliers) is some(span) and span.low <= n <= span.high
+  claim is_stretch_at(:factor, products, multipliers, n, result)
 
   // This is the first multiplier that takes n up to the products.
   multiplier = max(multipliers.low, over_up(products.low, n))
   row_high = over(products.high, multiplier)
   if n <= row_high {
-    return Stretch {
-      span: Span { low: over_up(products.low, multiplier), high: row_high },
-      is_gap: false,
-    }
+    row = Span { low: over_up(products.low, multiplier), high: row_high }
+    proof row_is_solid(products, multipliers, multiplier, row)
+    return Stretch { span: row, is_gap: false }
   }
 
-  Stretch {
-    span: Span { low: row_high + 1, high: over_up(products.low, multiplier - 1) - 1 },
-    is_gap: true,
-  }
+  gap = Span { low: row_high + 1, high: over_up(products.low, multiplier - 1) - 1 }
+  proof between_rows(products, multipliers, multiplier, gap)
+  Stretch { span: gap, is_gap: true }
 }

@@ -4,42 +4,41 @@
 import ./dividends
 import ./divisors
 import ./factors
+import ./kinds { Kind, Stretch }
 import ./magnitudes { Magnitudes, Part, with_sign }
-import ./products { Stretch }
+import ./products
 import ./quotients
 import ./spans { Span, far }
 
-// What a patch's values are, for x in its first operand and y in its second.
-pub type Kind =
-  | product   // x * y
-  | quotient  // x / y
-  | factor    // Each n for which n * y == x.
-  | dividend  // Each n for which n / y == x.
-  | divisor   // Each n for which x / n == y.
-
-pub data Patch {
+pub type Patch {
   kind: Kind,
   is_negative: Bool,
   first: Magnitudes,
   second: Magnitudes,
   // All of the patch's values are in here.
-  hull: Span,
+  pub readonly hull: Span,
 }
+  claim unsigned_hull(@kind, @first, @second) == with_sign(@hull, @is_negative)
 
 // Returns none if the parts give no values.
 pub fn Patch.of(kind: Kind, first: Part, second: Part) -> Patch? {
   a = first.magnitudes
   b = second.magnitudes
   is_negative = first.is_negative != second.is_negative
-  hull = match kind {
-    :product => products.hull(a, b)
-    :quotient => try quotients.hull(a, b)
-    :factor => try factors.hull(a, b)
-    :dividend => try dividends.hull(a, b)
-    :divisor => try divisors.all(a, b)
-  }
-
+  hull = try unsigned_hull(kind, a, b)
   Patch { kind, is_negative, first: a, second: b, hull: with_sign(hull, is_negative) }
+}
+
+fn unsigned_hull(kind: Kind, a: Magnitudes, b: Magnitudes) -> Span? {
+  claim kinds.is_hull(kind, a, b, result)
+
+  match kind {
+    :product => products.hull(a, b)
+    :quotient => quotients.hull(a, b)
+    :factor => factors.hull(a, b)
+    :dividend => dividends.hull(a, b)
+    :divisor => divisors.all(a, b)
+  }
 }
 
 // Returns a span that's all values. A patch whose core is its hull needs no search.
@@ -65,6 +64,9 @@ pub fn Patch.probe(self, n: Int) -> Stretch {
     return Stretch { span: Span { low: @hull.high + 1, high: far }, is_gap: true }
   }
 
+  // A patch with a zero in it has no gaps.
+  if @has_zero() { return Stretch { span: @hull, is_gap: false } }
+
   size = i128(n).abs()
   stretch = match @kind {
     :product => products.probe(@first, @second, size)
@@ -85,6 +87,9 @@ pub fn Patch.costly_span(self, max_steps: u32) -> Span? {
 
 // No gap of this patch is wider than this, within a part of its hull.
 pub fn Patch.widest_gap(self, low: Int, high: Int) -> i128 {
+  proved require @hull.low <= low <= high <= @hull.high
+
+  if @has_zero() { return 0 }
   width = i128(high) - low + 1
   (one_end, other_end) = (i128(low).abs(), i128(high).abs())
   match @kind {
@@ -93,3 +98,5 @@ pub fn Patch.widest_gap(self, low: Int, high: Int) -> i128 {
     :quotient | :factor | :divisor => width
   }
 }
+
+fn Patch.has_zero(self) -> Bool { @first.is_zero() or @second.is_zero() }

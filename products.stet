@@ -2,19 +2,23 @@
 // for each number in one span. The table may be far too large to list, so these functions answer
 // questions about it, and look only at the rows that matter.
 
+part proofs/products
+
+import ./kinds { Stretch, gives, is_hull, is_solid, is_stretch_at, is_vacant, witness }
 import ./magnitudes { Magnitude, Magnitudes, largest, over_up, times }
 import ./spans { Point, Span, far }
 
-// A span that's all values or all gap, and how many steps it took to find that out.
-pub data Stretch { span: Span, is_gap: Bool, steps: Size = 1 }
-
 pub fn hull(a: Magnitudes, b: Magnitudes) -> Span {
+  claim is_hull(:product, a, b, result)
+
   if a.is_zero() or b.is_zero() { return Span { low: 0, high: 0 } }
   Span { low: a.low * b.low, high: times(a.high, b.high) }
 }
 
 // Returns a span that's all products.
 pub fn core(a: Magnitudes, b: Magnitudes) -> Span {
+  claim is_solid(:product, a, b, result)
+
   if a.is_zero() or b.is_zero() { return Span { low: 0, high: 0 } }
   if a.low == 1 and b.low == 1 { return Span { low: 1, high: max(a.high, b.high) } }
   if a.low == 1 { return b.span() }
@@ -25,6 +29,7 @@ pub fn core(a: Magnitudes, b: Magnitudes) -> Span {
 // Finds out whether n is a product. If it isn't, this returns the whole gap that it's in.
 pub fn probe(a: Magnitudes, b: Magnitudes, n: Magnitude) -> Stretch {
   proved require a.low >= 1 and b.low >= 1 and hull(a, b).low <= n <= hull(a, b).high
+  claim is_stretch_at(:product, a, b, n, result)
 
   if count_rows(a, b, n) <= count_rows(b, a, n) { scan_rows(a, b, n) } else { scan_rows(b, a, n) }
 }
@@ -38,6 +43,8 @@ fn count_rows(rows: Magnitudes, columns: Magnitudes, n: Magnitude) -> i128 {
 
 fn scan_rows(rows: Magnitudes, columns: Magnitudes, n: Magnitude) -> Stretch {
   proved require rows.low >= 1 and columns.low >= 1 and n >= 1
+  proved require hull(rows, columns).low <= n <= hull(rows, columns).high
+  claim is_stretch_at(:product, rows, columns, n, result)
 
   first = max(rows.low, over_up(n, columns.high))
   last = min(rows.high, n / columns.low)
@@ -47,8 +54,14 @@ fn scan_rows(rows: Magnitudes, columns: Magnitudes, n: Magnitude) -> Stretch {
   var above: i128 = if last < rows.high { (last + 1) * columns.low } else { far }
   var steps: Size = 1
   for row in u64(first)..u64(last) + 1 {
+    invariant below < n < above
+    invariant first <= rows.low or (first - 1) * columns.high <= below
+    invariant last >= rows.high or above <= (last + 1) * columns.low
+    invariant every done in first..row { skips(done, n, below, above) }
+
     remainder = u64(n) % row
     if remainder == 0 {
+      proof witness(:product, rows, columns, row, n / row, n)
       return Stretch { span: Span { low: n, high: n }, is_gap: false, steps }
     }
 
@@ -57,7 +70,9 @@ fn scan_rows(rows: Magnitudes, columns: Magnitudes, n: Magnitude) -> Stretch {
     steps += 1
   }
 
-  Stretch { span: Span { low: below + 1, high: above - 1 }, is_gap: true, steps }
+  gap = Span { low: below + 1, high: above - 1 }
+  proof gap_is_vacant(rows, columns, n, first, last, gap)
+  Stretch { span: gap, is_gap: true, steps }
 }
 
 // Returns the middle of the table, in which a probe might have to scan more than about max_rows

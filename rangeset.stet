@@ -5,7 +5,7 @@ pub module
 must only panic explicitly
 
 import ./gaps
-import ./patches { Kind }
+import ./kinds { Kind }
 import ./search { Found }
 import ./spans { Span, everything, far, has_int_ends, holds, is_normal }
 import ./sums { Operator }

@@ -5,9 +5,9 @@
 // be. So it can stop at any time without losing a value.
 
 import ./gaps { PieceCount, Rank }
+import ./kinds { Kind, Stretch }
 import ./magnitudes
-import ./patches { Kind, Patch }
-import ./products { Stretch }
+import ./patches { Patch }
 import ./spans { Span, difference, everything, far, intersect, normalize }
 
 pub data Found { spans: List<Span>, is_exact: Bool }

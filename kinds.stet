@@ -1,0 +1,72 @@
+// The operations whose results have gaps, and what the search learns about them.
+
+import ./magnitudes { Magnitudes }
+import ./spans { Point, Span, holds }
+
+pub type Kind = product | quotient | factor | dividend | divisor
+
+// Whether n is a value of this kind for the operands x and y.
+pub spec fn relates(kind: Kind, x: Int, y: Int, n: Int) -> Bool {
+  match kind {
+    :product => x * y == n
+    :quotient => y != 0 and x / y == n
+    :factor => n * y == x
+    :dividend => y != 0 and n / y == x
+    :divisor => n != 0 and x / n == y
+  }
+}
+
+// Whether n is a value for some x in a and some y in b.
+pub spec fn gives(kind: Kind, a: Magnitudes, b: Magnitudes, n: Int) -> Bool {
+  n >= 0 and any x: Point {
+    any y: Point {
+      a.low <= x <= a.high and b.low <= y <= b.high and relates(kind, x, y, n)
+    }
+  }
+}
+
+// The span has every value. If it's none, there are no values.
+pub spec fn is_hull(kind: Kind, a: Magnitudes, b: Magnitudes, hull: Span?) -> Bool {
+  (if hull is some(span) { span.low >= 0 }) and every n: Point {
+    if gives(kind, a, b, n) { hull is some(span) and span.low <= n <= span.high }
+  }
+}
+
+// Every number in the span is a value, as far as an Int goes.
+pub spec fn is_solid(kind: Kind, a: Magnitudes, b: Magnitudes, span: Span) -> Bool {
+  span.low >= 0 and every n: Point {
+    if span.low <= n <= min(span.high, magnitudes.largest) { gives(kind, a, b, n) }
+  }
+}
+
+pub spec fn is_vacant(kind: Kind, a: Magnitudes, b: Magnitudes, span: Span) -> Bool {
+  every n: Point {
+    if span.low <= n <= span.high { not gives(kind, a, b, n) }
+  }
+}
+
+// A span that's all values or all gap, and how many steps it took to find that out.
+pub data Stretch { span: Span, is_gap: Bool, steps: Size = 1 }
+
+// The stretch has n in it, and is what it says it is.
+pub spec fn is_stretch_at(
+  kind: Kind,
+  a: Magnitudes,
+  b: Magnitudes,
+  n: Int,
+  stretch: Stretch,
+) -> Bool {
+  stretch.span.low <= n <= stretch.span.high
+    and if stretch.is_gap {
+      is_vacant(kind, a, b, stretch.span)
+    } else {
+      is_solid(kind, a, b, stretch.span)
+    }
+}
+
+pub proof fn witness(kind: Kind, a: Magnitudes, b: Magnitudes, x: Int, y: Int, n: Int) {
+  require n >= 0, a.low <= x <= a.high, b.low <= y <= b.high, relates(kind, x, y, n)
+  claim gives(kind, a, b, n)
+
+  prove relates(kind, Point(x), Point(y), n)
+}

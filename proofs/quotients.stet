@@ -1,0 +1,46 @@
+part of quotients
+
+proof fn row_has(dividends: Magnitudes, divisors: Magnitudes, divisor: Int, n: Int) {
+  require 1 <= divisors.low <= divisor <= divisors.high, divisor <= largest + 1
+  require 0 <= n <= largest
+  require dividends.low < (n + 1) * divisor, dividends.high == far or n * divisor <= dividends.high
+  claim gives(:quotient, dividends, divisors, n)
+
+  witness(:quotient, dividends, divisors, max(dividends.low, n * divisor), divisor, n)
+}
+
+// Once rows touch, the first one that starts at or below n also reaches it.
+proof fn touching_rows_have(dividends: Magnitudes, divisors: Magnitudes, divisor: Int, n: Int) {
+  require 1 <= divisors.low <= divisor <= divisors.high
+  require dividends.low / divisor - divisor <= dividends.high - dividends.low + 1
+  require 0 <= n <= largest, dividends.low / divisors.high <= n < dividends.low / divisor
+  claim gives(:quotient, dividends, divisors, n)
+
+  spec before = dividends.low / (n + 1)
+  prove before * (n + 1) <= dividends.low < (before + 1) * (n + 1)
+  prove divisor <= before
+  prove before < divisors.high
+  row_has(dividends, divisors, before + 1, n)
+}
+
+// Between two rows, the one divisor and those above it give too little, and the rest too much.
+proof fn between_rows(dividends: Magnitudes, divisors: Magnitudes, divisor: Int, gap: Span) {
+  require divisor >= 2, divisors.low >= 1
+  require gap.low > dividends.high / divisor, gap.high < dividends.low / (divisor - 1)
+  claim is_vacant(:quotient, dividends, divisors, gap)
+
+  prove every x in dividends.low..dividends.high + 1 {
+    every y in 1..divisors.high + 1 { x / y < gap.low or gap.high < x / y }
+  } by {
+    if y < divisor {
+      quotient_grows(dividends.low, divisor - 1, x, y)
+    } else {
+      quotient_grows(x, y, dividends.high, divisor)
+    }
+  }
+}
+
+proof fn quotient_grows(x: Int, y: Int, larger_x: Int, smaller_y: Int) {
+  require 0 <= x <= larger_x, 1 <= smaller_y <= y
+  claim x / y <= larger_x / smaller_y
+}
