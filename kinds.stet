@@ -1,6 +1,8 @@
 // The operations whose results have gaps, and what the search learns about them.
 
-import ./magnitudes { Magnitudes }
+part proofs/kinds
+
+import ./magnitudes { Magnitudes, Part, is_split, signed }
 import ./spans { Point, Span, holds }
 
 pub type Kind = product | quotient | factor | dividend | divisor
@@ -69,4 +71,50 @@ pub proof fn witness(kind: Kind, a: Magnitudes, b: Magnitudes, x: Int, y: Int, n
   claim gives(kind, a, b, n)
 
   prove relates(kind, Point(x), Point(y), n)
+}
+
+// Whether n is a value for some x in a and some y in b, of any sign.
+pub spec fn can_give(kind: Kind, a: [Span], b: [Span], n: Int) -> Bool {
+  any x: Point {
+    any y: Point { holds(a, x) and holds(b, y) and relates(kind, x, y, n) }
+  }
+}
+
+pub spec fn parts_give(kind: Kind, a: Part, b: Part, n: Int) -> Bool {
+  gives(kind, a.magnitudes, b.magnitudes, signed(n, a.is_negative != b.is_negative))
+}
+
+// The values that two sets give are just those that their parts give.
+pub proof fn parts_give_the_same(
+  kind: Kind,
+  a: [Span],
+  b: [Span],
+  firsts: [Part],
+  seconds: [Part],
+  n: Int,
+) {
+  require is_split(a, firsts), is_split(b, seconds)
+  claim can_give(kind, a, b, n) == any first in firsts {
+    any second in seconds { parts_give(kind, first, second, n) }
+  }
+
+  prove every x: Point {
+    every y: Point {
+      if holds(a, x) and holds(b, y) and relates(kind, x, y, n) {
+        any first in firsts {
+          any second in seconds { parts_give(kind, first, second, n) }
+        }
+      }
+    }
+  } by {
+    some_parts_give(kind, a, b, firsts, seconds, x, y, n)
+  }
+
+  prove every first in firsts {
+    every second in seconds {
+      if parts_give(kind, first, second, n) { can_give(kind, a, b, n) }
+    }
+  } by {
+    sets_give(kind, a, b, first, second, n)
+  }
 }

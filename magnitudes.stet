@@ -17,22 +17,64 @@ pub fn Magnitudes.span(self) -> Span { Span { low: @low, high: @high } }
 
 pub data Part { is_negative: Bool, magnitudes: Magnitudes }
 
+pub spec fn signed(n: Int, is_negative: Bool) -> Int {
+  if is_negative { -n } else { n }
+}
+
+pub spec fn Part.has(self, n: Int) -> Bool {
+  @magnitudes.low <= signed(n, @is_negative) <= @magnitudes.high
+}
+
+pub spec fn Part.is_within(self, spans: [Span]) -> Bool {
+  any span in spans {
+    span.low <= signed(@magnitudes.low, @is_negative) <= span.high
+      and span.low <= signed(@magnitudes.high, @is_negative) <= span.high
+  }
+}
+
+// The parts have the same values as the spans, each under every sign that it can take.
+pub spec fn is_split(spans: [Span], parts: [Part]) -> Bool {
+  (every part in parts { part.is_within(spans) })
+    and has_side(spans, parts, false)
+    and has_side(spans, parts, true)
+}
+
+pub spec fn has_side(spans: [Span], parts: [Part], is_negative: Bool) -> Bool {
+  every n: Point {
+    if holds(spans, n) and signed(n, is_negative) >= 0 {
+      any part in parts { part.is_negative == is_negative and part.has(n) }
+    }
+  }
+}
+
 // Zero gets a part of each sign, since a quotient of 0, say, can come from a dividend of either.
 pub fn split(spans: [Span]) -> List<Part> {
   proved require has_int_ends(spans)
+  claim is_split(spans, result)
+
+  split_side(spans, false) + split_side(spans, true)
+}
+
+fn split_side(spans: [Span], is_negative: Bool) -> List<Part> {
+  proved require has_int_ends(spans)
+  claim every part in result { part.is_within(spans) }
+  claim has_side(spans, result, is_negative)
 
   var parts = List<Part>()
-  for span in spans {
-    for is_negative in [false, true] {
-      side = with_sign(span, is_negative)
-      if side.low <= 0 <= side.high {
-        parts.push(Part { is_negative, magnitudes: Magnitudes { low: 0, high: 0 } })
-      }
+  for at, span in spans {
+    invariant every part in parts { part.is_within(spans) }
+    invariant has_side(spans[..at], parts, is_negative)
 
-      if side.high >= 1 {
-        magnitudes = Magnitudes { low: max(side.low, 1), high: side.high }
-        parts.push(Part { is_negative, magnitudes })
-      }
+    side = with_sign(span, is_negative)
+    if side.low <= 0 <= side.high {
+      parts.push(Part { is_negative, magnitudes: Magnitudes { low: 0, high: 0 } })
+    }
+
+    if side.high >= 1 {
+      parts.push(Part {
+        is_negative,
+        magnitudes: Magnitudes { low: max(side.low, 1), high: side.high },
+      })
     }
   }
 

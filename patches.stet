@@ -4,11 +4,11 @@
 import ./dividends
 import ./divisors
 import ./factors
-import ./kinds { Kind, Stretch }
-import ./magnitudes { Magnitudes, Part, with_sign }
+import ./kinds { Kind, Stretch, gives, parts_give }
+import ./magnitudes { Magnitudes, Part, signed, with_sign }
 import ./products
 import ./quotients
-import ./spans { Span, far }
+import ./spans { Point, Span, far }
 
 pub type Patch {
   kind: Kind,
@@ -20,8 +20,46 @@ pub type Patch {
 }
   claim unsigned_hull(@kind, @first, @second) == with_sign(@hull, @is_negative)
 
+pub spec fn Patch.has(self, n: Int) -> Bool {
+  gives(@kind, @first, @second, signed(n, @is_negative))
+}
+
+pub spec fn Patch.fills(self, span: Span) -> Bool {
+  every n: Int {
+    if span.low <= n <= span.high { @has(n) }
+  }
+}
+
+pub spec fn Patch.avoids(self, span: Span) -> Bool {
+  every n: Point {
+    if span.low <= n <= span.high { not @has(n) }
+  }
+}
+
+pub proof fn hull_has_every_value(patch: Patch) {
+  claim every n: Point {
+    if patch.has(n) { patch.hull.low <= n <= patch.hull.high }
+  }
+
+  prove kinds.is_hull(
+    patch.kind,
+    patch.first,
+    patch.second,
+    unsigned_hull(patch.kind, patch.first, patch.second),
+  )
+  prove every n: Point {
+    if patch.has(n) { patch.hull.low <= n <= patch.hull.high }
+  } by {
+    prove gives(patch.kind, patch.first, patch.second, Point(signed(n, patch.is_negative)))
+  }
+}
+
 // Returns none if the parts give no values.
 pub fn Patch.of(kind: Kind, first: Part, second: Part) -> Patch? {
+  claim every n: Point {
+    parts_give(kind, first, second, n) == (result is some(patch) and patch.has(n))
+  }
+
   a = first.magnitudes
   b = second.magnitudes
   is_negative = first.is_negative != second.is_negative
@@ -43,6 +81,8 @@ fn unsigned_hull(kind: Kind, a: Magnitudes, b: Magnitudes) -> Span? {
 
 // Returns a span that's all values. A patch whose core is its hull needs no search.
 pub fn Patch.core(self) -> Span? {
+  claim if result is some(span) { @fills(span) }
+
   core = match @kind {
     :product => products.core(@first, @second)
     :quotient => try quotients.core(@first, @second)
@@ -56,6 +96,10 @@ pub fn Patch.core(self) -> Span? {
 
 // Returns a span around n that's all values of this patch, or all gap.
 pub fn Patch.probe(self, n: Int) -> Stretch {
+  claim result.span.low <= n <= result.span.high
+  claim if result.is_gap { @avoids(result.span) } else { @fills(result.span) }
+
+  proof hull_has_every_value(self)
   if n < @hull.low {
     return Stretch { span: Span { low: -far, high: @hull.low - 1 }, is_gap: true }
   }
@@ -65,7 +109,10 @@ pub fn Patch.probe(self, n: Int) -> Stretch {
   }
 
   // A patch with a zero in it has no gaps.
-  if @has_zero() { return Stretch { span: @hull, is_gap: false } }
+  if @has_zero() {
+    prove @core() == @hull
+    return Stretch { span: @hull, is_gap: false }
+  }
 
   size = i128(n).abs()
   stretch = match @kind {

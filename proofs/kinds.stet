@@ -1,0 +1,92 @@
+part of kinds
+
+// A value keeps its relation to its operands when their signs change to match.
+proof fn signs_carry(kind: Kind, x: Int, y: Int, n: Int, x_is_negative: Bool, y_is_negative: Bool) {
+  claim relates(kind, x, y, n) == relates(
+    kind,
+    signed(x, x_is_negative),
+    signed(y, y_is_negative),
+    signed(n, x_is_negative != y_is_negative),
+  )
+}
+
+proof fn positives_give_positives(kind: Kind, x: Int, y: Int, n: Int) {
+  require x > 0, y > 0, relates(kind, x, y, n)
+  claim n >= 0
+}
+
+proof fn some_parts_give(
+  kind: Kind,
+  a: [Span],
+  b: [Span],
+  firsts: [Part],
+  seconds: [Part],
+  x: Point,
+  y: Point,
+  n: Int,
+) {
+  require is_split(a, firsts),
+    is_split(b, seconds),
+    holds(a, x),
+    holds(b, y),
+    relates(kind, x, y, n)
+  claim any first in firsts {
+    any second in seconds { parts_give(kind, first, second, n) }
+  }
+
+  // An operand of 0 takes whichever sign suits n.
+  spec x_is_negative = if x == 0 { (n < 0) != (y < 0) } else { x < 0 }
+  spec y_is_negative = if y == 0 { (n < 0) != x_is_negative } else { y < 0 }
+  spec size = signed(n, x_is_negative != y_is_negative)
+  signs_carry(kind, x, y, n, x_is_negative, y_is_negative)
+  if x != 0 and y != 0 {
+    positives_give_positives(kind, signed(x, x_is_negative), signed(y, y_is_negative), size)
+  }
+
+  prove any first in firsts { first.is_negative == x_is_negative and first.has(x) }
+  prove any second in seconds { second.is_negative == y_is_negative and second.has(y) }
+  if firsts.first_where(part => part.is_negative == x_is_negative and part.has(x)) is some(first)
+      and seconds.first_where(part => part.is_negative == y_is_negative and part.has(y))
+        is some(second) {
+    witness(
+      kind,
+      first.magnitudes,
+      second.magnitudes,
+      signed(x, x_is_negative),
+      signed(y, y_is_negative),
+      size,
+    )
+    prove parts_give(kind, first, second, n)
+  }
+}
+
+proof fn sets_give(kind: Kind, a: [Span], b: [Span], first: Part, second: Part, n: Int) {
+  require first.is_within(a), second.is_within(b), parts_give(kind, first, second, n)
+  claim can_give(kind, a, b, n)
+
+  spec size = signed(n, first.is_negative != second.is_negative)
+  prove every x: Point {
+    every y: Point {
+      if first.magnitudes.low <= x <= first.magnitudes.high
+          and second.magnitudes.low <= y <= second.magnitudes.high
+          and relates(kind, x, y, size) {
+        can_give(kind, a, b, n)
+      }
+    }
+  } by {
+    signs_carry(kind, x, y, size, first.is_negative, second.is_negative)
+    pair_gives(
+      kind,
+      a,
+      b,
+      Point(signed(x, first.is_negative)),
+      Point(signed(y, second.is_negative)),
+      n,
+    )
+  }
+}
+
+proof fn pair_gives(kind: Kind, a: [Span], b: [Span], x: Point, y: Point, n: Int) {
+  require holds(a, x), holds(b, y), relates(kind, x, y, n)
+  claim can_give(kind, a, b, n)
+}
