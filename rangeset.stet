@@ -5,9 +5,9 @@ pub module
 must only panic explicitly
 
 import ./gaps
-import ./kinds { Kind }
+import ./kinds { Kind, can_give }
 import ./search { Found }
-import ./spans { Span, everything, far, has_int_ends, holds, is_normal }
+import ./spans { Point, Span, everything, far, has_int_ends, holds, is_normal }
 import ./sums { Operator }
 
 // The integers from low to high, including both. An end that's none has no bound.
@@ -208,16 +208,47 @@ pub fn RangeSet.neg(self, limits: Limits = Limits {}) -> RangeSet {
 
 // Returns every x * y, for x in this set and y in the other.
 pub fn RangeSet.mul(self, other: RangeSet, limits: Limits = Limits {}) -> RangeSet {
+  claim result.spans.size <= limits.max_pieces
+  claim every x: Int {
+    every y: Int {
+      if @has(x) and other.has(y) { holds(result.spans, x * y) }
+    }
+  }
+
+  claim every n: Int {
+    if result.is_exact and result.has(n) { can_give(:product, @spans, other.spans, n) }
+  }
+
   evaluate(:product, self, other, limits)
 }
 
 // Returns every x / y, rounded toward zero, for x in this set and y in the other. A divisor of 0
 // gives no value.
 pub fn RangeSet.div(self, other: RangeSet, limits: Limits = Limits {}) -> RangeSet {
+  claim result.spans.size <= limits.max_pieces
+  claim every x: Int {
+    every y: Int {
+      if @has(x) and other.has(y) and y != 0 { holds(result.spans, x / y) }
+    }
+  }
+
+  claim every n: Int {
+    if result.is_exact and result.has(n) { can_give(:quotient, @spans, other.spans, n) }
+  }
+
   evaluate(:quotient, self, other, limits)
 }
 
 fn evaluate(kind: Kind, a: RangeSet, b: RangeSet, limits: Limits) -> RangeSet {
+  claim result.spans.size <= limits.max_pieces
+  claim every n: Point {
+    if can_give(kind, a.spans, b.spans, n) { holds(result.spans, n) }
+  }
+
+  claim every n: Int {
+    if result.is_exact and result.has(n) { can_give(kind, a.spans, b.spans, n) }
+  }
+
   found =
     search.find_values(kind, a.spans, b.spans, [everything], limits.max_pieces, limits.max_steps)
   finish(found.spans, found.is_exact and a.is_exact and b.is_exact, limits)

@@ -4,22 +4,26 @@
 // that cover them all, and cuts out the gaps that it finds, looking first wherever the widest could
 // be. So it can stop at any time without losing a value.
 
+part proofs/search
+
 import ./gaps { PieceCount, Rank }
-import ./kinds { Kind, Stretch }
-import ./magnitudes
-import ./patches { Patch }
-import ./spans { Span, difference, everything, far, intersect, normalize }
+import ./kinds { Kind, Stretch, can_give, parts_give }
+import ./magnitudes { Part }
+import ./patches { Patch, hull_has_every_value }
+import ./spans {
+  Point, Span, difference, far, has_int_ends, holds, intersect, is_normal, normalize,
+}
 
 pub data Found { spans: List<Span>, is_exact: Bool }
 
 // What's known before any search.
 data Survey {
   // Has every value.
-  hulls: List<Span>,
+  hulls: List<Span> = [],
   // Has only values.
-  inner: List<Span>,
+  inner: List<Span> = [],
   // The patches that may have gaps.
-  patches: List<Patch>,
+  patches: List<Patch> = [],
 }
 
 // A span of Ints that's yet to be searched.
@@ -43,6 +47,19 @@ pub fn find_values(
   max_pieces: PieceCount,
   max_steps: Size,
 ) -> Found {
+  proved require has_int_ends(a) and has_int_ends(b) and is_normal(within)
+  claim every n: Point {
+    if can_give(kind, a, b, n) and holds(within, n) { holds(result.spans, n) }
+  }
+
+  claim every n: Point {
+    if holds(result.spans, n) { holds(within, n) }
+  }
+
+  claim every n: Int {
+    if result.is_exact and holds(result.spans, n) { can_give(kind, a, b, n) }
+  }
+
   Survey { hulls, inner, patches } = survey(kind, a, b)
   outer = intersect(hulls, within)
 
@@ -60,23 +77,55 @@ pub fn find_values(
 }
 
 fn survey(kind: Kind, a: [Span], b: [Span]) -> Survey {
-  var hulls = List<Span>(), cores = List<Span>(), patches = List<Patch>()
+  proved require has_int_ends(a) and has_int_ends(b)
+  claim is_normal(result.hulls)
+  claim every n: Point { result.is_right_about(n, can_give(kind, a, b, n)) }
+
+  firsts = magnitudes.split(a)
   seconds = magnitudes.split(b)
-  for first in magnitudes.split(a) {
-    for second in seconds {
-      patch = Patch.of(kind, first, second) else continue
-      core = patch.core()
-      hulls.push(patch.hull)
-      if core is some(span) { cores.push(span) }
-      if core != patch.hull { patches.push(patch) }
+  var found = Survey {}
+  for at, first in firsts {
+    invariant every n: Point {
+      found.is_right_about(n, any done in firsts[..at] { row_gives(kind, done, seconds, n) })
     }
+
+    found.add_row(kind, first, seconds)
   }
 
-  Survey { hulls: normalize(hulls), inner: normalize(cores), patches }
+  prove every n: Point { found.is_right_about(n, can_give(kind, a, b, n)) } by {
+    kinds.parts_give_the_same(kind, a, b, firsts, seconds, n)
+  }
+
+  Survey { ..found, hulls: normalize(found.hulls), inner: normalize(found.inner) }
+}
+
+fn Survey.add_row(edit self, kind: Kind, first: Part, seconds: [Part]) {
+  claim every n: Point { @extends(old self, n, row_gives(kind, first, seconds, n)) }
+
+  for at, second in seconds {
+    invariant every n: Point {
+      @extends(old self, n, row_gives(kind, first, seconds[..at], n))
+    }
+
+    if Patch.of(kind, first, second) is some(patch) { @add(patch) }
+  }
+}
+
+fn Survey.add(edit self, patch: Patch) {
+  claim every n: Point { @extends(old self, n, patch.has(n)) }
+
+  proof hull_has_every_value(patch)
+  core = patch.core()
+  @hulls.push(patch.hull)
+  if core is some(span) { @inner.push(span) }
+  if core != patch.hull { @patches.push(patch) }
 }
 
 // Probes the open spans, and returns what the probes found.
 fn explore(patches: [Patch], open: [Span], take widest: Widest, max_steps: Size) -> List<Stretch> {
+  proved require is_normal(open)
+  claim every stretch in result { is_true(stretch, patches, open) }
+
   settled = spans.complement(open)
   var stretches = List<Stretch>(), windows = Heap<Window>(), steps_left: Int = max_steps
   all = List.filled_by(patches.size, at => Size(at))
@@ -85,11 +134,18 @@ fn explore(patches: [Patch], open: [Span], take widest: Widest, max_steps: Size)
   }
 
   while steps_left > 0 {
+    invariant every stretch in stretches { is_true(stretch, patches, open) }
+    invariant every window in windows.items() {
+      is_complete(window.low, window.high, patches, window.patches)
+    }
+
+    decreases steps_left
+
     window = windows.pop(is_better) else break
     if not widest.would_keep(window.best) { break }
 
     middle = Int((i128(window.low) + window.high) >> 1)
-    steps_left -= window.patches.size
+    steps_left -= 1 + window.patches.size
     done = if spans.find(open, middle) is some(region) {
       bounds = Span { low: max(region.low, window.low), high: min(region.high, window.high) }
       stretch = probe(patches, window.patches, middle, bounds, edit steps_left) else break
@@ -117,8 +173,18 @@ fn explore(patches: [Patch], open: [Span], take widest: Widest, max_steps: Size)
 // Returns some patch's values around n, or else the gap within bounds that the nearby patches all
 // have there. Returns none if the steps run out first.
 fn probe(patches: [Patch], nearby: [Size], n: Int, bounds: Span, edit steps_left: Int) -> Stretch? {
+  proved require bounds.low <= n <= bounds.high
+    and is_complete(bounds.low, bounds.high, patches, nearby)
+  claim steps_left <= old steps_left
+  claim if result is some(stretch) {
+    stretch.span.low <= n <= stretch.span.high and is_true(stretch, patches, [bounds])
+  }
+
   var gap = bounds
-  for at in nearby {
+  for done, at in nearby {
+    invariant bounds.low <= gap.low <= n <= gap.high <= bounds.high and steps_left <= old steps_left
+    invariant every i in nearby[..done] { patches[i].avoids(gap) }
+
     if steps_left <= 0 { return none }
     stretch = patches[at].probe(n)
     steps_left -= stretch.steps
@@ -126,10 +192,20 @@ fn probe(patches: [Patch], nearby: [Size], n: Int, bounds: Span, edit steps_left
     gap = Span { low: max(gap.low, stretch.span.low), high: min(gap.high, stretch.span.high) }
   }
 
+  prove every patch in patches { patch.avoids(gap) } by { hull_has_every_value(patch) }
   Stretch { span: gap, is_gap: true }
 }
 
 fn conclude(outer: [Span], inner: [Span], stretches: [Stretch]) -> Found {
+  proved require is_normal(outer)
+  claim every n: Point {
+    holds(result.spans, n) == (holds(outer, n) and not is_in(stretches, true, n))
+  }
+
+  claim every n: Point {
+    if result.is_exact and holds(result.spans, n) { holds(inner, n) or is_in(stretches, false, n) }
+  }
+
   holes = stretches.filter(stretch => stretch.is_gap).map(stretch => stretch.span)
   values = stretches.filter(stretch => not stretch.is_gap).map(stretch => stretch.span)
   kept = difference(outer, normalize(holes))
@@ -138,12 +214,23 @@ fn conclude(outer: [Span], inner: [Span], stretches: [Stretch]) -> Found {
 
 // Returns the part of low..=high that the candidates' hulls reach, or none if they don't.
 fn Window.of(low: Int, high: Int, patches: [Patch], candidates: [Size]) -> Window? {
+  proved require is_complete(low, high, patches, candidates)
+  claim if result is some(window) {
+    is_complete(window.low, window.high, patches, window.patches)
+  }
+
   var nearby = List<Size>(), start = high, end = low
 
   // A gap lies in some patch's hull, so it's no wider than the widest that any patch has. Nor is it
   // wider than those of a patch that spans the whole window.
   var widest_in_any: i128 = 0, widest_in_all: i128 = far
-  for at in candidates {
+  for done, at in candidates {
+    invariant low <= start <= high and low <= end <= high and (nearby.is_empty() or start <= end)
+    invariant every i in nearby { i < patches.size }
+    invariant every i in candidates[..done] {
+      if reaches(patches[i], low, high) { nearby.has(i) }
+    }
+
     patch = patches[at]
     if patch.hull.high < low or high < patch.hull.low { continue }
     from = Int(max(patch.hull.low, low))
