@@ -203,6 +203,15 @@ pub fn RangeSet.sub(self, other: RangeSet, limits: Limits = Limits {}) -> RangeS
 
 // Returns every -x, for x in this set.
 pub fn RangeSet.neg(self, limits: Limits = Limits {}) -> RangeSet {
+  claim result.spans.size <= limits.max_pieces
+  claim every x: Int {
+    if @has(x) { holds(result.spans, -x) }
+  }
+
+  claim every n: Int {
+    if result.is_exact and result.has(n) { holds(@spans, -n) }
+  }
+
   RangeSet.between(0, 0).sub(self, limits)
 }
 
@@ -266,6 +275,27 @@ pub fn narrow_add(
   required: RangeSet,
   limits: Limits = Limits {},
 ) -> Narrowed {
+  claim result.is_within(left, right)
+  claim every x: Int {
+    every y: Int {
+      if left.has(x) and right.has(y) and holds(required.spans, x + y) {
+        result.left.has(x) and result.right.has(y)
+      }
+    }
+  }
+
+  claim every x: Int {
+    if result.left.is_exact and result.left.has(x) {
+      sums.can_give(required.spans, :minus, right.spans, x)
+    }
+  }
+
+  claim every y: Int {
+    if result.right.is_exact and result.right.has(y) {
+      sums.can_give(required.spans, :minus, left.spans, y)
+    }
+  }
+
   lefts = narrow_term(left, required, :minus, right)
   rights = narrow_term(right, required, :minus, left)
   narrowed(left, right, required, lefts, rights, limits)
@@ -278,6 +308,27 @@ pub fn narrow_sub(
   required: RangeSet,
   limits: Limits = Limits {},
 ) -> Narrowed {
+  claim result.is_within(left, right)
+  claim every x: Int {
+    every y: Int {
+      if left.has(x) and right.has(y) and holds(required.spans, x - y) {
+        result.left.has(x) and result.right.has(y)
+      }
+    }
+  }
+
+  claim every x: Int {
+    if result.left.is_exact and result.left.has(x) {
+      sums.can_give(required.spans, :plus, right.spans, x)
+    }
+  }
+
+  claim every y: Int {
+    if result.right.is_exact and result.right.has(y) {
+      sums.can_give(left.spans, :minus, required.spans, y)
+    }
+  }
+
   lefts = narrow_term(left, required, :plus, right)
   rights = narrow_term(right, left, :minus, required)
   narrowed(left, right, required, lefts, rights, limits)
@@ -290,6 +341,27 @@ pub fn narrow_mul(
   required: RangeSet,
   limits: Limits = Limits {},
 ) -> Narrowed {
+  claim result.is_within(left, right)
+  claim every x: Int {
+    every y: Int {
+      if left.has(x) and right.has(y) and holds(required.spans, x * y) {
+        result.left.has(x) and result.right.has(y)
+      }
+    }
+  }
+
+  claim every x: Int {
+    if result.left.is_exact and result.left.has(x) {
+      can_give(:factor, required.spans, right.spans, x)
+    }
+  }
+
+  claim every y: Int {
+    if result.right.is_exact and result.right.has(y) {
+      can_give(:factor, required.spans, left.spans, y)
+    }
+  }
+
   lefts = narrow_by_search(left, :factor, required, right, limits)
   rights = narrow_by_search(right, :factor, required, left, limits)
   narrowed(left, right, required, lefts, rights, limits)
@@ -303,6 +375,27 @@ pub fn narrow_div(
   required: RangeSet,
   limits: Limits = Limits {},
 ) -> Narrowed {
+  claim result.is_within(left, right)
+  claim every x: Int {
+    every y: Int {
+      if left.has(x) and right.has(y) and y != 0 and holds(required.spans, x / y) {
+        result.left.has(x) and result.right.has(y)
+      }
+    }
+  }
+
+  claim every x: Int {
+    if result.left.is_exact and result.left.has(x) {
+      can_give(:dividend, required.spans, right.spans, x)
+    }
+  }
+
+  claim every y: Int {
+    if result.right.is_exact and result.right.has(y) {
+      can_give(:divisor, left.spans, required.spans, y)
+    }
+  }
+
   lefts = narrow_by_search(left, :dividend, required, right, limits)
   rights = narrow_by_search(right, :divisor, left, required, limits)
   narrowed(left, right, required, lefts, rights, limits)
@@ -335,6 +428,24 @@ fn narrowed(
   rights: Found,
   limits: Limits,
 ) -> Narrowed {
+  proved require is_inside(lefts.spans, left.spans) and is_inside(rights.spans, right.spans)
+  claim result.is_within(left, right)
+  claim every x: Int {
+    every y: Int {
+      if holds(lefts.spans, x) and holds(rights.spans, y) {
+        result.left.has(x) and result.right.has(y)
+      }
+    }
+  }
+
+  claim every x: Int {
+    if result.left.is_exact and result.left.has(x) { lefts.is_exact and holds(lefts.spans, x) }
+  }
+
+  claim every y: Int {
+    if result.right.is_exact and result.right.has(y) { rights.is_exact and holds(rights.spans, y) }
+  }
+
   // One search may show that there's no solution when the other ran out of steps.
   if lefts.spans.is_empty() or rights.spans.is_empty() {
     return Narrowed { left: RangeSet.empty(), right: RangeSet.empty() }
@@ -355,6 +466,12 @@ fn finish(
   within: [Span] = [everything],
 ) -> RangeSet {
   proved require is_normal(within)
+  claim if is_inside(found, within) and has_int_ends(within) {
+    every n: Int {
+      if result.has(n) { holds(within, n) }
+    }
+  }
+
   claim if within == [everything] { result.spans.size <= limits.max_pieces }
   claim every n: i128 {
     if holds(found, n) { holds(result.spans, n) }
@@ -362,7 +479,17 @@ fn finish(
 
   claim if result.is_exact { result.spans == found and (is_exact or found.is_empty()) }
 
-  kept = gaps.close_narrowest(spans.widen_to_ints(found), limits.max_pieces, within)
+  widened = spans.widen_to_ints(found)
+  prove every n: Int {
+    if is_inside(found, within) and has_int_ends(within) and holds(widened, n) { holds(within, n) }
+  } by {
+    prove every span in found { holds(found, span.low) and holds(found, span.high) }
+    prove every span in found {
+      if is_inside(found, within) { holds(within, span.low) and holds(within, span.high) }
+    }
+  }
+
+  kept = gaps.close_narrowest(widened, limits.max_pieces, within)
 
   // No value is ever lost, so an empty result is exact whatever it came from.
   RangeSet { is_exact: (is_exact or found.is_empty()) and kept == found, spans: kept }
@@ -379,4 +506,17 @@ fn to_range(span: Span) -> Range { Range(Int.of(span.low), Int.of(span.high)) }
 
 pub spec fn Range.covers(self, n: Int) -> Bool {
   (if @low is some(low) { low <= n }) and (if @high is some(high) { n <= high })
+}
+
+pub spec fn Narrowed.is_within(self, left: RangeSet, right: RangeSet) -> Bool {
+  every n: Int {
+    (if holds(@left.spans, n) { holds(left.spans, n) })
+      and (if holds(@right.spans, n) { holds(right.spans, n) })
+  }
+}
+
+spec fn is_inside(inner: [Span], outer: [Span]) -> Bool {
+  every n: Point {
+    if holds(inner, n) { holds(outer, n) }
+  }
 }

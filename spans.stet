@@ -155,6 +155,15 @@ pub fn widen_to_ints(spans: [Span]) -> List<Span> {
     if holds(spans, n) { holds(result, n) }
   }
 
+  // The only Ints that it adds are the highest and lowest, for spans that lie beyond them.
+  claim every n: Int {
+    if holds(result, n) {
+      holds(spans, n)
+        or n == Int.max_value() and (any span in spans { span.low > n })
+        or n == Int.min_value() and (any span in spans { span.high < n })
+    }
+  }
+
   normalize(spans.map(span => span.widened()))
 }
 

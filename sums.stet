@@ -18,14 +18,20 @@ pub spec fn can_give(a: [Span], operator: Operator, b: [Span], n: Int) -> Bool {
   }
 }
 
+pub spec fn has_every_sum(sums: [Span], a: [Span], operator: Operator, b: [Span]) -> Bool {
+  every x: Point {
+    every y: Point {
+      if holds(a, x) and holds(b, y) and -far <= apply(operator, x, y) <= far {
+        holds(sums, apply(operator, x, y))
+      }
+    }
+  }
+}
+
 pub fn combine(a: [Span], operator: Operator, b: [Span]) -> List<Span> {
   proved require has_int_ends(a) and has_int_ends(b)
   claim is_normal(result)
-  claim every x: Int {
-    every y: Int {
-      if holds(a, x) and holds(b, y) { holds(result, apply(operator, x, y)) }
-    }
-  }
+  claim has_every_sum(result, a, operator, b)
 
   claim every n: Int {
     if holds(result, n) { can_give(a, operator, b, n) }
@@ -33,11 +39,7 @@ pub fn combine(a: [Span], operator: Operator, b: [Span]) -> List<Span> {
 
   var sums = List<Span>(), joined_size: Size = 0
   for at, left in a {
-    invariant every x: Int {
-      every y: Int {
-        if holds(a[..at], x) and holds(b, y) { holds(sums, apply(operator, x, y)) }
-      }
-    }
+    invariant has_every_sum(sums, a[..at], operator, b)
 
     invariant every n: Int {
       if holds(sums, n) { can_give(a, operator, b, n) }
@@ -57,11 +59,7 @@ pub fn combine(a: [Span], operator: Operator, b: [Span]) -> List<Span> {
 
 fn combine_with_each(left: Span, operator: Operator, b: [Span]) -> List<Span> {
   proved require has_int_ends([left]) and has_int_ends(b)
-  claim every x: Int {
-    every y: Int {
-      if holds([left], x) and holds(b, y) { holds(result, apply(operator, x, y)) }
-    }
-  }
+  claim has_every_sum(result, [left], operator, b)
 
   claim every n: Int {
     if holds(result, n) { can_give([left], operator, b, n) }
