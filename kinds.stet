@@ -48,7 +48,7 @@ pub spec fn is_vacant(kind: Kind, a: Magnitudes, b: Magnitudes, span: Span) -> B
 }
 
 // A span that's all values or all gap, and how many steps it took to find that out.
-pub data Stretch { span: Span, is_gap: Bool, steps: Size = 1 }
+pub data Stretch { span: Span, is_gap: Bool, steps: u64 = 1 }
 
 // The stretch has n in it, and is what it says it is.
 pub spec fn is_stretch_at(

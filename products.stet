@@ -52,7 +52,6 @@ fn scan_rows(rows: Magnitudes, columns: Magnitudes, n: Magnitude) -> Stretch {
   // Of the rows that lie wholly on one side of n, only the nearest matters.
   var below: i128 = if first > rows.low { (first - 1) * columns.high } else { 0 }
   var above: i128 = if last < rows.high { (last + 1) * columns.low } else { far }
-  var steps: Size = 1
   for row in u64(first)..u64(last) + 1 {
     invariant below < n < above
     invariant first <= rows.low or (first - 1) * columns.high <= below
@@ -62,17 +61,16 @@ fn scan_rows(rows: Magnitudes, columns: Magnitudes, n: Magnitude) -> Stretch {
     remainder = u64(n) % row
     if remainder == 0 {
       proof witness(:product, rows, columns, row, n / row, n)
-      return Stretch { span: Span { low: n, high: n }, is_gap: false, steps }
+      return Stretch { span: Span { low: n, high: n }, is_gap: false, steps: row - u64(first) + 1 }
     }
 
     below = max(below, n - remainder)
     above = min(above, n - remainder + row)
-    steps += 1
   }
 
   gap = Span { low: below + 1, high: above - 1 }
   proof gap_is_vacant(rows, columns, n, first, last, gap)
-  Stretch { span: gap, is_gap: true, steps }
+  Stretch { span: gap, is_gap: true, steps: u64(last + 2 - first) }
 }
 
 // Returns the middle of the table, in which a probe might have to scan more than about max_rows

@@ -2,7 +2,7 @@
 
 pub module
 
-must only panic explicitly
+must not panic
 
 import ./gaps
 import ./kinds { Kind, can_give }
@@ -54,6 +54,7 @@ pub RangeSet is Shown {
 // Returns the set of the integers that are in any of the ranges. They may overlap and be in any
 // order, and one whose low is above its high is empty.
 pub fn RangeSet.of(ranges: [Range]) -> RangeSet {
+  claim terminates
   claim every n: Int {
     result.has(n) == any range in ranges { range.covers(n) }
   }
@@ -89,6 +90,7 @@ pub fn RangeSet.bounds(self) -> Range? {
 
 // Closes the narrowest gaps until no more than max_pieces are left.
 pub fn RangeSet.capped(self, max_pieces: PieceCount) -> RangeSet {
+  claim terminates
   claim result.spans.size == min(@spans.size, max_pieces)
   claim every n: Int {
     if @has(n) { result.has(n) }
@@ -108,6 +110,7 @@ pub fn RangeSet.capped(self, max_pieces: PieceCount) -> RangeSet {
 pub fn RangeSet.as_exact(self) -> RangeSet { RangeSet { ..self, is_exact: true } }
 
 pub fn RangeSet.union(self, other: RangeSet, limits: Limits = Limits {}) -> RangeSet {
+  claim terminates
   claim result.spans.size <= limits.max_pieces
   claim every n: Int {
     if @has(n) or other.has(n) { result.has(n) }
@@ -121,6 +124,7 @@ pub fn RangeSet.union(self, other: RangeSet, limits: Limits = Limits {}) -> Rang
 }
 
 pub fn RangeSet.intersection(self, other: RangeSet, limits: Limits = Limits {}) -> RangeSet {
+  claim terminates
   claim result.spans.size <= limits.max_pieces
   claim every n: Int {
     if @has(n) and other.has(n) { result.has(n) }
@@ -136,6 +140,7 @@ pub fn RangeSet.intersection(self, other: RangeSet, limits: Limits = Limits {}) 
 // Removes the other set's values. If that set is approximate, nothing is removed, since any of its
 // values may be one that was only filled in. To remove them anyway, pass `other.as_exact()`.
 pub fn RangeSet.difference(self, other: RangeSet, limits: Limits = Limits {}) -> RangeSet {
+  claim terminates
   claim result.spans.size <= limits.max_pieces
   claim every n: Int {
     if @has(n) and not (other.is_exact and other.has(n)) { result.has(n) }
@@ -152,6 +157,7 @@ pub fn RangeSet.difference(self, other: RangeSet, limits: Limits = Limits {}) ->
 // Returns the integers that aren't in the set. As with `difference`, an approximate set rules none
 // of them out.
 pub fn RangeSet.complement(self, limits: Limits = Limits {}) -> RangeSet {
+  claim terminates
   claim result.spans.size <= limits.max_pieces
   claim every n: Int {
     if not (@is_exact and @has(n)) { result.has(n) }
@@ -171,6 +177,7 @@ pub fn RangeSet.is_subset_of(self, other: RangeSet) -> Bool {
 
 // Returns every x + y, for x in this set and y in the other.
 pub fn RangeSet.add(self, other: RangeSet, limits: Limits = Limits {}) -> RangeSet {
+  claim terminates
   claim result.spans.size <= limits.max_pieces
   claim every x: Int {
     every y: Int {
@@ -187,6 +194,7 @@ pub fn RangeSet.add(self, other: RangeSet, limits: Limits = Limits {}) -> RangeS
 
 // Returns every x - y, for x in this set and y in the other.
 pub fn RangeSet.sub(self, other: RangeSet, limits: Limits = Limits {}) -> RangeSet {
+  claim terminates
   claim result.spans.size <= limits.max_pieces
   claim every x: Int {
     every y: Int {
@@ -203,6 +211,7 @@ pub fn RangeSet.sub(self, other: RangeSet, limits: Limits = Limits {}) -> RangeS
 
 // Returns every -x, for x in this set.
 pub fn RangeSet.neg(self, limits: Limits = Limits {}) -> RangeSet {
+  claim terminates
   claim result.spans.size <= limits.max_pieces
   claim every x: Int {
     if @has(x) { holds(result.spans, -x) }
@@ -217,6 +226,7 @@ pub fn RangeSet.neg(self, limits: Limits = Limits {}) -> RangeSet {
 
 // Returns every x * y, for x in this set and y in the other.
 pub fn RangeSet.mul(self, other: RangeSet, limits: Limits = Limits {}) -> RangeSet {
+  claim terminates
   claim result.spans.size <= limits.max_pieces
   claim every x: Int {
     every y: Int {
@@ -234,6 +244,7 @@ pub fn RangeSet.mul(self, other: RangeSet, limits: Limits = Limits {}) -> RangeS
 // Returns every x / y, rounded toward zero, for x in this set and y in the other. A divisor of 0
 // gives no value.
 pub fn RangeSet.div(self, other: RangeSet, limits: Limits = Limits {}) -> RangeSet {
+  claim terminates
   claim result.spans.size <= limits.max_pieces
   claim every x: Int {
     every y: Int {
@@ -275,6 +286,7 @@ pub fn narrow_add(
   required: RangeSet,
   limits: Limits = Limits {},
 ) -> Narrowed {
+  claim terminates
   claim result.is_within(left, right)
   claim every x: Int {
     every y: Int {
@@ -308,6 +320,7 @@ pub fn narrow_sub(
   required: RangeSet,
   limits: Limits = Limits {},
 ) -> Narrowed {
+  claim terminates
   claim result.is_within(left, right)
   claim every x: Int {
     every y: Int {
@@ -341,6 +354,7 @@ pub fn narrow_mul(
   required: RangeSet,
   limits: Limits = Limits {},
 ) -> Narrowed {
+  claim terminates
   claim result.is_within(left, right)
   claim every x: Int {
     every y: Int {
@@ -375,6 +389,7 @@ pub fn narrow_div(
   required: RangeSet,
   limits: Limits = Limits {},
 ) -> Narrowed {
+  claim terminates
   claim result.is_within(left, right)
   claim every x: Int {
     every y: Int {

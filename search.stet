@@ -127,7 +127,7 @@ fn explore(patches: [Patch], open: [Span], take widest: Widest, max_steps: Size)
   claim every stretch in result { is_true(stretch, patches, open) }
 
   settled = spans.complement(open)
-  var stretches = List<Stretch>(), windows = Heap<Window>(), steps_left: Int = max_steps
+  var stretches = List<Stretch>(), windows = Heap<Window>(), steps_left: i128 = max_steps
   all = List.filled_by(patches.size, at => Size(at))
   if Window.of(Int.min_value(), Int.max_value(), patches, all) is some(window) {
     windows.push(window, is_better)
@@ -172,7 +172,13 @@ fn explore(patches: [Patch], open: [Span], take widest: Widest, max_steps: Size)
 
 // Returns some patch's values around n, or else the gap within bounds that the nearby patches all
 // have there. Returns none if the steps run out first.
-fn probe(patches: [Patch], nearby: [Size], n: Int, bounds: Span, edit steps_left: Int) -> Stretch? {
+fn probe(
+  patches: [Patch],
+  nearby: [Size],
+  n: Int,
+  bounds: Span,
+  edit steps_left: i128,
+) -> Stretch? {
   proved require bounds.low <= n <= bounds.high
     and is_complete(bounds.low, bounds.high, patches, nearby)
   claim steps_left <= old steps_left
