@@ -132,6 +132,17 @@ pub fn Patch.costly_span(self, max_steps: u32) -> Span? {
   with_sign(try products.crowded_middle(@first, @second, max_steps), @is_negative)
 }
 
+// Returns about how many steps the cheapest probe takes, within a part of the hull.
+pub fn Patch.least_cost(self, low: Int, high: Int) -> i128 {
+  proved require @hull.low <= low <= high <= @hull.high
+
+  if @kind is not :product or @has_zero() { return 1 }
+  min(
+    products.probe_cost(@first, @second, i128(low).abs()),
+    products.probe_cost(@first, @second, i128(high).abs()),
+  )
+}
+
 // No gap of this patch is wider than this, within a part of its hull.
 pub fn Patch.widest_gap(self, low: Int, high: Int) -> i128 {
   proved require @hull.low <= low <= high <= @hull.high

@@ -34,6 +34,13 @@ pub fn probe(a: Magnitudes, b: Magnitudes, n: Magnitude) -> Stretch {
   if count_rows(a, b, n) <= count_rows(b, a, n) { scan_rows(a, b, n) } else { scan_rows(b, a, n) }
 }
 
+// Returns about how many steps a probe at n takes.
+pub fn probe_cost(a: Magnitudes, b: Magnitudes, n: Magnitude) -> i128 {
+  proved require a.low >= 1 and b.low >= 1 and n >= 1
+
+  min(count_rows(a, b, n), count_rows(b, a, n)) + 1
+}
+
 // Counts the rows that start at or below n, and end at or above it.
 fn count_rows(rows: Magnitudes, columns: Magnitudes, n: Magnitude) -> i128 {
   proved require columns.low >= 1 and n >= 1

@@ -15,7 +15,7 @@ pub data Range { low: Int?, high: Int? }
 
 pub fn Range.new(low: Int?, high: Int?) -> Range { Range { low, high } }
 
-Range is Shown {
+pub Range is Shown {
   fn text(self) -> Text {
     match (@low, @high) {
       (some(low), some(high)) => if low == high { "{low}" } else { "{low}..={high}" }
@@ -31,8 +31,9 @@ pub type PieceCount = gaps.PieceCount
 pub data Limits {
   // The most ranges that a result may have.
   max_pieces: PieceCount = 64,
-  // Roughly how much work to spend looking for the gaps in a product or a quotient. A step is
-  // about one division. Gaps that aren't found in time stay filled, and the result is approximate.
+  // Roughly how much work to spend looking for gaps when multiplying, dividing or narrowing either.
+  // Gaps that aren't found in time stay filled, and the result is approximate. `mul` and `div`
+  // never miss one if their operands make no more pairs of values than this.
   max_steps: Size = 1_000_000,
 }
 
@@ -55,6 +56,7 @@ pub RangeSet is Shown {
 // order, and one whose low is above its high is empty.
 pub fn RangeSet.of(ranges: [Range]) -> RangeSet {
   claim terminates
+  claim result.is_exact
   claim every n: Int {
     result.has(n) == any range in ranges { range.covers(n) }
   }
@@ -81,7 +83,22 @@ pub fn RangeSet.has(self, n: Int) -> Bool {
 pub fn RangeSet.is_empty(self) -> Bool { @spans.is_empty() }
 
 // Returns the set's pieces, which are in order and never touch.
-pub fn RangeSet.ranges(self) -> List<Range> { @spans.map(span => to_range(span)) }
+pub fn RangeSet.ranges(self) -> List<Range> {
+  claim result.size == @spans.size
+  claim every range in result {
+    if range.low is some(low) and range.high is some(high) { low <= high }
+  }
+
+  claim every at in 1..result.size {
+    result[at - 1].high is some(end) and result[at].low is some(start) and end + 1 < start
+  }
+
+  claim every n: Int {
+    @has(n) == any range in result { range.covers(n) }
+  }
+
+  @spans.map(span => to_range(span))
+}
 
 // Returns the smallest range that covers the set, or none if the set is empty.
 pub fn RangeSet.bounds(self) -> Range? {
@@ -269,8 +286,16 @@ fn evaluate(kind: Kind, a: RangeSet, b: RangeSet, limits: Limits) -> RangeSet {
     if result.is_exact and result.has(n) { can_give(kind, a.spans, b.spans, n) }
   }
 
-  found =
-    search.find_values(kind, a.spans, b.spans, [everything], limits.max_pieces, limits.max_steps)
+  Limits { max_pieces, max_steps } = limits
+  var found = search.find_values(kind, a.spans, b.spans, [everything], max_pieces, max_steps)
+
+  // The search is nearly always quicker, but trying every pair is sure to find every gap.
+  if found.ran_out_of_steps
+      and spans.one_by_one(a.spans, max_steps) is some(xs)
+      and spans.one_by_one(b.spans, max_steps / max(xs.size, 1)) is some(ys) {
+    found = search.find_values(kind, xs, ys, [everything], max_pieces, max_steps)
+  }
+
   finish(found.spans, found.is_exact and a.is_exact and b.is_exact, limits)
 }
 

@@ -329,3 +329,10 @@ test "a dividend with more gaps than can be searched keeps its widest" {
   expect "{narrow_div(RangeSet.all(), RangeSet.at_least(1), million, limits).left}"
     == "1000000, 2000000..=2000001, 3000000.. (approximate)"
 }
+
+test "a step for each pair of values is always enough" (a: Sample, b: Sample, cap: Cap) {
+  (xs, ys) = (values_of(a), values_of(b))
+  limits = Limits { max_pieces: cap, max_steps: xs.size * ys.size }
+  expect_result(set_of(a).mul(set_of(b), limits), model.results(xs, ys, (x, y) => x * y), cap)
+  expect_result(set_of(a).div(set_of(b), limits), model.results(xs, ys, model.divide), cap)
+}

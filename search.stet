@@ -14,7 +14,7 @@ import ./spans {
   Point, Span, difference, far, has_int_ends, holds, intersect, is_normal, normalize,
 }
 
-pub data Found { spans: List<Span>, is_exact: Bool }
+pub data Found { spans: List<Span>, is_exact: Bool, ran_out_of_steps: Bool = false }
 
 // What's known before any search.
 data Survey {
@@ -32,6 +32,9 @@ data Window {
   high: Int,
   // No gap in the window ranks higher than this.
   best: Rank,
+  // How wide a gap might be, for each step that a probe takes. Probes are cheap where few values
+  // come near each other, which is also where the wide gaps turn out to be.
+  promise: F64,
   // The index of each patch whose hull reaches into the window.
   patches: List<Size>,
 }
@@ -72,8 +75,9 @@ pub fn find_values(
   ints = spans.widen_to_ints(outer)
   for at in 1..ints.size { widest.offer(gaps.rank_after(ints, at - 1)) }
 
-  stretches = explore(patches, open, widest, max_steps)
-  conclude(outer, inner, stretches)
+  var steps_left: i128 = max_steps
+  stretches = explore(patches, open, widest, edit steps_left)
+  Found { ..conclude(outer, inner, stretches), ran_out_of_steps: steps_left <= 0 }
 }
 
 fn survey(kind: Kind, a: [Span], b: [Span]) -> Survey {
@@ -122,12 +126,17 @@ fn Survey.add(edit self, patch: Patch) {
 }
 
 // Probes the open spans, and returns what the probes found.
-fn explore(patches: [Patch], open: [Span], take widest: Widest, max_steps: Size) -> List<Stretch> {
+fn explore(
+  patches: [Patch],
+  open: [Span],
+  take widest: Widest,
+  edit steps_left: i128,
+) -> List<Stretch> {
   proved require is_normal(open)
   claim every stretch in result { is_true(stretch, patches, open) }
 
   settled = spans.complement(open)
-  var stretches = List<Stretch>(), windows = Heap<Window>(), steps_left: i128 = max_steps
+  var stretches = List<Stretch>(), windows = Heap<Window>()
   all = List.filled_by(patches.size, at => Size(at))
   if Window.of(Int.min_value(), Int.max_value(), patches, all) is some(window) {
     windows.push(window, is_better)
@@ -142,10 +151,11 @@ fn explore(patches: [Patch], open: [Span], take widest: Widest, max_steps: Size)
     decreases steps_left
 
     window = windows.pop(is_better) else break
-    if not widest.would_keep(window.best) { break }
+    steps_left -= 1
+    if not widest.would_keep(window.best) { continue }
 
     middle = Int((i128(window.low) + window.high) >> 1)
-    steps_left -= 1 + window.patches.size
+    steps_left -= window.patches.size
     done = if spans.find(open, middle) is some(region) {
       bounds = Span { low: max(region.low, window.low), high: min(region.high, window.high) }
       stretch = probe(patches, window.patches, middle, bounds, edit steps_left) else break
@@ -225,7 +235,7 @@ fn Window.of(low: Int, high: Int, patches: [Patch], candidates: [Size]) -> Windo
     is_complete(window.low, window.high, patches, window.patches)
   }
 
-  var nearby = List<Size>(), start = high, end = low
+  var nearby = List<Size>(), start = high, end = low, cost = 0.0
 
   // A gap lies in some patch's hull, so it's no wider than the widest that any patch has. Nor is it
   // wider than those of a patch that spans the whole window.
@@ -244,6 +254,7 @@ fn Window.of(low: Int, high: Int, patches: [Patch], candidates: [Size]) -> Windo
     width = patch.widest_gap(from, to)
     widest_in_any = max(widest_in_any, width)
     if from == low and to == high { widest_in_all = min(widest_in_all, width) }
+    cost += F64(patch.least_cost(from, to))
     start = min(start, from)
     end = max(end, to)
     nearby.push(at)
@@ -251,10 +262,12 @@ fn Window.of(low: Int, high: Int, patches: [Patch], candidates: [Size]) -> Windo
 
   if nearby.is_empty() { return none }
   best = Rank { ..gaps.rank(start, end), width: min(widest_in_any, widest_in_all), low: end }
-  Window { low: start, high: end, best, patches: nearby }
+  Window { low: start, high: end, best, promise: F64(best.width) / cost, patches: nearby }
 }
 
-fn is_better(a: Window, b: Window) -> Bool { a.best > b.best }
+fn is_better(a: Window, b: Window) -> Bool {
+  a.promise > b.promise or a.promise == b.promise and a.best > b.best
+}
 
 // The highest ranks among the gaps that are known so far.
 data Widest { capacity: PieceCount, ranks: Heap<Rank> = Heap() }

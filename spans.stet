@@ -173,3 +173,36 @@ fn Span.widened(self) -> Span {
     high: if @high > Int.max_value() { far } else { max(@high, Int.min_value()) },
   }
 }
+
+// Returns a span for each value, or none if there are more than max_count.
+pub fn one_by_one(spans: [Span], max_count: Size) -> List<Span>? {
+  claim if result is some(singles) {
+    has_int_ends(singles) and every n: i128 { holds(singles, n) == holds(spans, n) }
+  }
+
+  var singles = List<Span>()
+  for at, span in spans {
+    invariant has_int_ends(singles) and every n: i128 { holds(singles, n) == holds(spans[..at], n) }
+
+    low = try Int.of(span.low)
+    count = try Size.of(i128(try Int.of(span.high)) - low + 1)
+    if count > max_count - singles.size { return none }
+    singles.append(singles_from(low, count))
+  }
+
+  singles
+}
+
+fn singles_from(low: Int, count: Size) -> List<Span> {
+  proved require low + count - 1 <= Int.max_value()
+  claim has_int_ends(result) and every n: i128 { holds(result, n) == (low <= n < low + count) }
+
+  var singles = List<Span>()
+  for i in 0..count {
+    invariant has_int_ends(singles) and every n: i128 { holds(singles, n) == (low <= n < low + i) }
+
+    singles.push(Span { low: low + i, high: low + i })
+  }
+
+  singles
+}
