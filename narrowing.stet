@@ -1,0 +1,209 @@
+// Works backward, from a required result to the operands that can give it.
+
+part of rangeset
+
+// What's left of two operands, once the values that can't give a required result are taken out.
+// Neither has a value that its operand didn't, so the gaps that an operand had never close. If
+// those alone are too many for max_pieces, it has more pieces than that, but no more than before.
+pub data Narrowed { left: RangeSet, right: RangeSet }
+
+// Keeps the values of x in left and y in right for which x + y can be in required.
+pub fn narrow_add(
+  left: RangeSet,
+  right: RangeSet,
+  required: RangeSet,
+  limits: Limits = Limits {},
+) -> Narrowed {
+  claim terminates
+  claim result.is_within(left, right)
+  claim every x: Int {
+    every y: Int {
+      if left.has(x) and right.has(y) and holds(required.spans, x + y) {
+        result.left.has(x) and result.right.has(y)
+      }
+    }
+  }
+
+  claim every x: Int {
+    if result.left.is_exact and result.left.has(x) {
+      sums.can_give(required.spans, :minus, right.spans, x)
+    }
+  }
+
+  claim every y: Int {
+    if result.right.is_exact and result.right.has(y) {
+      sums.can_give(required.spans, :minus, left.spans, y)
+    }
+  }
+
+  lefts = narrow_term(left, required, :minus, right)
+  rights = narrow_term(right, required, :minus, left)
+  narrowed(left, right, required, lefts, rights, limits)
+}
+
+// Keeps the values of x in left and y in right for which x - y can be in required.
+pub fn narrow_sub(
+  left: RangeSet,
+  right: RangeSet,
+  required: RangeSet,
+  limits: Limits = Limits {},
+) -> Narrowed {
+  claim terminates
+  claim result.is_within(left, right)
+  claim every x: Int {
+    every y: Int {
+      if left.has(x) and right.has(y) and holds(required.spans, x - y) {
+        result.left.has(x) and result.right.has(y)
+      }
+    }
+  }
+
+  claim every x: Int {
+    if result.left.is_exact and result.left.has(x) {
+      sums.can_give(required.spans, :plus, right.spans, x)
+    }
+  }
+
+  claim every y: Int {
+    if result.right.is_exact and result.right.has(y) {
+      sums.can_give(left.spans, :minus, required.spans, y)
+    }
+  }
+
+  lefts = narrow_term(left, required, :plus, right)
+  rights = narrow_term(right, left, :minus, required)
+  narrowed(left, right, required, lefts, rights, limits)
+}
+
+// Keeps the values of x in left and y in right for which x * y can be in required.
+pub fn narrow_mul(
+  left: RangeSet,
+  right: RangeSet,
+  required: RangeSet,
+  limits: Limits = Limits {},
+) -> Narrowed {
+  claim terminates
+  claim result.is_within(left, right)
+  claim every x: Int {
+    every y: Int {
+      if left.has(x) and right.has(y) and holds(required.spans, x * y) {
+        result.left.has(x) and result.right.has(y)
+      }
+    }
+  }
+
+  claim every x: Int {
+    if result.left.is_exact and result.left.has(x) {
+      can_give(:factor, required.spans, right.spans, x)
+    }
+  }
+
+  claim every y: Int {
+    if result.right.is_exact and result.right.has(y) {
+      can_give(:factor, required.spans, left.spans, y)
+    }
+  }
+
+  lefts = narrow_by_search(left, :factor, required, right, limits)
+  rights = narrow_by_search(right, :factor, required, left, limits)
+  narrowed(left, right, required, lefts, rights, limits)
+}
+
+// Keeps the values of x in left and y in right for which x / y, rounded toward zero, can be in
+// required. That rules out a divisor of 0.
+pub fn narrow_div(
+  left: RangeSet,
+  right: RangeSet,
+  required: RangeSet,
+  limits: Limits = Limits {},
+) -> Narrowed {
+  claim terminates
+  claim result.is_within(left, right)
+  claim every x: Int {
+    every y: Int {
+      if left.has(x) and right.has(y) and y != 0 and holds(required.spans, x / y) {
+        result.left.has(x) and result.right.has(y)
+      }
+    }
+  }
+
+  claim every x: Int {
+    if result.left.is_exact and result.left.has(x) {
+      can_give(:dividend, required.spans, right.spans, x)
+    }
+  }
+
+  claim every y: Int {
+    if result.right.is_exact and result.right.has(y) {
+      can_give(:divisor, left.spans, required.spans, y)
+    }
+  }
+
+  lefts = narrow_by_search(left, :dividend, required, right, limits)
+  rights = narrow_by_search(right, :divisor, left, required, limits)
+  narrowed(left, right, required, lefts, rights, limits)
+}
+
+// Returns the operand's values that a and b can give.
+fn narrow_term(operand: RangeSet, a: RangeSet, operator: Operator, b: RangeSet) -> Found {
+  Found {
+    spans: spans.intersect(operand.spans, sums.combine(a.spans, operator, b.spans)),
+    is_exact: true,
+  }
+}
+
+fn narrow_by_search(
+  operand: RangeSet,
+  kind: Kind,
+  a: RangeSet,
+  b: RangeSet,
+  limits: Limits,
+) -> Found {
+  // The search mustn't stop at max_pieces, since gaps that look narrow may join up, or trim an end.
+  search.find_values(kind, a.spans, b.spans, operand.spans, Int.max_value(), limits.max_steps)
+}
+
+fn narrowed(
+  left: RangeSet,
+  right: RangeSet,
+  required: RangeSet,
+  lefts: Found,
+  rights: Found,
+  limits: Limits,
+) -> Narrowed {
+  proved require is_inside(lefts.spans, left.spans) and is_inside(rights.spans, right.spans)
+  claim result.is_within(left, right)
+  claim every x: Int {
+    every y: Int {
+      if holds(lefts.spans, x) and holds(rights.spans, y) {
+        result.left.has(x) and result.right.has(y)
+      }
+    }
+  }
+
+  claim every x: Int {
+    if result.left.is_exact and result.left.has(x) { lefts.is_exact and holds(lefts.spans, x) }
+  }
+
+  claim every y: Int {
+    if result.right.is_exact and result.right.has(y) { rights.is_exact and holds(rights.spans, y) }
+  }
+
+  // One search may show that there's no solution when the other ran out of steps.
+  if lefts.spans.is_empty() or rights.spans.is_empty() {
+    return Narrowed { left: RangeSet.empty(), right: RangeSet.empty() }
+  }
+
+  is_exact = left.is_exact and right.is_exact and required.is_exact
+  Narrowed {
+    left: finish(lefts.spans, is_exact and lefts.is_exact, limits, left.spans),
+    right: finish(rights.spans, is_exact and rights.is_exact, limits, right.spans),
+  }
+}
+
+pub spec fn Narrowed.is_within(self, left: RangeSet, right: RangeSet) -> Bool {
+  every n: Int {
+    (if holds(@left.spans, n) { holds(left.spans, n) })
+      and (if holds(@right.spans, n) { holds(right.spans, n) })
+  }
+}
