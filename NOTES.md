@@ -19,3 +19,13 @@
    more gaps close than have to.
 5. Narrowing keeps every value that's part of a solution, and never adds one to an operand.
 6. No set, however large or unbounded, makes an operation overflow, panic or run forever.
+
+Rule 4 gives way in the two cases under the open questions: narrowing keeps an operand's own gaps,
+and a gap that the search didn't reach stays filled.
+
+## Other rules
+- A range whose low is above its high is empty, and isn't an error.
+- Of two gaps that are equally narrow and equally far from zero, the negative one closes first.
+- If narrowing leaves one operand empty, both come back empty.
+- Two sets are `==` if they have the same values and the same `is_exact`. `has` and `is_subset_of`
+  look only at the values, including any that were filled in.
