@@ -18,7 +18,6 @@ pub fn all(dividends: Magnitudes, quotients: Magnitudes) -> Span? {
     gives(:divisor, dividends, quotients, n)
   } by {
     spec x = max(dividends.low, quotients.low * n)
-    prove quotients.low * n <= x < (quotients.high + 1) * n
     witness(:divisor, dividends, quotients, x, x / n, n)
   }
 

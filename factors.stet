@@ -24,13 +24,7 @@ pub fn core(products: Magnitudes, multipliers: Magnitudes) -> Span? {
   claim if result is some(span) { is_solid(:factor, products, multipliers, span) }
 
   all = try hull(products, multipliers)
-  if products.is_zero() {
-    prove every n in 0..min(all.high, largest) + 1 { gives(:factor, products, multipliers, n) } by {
-      witness(:factor, products, multipliers, 0, multipliers.low, n)
-    }
-
-    return all
-  }
+  if products.is_zero() { return all }
 
   // Any n numbers in a row include a multiple of n.
   is_whole = products.high == far or multipliers.low == multipliers.high

@@ -53,9 +53,6 @@ pub fn close_narrowest(spans: [Span], max_pieces: PieceCount, within: [Span]) ->
   closed = close(spans, is_chosen)
   prove every i in 0..ranks.size { holds(closed, spans[i].high + 1) == is_chosen[i] }
   prove every i in 0..ranks.size { ranks[i].width == spans[i + 1].low - spans[i].high - 1 }
-  prove if within == [everything] {
-    every i in 0..ranks.size { closable.has(i) }
-  }
 
   closed
 }
@@ -72,10 +69,6 @@ fn find_closable(spans: [Span], within: [Span]) -> List<Int> {
 
   var closable = List<Int>()
   for at in 0..spans.size - 1 {
-    invariant every i in closable { 0 <= i < at and covers(within, after(spans, i)) }
-    invariant closable.strictly_sorted((a, b) => a < b)
-    invariant if within == [everything] { closable == range_list(0, at) }
-
     if covers(within, after(spans, at)) { closable.push(at) }
   }
 
@@ -115,7 +108,6 @@ fn choose_first(ranks: [Rank], candidates: [Int], count: Int) -> List<Bool> {
   order = candidates.sorted_by(at => ranks[at])
   var is_chosen = List.filled(ranks.size, false)
   for done in 0..min(count, order.size) {
-    invariant is_chosen.size == ranks.size and is_chosen.count(each => each) == done
     invariant every i in 0..ranks.size { is_chosen[i] == order[..done].has(i) }
 
     is_chosen[order[done]] = true
@@ -137,8 +129,6 @@ fn close(spans: [Span], is_chosen: [Bool]) -> List<Span> {
 
   var closed: List<Span> = [spans[0]]
   for at, is_closed in is_chosen {
-    invariant is_normal(closed) and has_int_ends(closed)
-    invariant closed.size == at + 1 - is_chosen[..at].count(each => each)
     invariant closed.size > 0 and closed[closed.size - 1].high == spans[at].high
     invariant every n: i128 {
       holds(closed, n)

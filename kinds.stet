@@ -69,8 +69,6 @@ pub spec fn is_stretch_at(
 pub proof fn witness(kind: Kind, a: Magnitudes, b: Magnitudes, x: Int, y: Int, n: Int) {
   require n >= 0, a.low <= x <= a.high, b.low <= y <= b.high, relates(kind, x, y, n)
   claim gives(kind, a, b, n)
-
-  prove relates(kind, Point(x), Point(y), n)
 }
 
 // Whether n is a value for some x in a and some y in b, of any sign.

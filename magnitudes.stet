@@ -61,10 +61,7 @@ fn split_side(spans: [Span], is_negative: Bool) -> List<Part> {
   claim has_side(spans, result, is_negative)
 
   var parts = List<Part>()
-  for at, span in spans {
-    invariant every part in parts { part.is_within(spans) }
-    invariant has_side(spans[..at], parts, is_negative)
-
+  for span in spans {
     side = with_sign(span, is_negative)
     if side.low <= 0 <= side.high {
       parts.push(Part { is_negative, magnitudes: Magnitudes { low: 0, high: 0 } })

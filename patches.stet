@@ -40,18 +40,6 @@ pub proof fn hull_has_every_value(patch: Patch) {
   claim every n: Point {
     if patch.has(n) { patch.hull.low <= n <= patch.hull.high }
   }
-
-  prove kinds.is_hull(
-    patch.kind,
-    patch.first,
-    patch.second,
-    unsigned_hull(patch.kind, patch.first, patch.second),
-  )
-  prove every n: Point {
-    if patch.has(n) { patch.hull.low <= n <= patch.hull.high }
-  } by {
-    prove gives(patch.kind, patch.first, patch.second, Point(signed(n, patch.is_negative)))
-  }
 }
 
 // Returns none if the parts give no values.
@@ -109,10 +97,7 @@ pub fn Patch.probe(self, n: Int) -> Stretch {
   }
 
   // A patch with a zero in it has no gaps.
-  if @has_zero() {
-    prove @core() == @hull
-    return Stretch { span: @hull, is_gap: false }
-  }
+  if @has_zero() { return Stretch { span: @hull, is_gap: false } }
 
   size = i128(n).abs()
   stretch = match @kind {

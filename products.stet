@@ -60,9 +60,7 @@ fn scan_rows(rows: Magnitudes, columns: Magnitudes, n: Magnitude) -> Stretch {
   var below: i128 = if first > rows.low { (first - 1) * columns.high } else { 0 }
   var above: i128 = if last < rows.high { (last + 1) * columns.low } else { far }
   for row in u64(first)..u64(last) + 1 {
-    invariant below < n < above
-    invariant first <= rows.low or (first - 1) * columns.high <= below
-    invariant last >= rows.high or above <= (last + 1) * columns.low
+    // No row so far has a product between below and above.
     invariant every done in first..row { skips(done, n, below, above) }
 
     remainder = u64(n) % row

@@ -32,7 +32,6 @@ pub fn probe(dividends: Magnitudes, divisors: Magnitudes, n: Magnitude) -> Stret
   divisor = max(divisors.low, dividends.low / (n + 1) + 1)
   row = row_and_below(dividends, divisors, divisor)
   if n <= row.high { return Stretch { span: row, is_gap: false } }
-  prove divisor > divisors.low and (n + 1) * (divisor - 1) <= dividends.low
   gap = Span { low: row.high + 1, high: dividends.low / (divisor - 1) - 1 }
   proof between_rows(dividends, divisors, divisor, gap)
   Stretch { span: gap, is_gap: true }

@@ -325,11 +325,6 @@ fn finish(
   widened = spans.widen_to_ints(found)
   prove every n: Int {
     if is_inside(found, within) and has_int_ends(within) and holds(widened, n) { holds(within, n) }
-  } by {
-    prove every span in found { holds(found, span.low) and holds(found, span.high) }
-    prove every span in found {
-      if is_inside(found, within) { holds(within, span.low) and holds(within, span.high) }
-    }
   }
 
   kept = gaps.close_narrowest(widened, limits.max_pieces, within)

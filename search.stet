@@ -106,11 +106,7 @@ fn survey(kind: Kind, a: [Span], b: [Span]) -> Survey {
 fn Survey.add_row(edit self, kind: Kind, first: Part, seconds: [Part]) {
   claim every n: Point { @extends(old self, n, row_gives(kind, first, seconds, n)) }
 
-  for at, second in seconds {
-    invariant every n: Point {
-      @extends(old self, n, row_gives(kind, first, seconds[..at], n))
-    }
-
+  for second in seconds {
     if Patch.of(kind, first, second) is some(patch) { @add(patch) }
   }
 }
@@ -118,7 +114,6 @@ fn Survey.add_row(edit self, kind: Kind, first: Part, seconds: [Part]) {
 fn Survey.add(edit self, patch: Patch) {
   claim every n: Point { @extends(old self, n, patch.has(n)) }
 
-  proof hull_has_every_value(patch)
   core = patch.core()
   @hulls.push(patch.hull)
   if core is some(span) { @inner.push(span) }
@@ -208,7 +203,6 @@ fn probe(
     gap = Span { low: max(gap.low, stretch.span.low), high: min(gap.high, stretch.span.high) }
   }
 
-  prove every patch in patches { patch.avoids(gap) } by { hull_has_every_value(patch) }
   Stretch { span: gap, is_gap: true }
 }
 

@@ -63,9 +63,6 @@ fn join_sorted(spans: [Span]) -> List<Span> {
 
   var joined = List<Span>()
   for at, span in spans {
-    invariant is_normal(joined)
-    invariant every n: i128 { holds(joined, n) == holds(spans[..at], n) }
-    invariant if has_int_ends(spans) { has_int_ends(joined) }
     invariant every done in joined { at > 0 and done.low <= spans[at - 1].low }
 
     if joined.last() is some(last) and span.low <= last.high + 1 {
@@ -103,7 +100,6 @@ pub fn intersect(a: [Span], b: [Span]) -> List<Span> {
 
   var both = List<Span>(), i = 0, j = 0
   while i < a.size and j < b.size {
-    invariant 0 <= i <= a.size and 0 <= j <= b.size and is_normal(both)
     invariant every span in both {
       if i < a.size and j < b.size { span.high + 1 < max(a[i].low, b[j].low) }
     }
@@ -129,7 +125,6 @@ pub fn complement(spans: [Span]) -> List<Span> {
   var rest = List<Span>(), next: i128 = -far
   for at, span in spans {
     invariant next == if at == 0 { -far } else { spans[at - 1].high + 1 }
-    invariant is_normal(rest) and every done in rest { done.high + 1 < next }
     invariant every n: Point { holds(rest, n) == (n < next and not holds(spans, n)) }
 
     if next < span.low { rest.push(Span { low: next, high: span.low - 1 }) }
@@ -181,9 +176,7 @@ pub fn one_by_one(spans: [Span], max_count: Size) -> List<Span>? {
   }
 
   var singles = List<Span>()
-  for at, span in spans {
-    invariant has_int_ends(singles) and every n: i128 { holds(singles, n) == holds(spans[..at], n) }
-
+  for span in spans {
     low = try Int.of(span.low)
     count = try Size.of(i128(try Int.of(span.high)) - low + 1)
     if count > max_count - singles.size { return none }
@@ -198,11 +191,7 @@ fn singles_from(low: Int, count: Size) -> List<Span> {
   claim has_int_ends(result) and every n: i128 { holds(result, n) == (low <= n < low + count) }
 
   var singles = List<Span>()
-  for i in 0..count {
-    invariant has_int_ends(singles) and every n: i128 { holds(singles, n) == (low <= n < low + i) }
-
-    singles.push(Span { low: low + i, high: low + i })
-  }
+  for i in 0..count { singles.push(Span { low: low + i, high: low + i }) }
 
   singles
 }

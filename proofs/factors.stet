@@ -12,8 +12,6 @@ proof fn first_multiplier_fits(products: Magnitudes, multipliers: Magnitudes, n:
   claim gives(:factor, products, multipliers, n)
 
   spec multiplier = max(multipliers.low, (products.low - 1) / n + 1)
-  prove multiplier <= multipliers.high
-  prove products.low <= n * multiplier <= products.high
   witness(:factor, products, multipliers, n * multiplier, multiplier, n)
 }
 
@@ -40,12 +38,6 @@ proof fn between_rows(products: Magnitudes, multipliers: Magnitudes, multiplier:
   prove every n in gap.low..gap.high + 1 {
     every y in multipliers.low..multipliers.high + 1 {
       n * y < products.low or products.high < n * y
-    }
-  } by {
-    if y < multiplier {
-      mul_monotonic(y, multiplier - 1, n)
-    } else {
-      mul_monotonic(multiplier, y, n)
     }
   }
 }

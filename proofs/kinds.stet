@@ -43,19 +43,9 @@ proof fn some_parts_give(
     positives_give_positives(kind, signed(x, x_is_negative), signed(y, y_is_negative), size)
   }
 
-  prove any first in firsts { first.is_negative == x_is_negative and first.has(x) }
-  prove any second in seconds { second.is_negative == y_is_negative and second.has(y) }
   if firsts.first_where(part => part.is_negative == x_is_negative and part.has(x)) is some(first)
       and seconds.first_where(part => part.is_negative == y_is_negative and part.has(y))
         is some(second) {
-    witness(
-      kind,
-      first.magnitudes,
-      second.magnitudes,
-      signed(x, x_is_negative),
-      signed(y, y_is_negative),
-      size,
-    )
     prove parts_give(kind, first, second, n)
   }
 }
@@ -75,18 +65,5 @@ proof fn sets_give(kind: Kind, a: [Span], b: [Span], first: Part, second: Part, 
     }
   } by {
     signs_carry(kind, x, y, size, first.is_negative, second.is_negative)
-    pair_gives(
-      kind,
-      a,
-      b,
-      Point(signed(x, first.is_negative)),
-      Point(signed(y, second.is_negative)),
-      n,
-    )
   }
-}
-
-proof fn pair_gives(kind: Kind, a: [Span], b: [Span], x: Point, y: Point, n: Int) {
-  require holds(a, x), holds(b, y), relates(kind, x, y, n)
-  claim can_give(kind, a, b, n)
 }

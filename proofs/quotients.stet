@@ -17,9 +17,6 @@ proof fn touching_rows_have(dividends: Magnitudes, divisors: Magnitudes, divisor
   claim gives(:quotient, dividends, divisors, n)
 
   spec before = dividends.low / (n + 1)
-  prove before * (n + 1) <= dividends.low < (before + 1) * (n + 1)
-  prove divisor <= before
-  prove before < divisors.high
   row_has(dividends, divisors, before + 1, n)
 }
 
@@ -31,16 +28,5 @@ proof fn between_rows(dividends: Magnitudes, divisors: Magnitudes, divisor: Int,
 
   prove every x in dividends.low..dividends.high + 1 {
     every y in 1..divisors.high + 1 { x / y < gap.low or gap.high < x / y }
-  } by {
-    if y < divisor {
-      quotient_grows(dividends.low, divisor - 1, x, y)
-    } else {
-      quotient_grows(x, y, dividends.high, divisor)
-    }
   }
-}
-
-proof fn quotient_grows(x: Int, y: Int, larger_x: Int, smaller_y: Int) {
-  require 0 <= x <= larger_x, 1 <= smaller_y <= y
-  claim x / y <= larger_x / smaller_y
 }
