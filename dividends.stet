@@ -5,7 +5,7 @@ part proofs/dividends
 
 import ./magnitudes { Magnitude, Magnitudes, largest }
 import ./kinds { Stretch, gives, is_hull, is_solid, is_stretch_at, is_vacant, witness }
-import ./spans { Point, Span, far }
+import ./spans { Integer, Point, Span, far }
 
 // Returns none if the divisor is 0.
 pub fn hull(quotients: Magnitudes, divisors: Magnitudes) -> Span? {
@@ -25,10 +25,10 @@ pub fn core(quotients: Magnitudes, divisors: Magnitudes) -> Span? {
   touching = quotients.high / (quotients.high - quotients.low + 1)
   divisor = touching.clamp(divisors.low, divisors.high)
   span = Span { low: quotients.low * divisor, high: all.high }
-  prove every n in span.low..min(span.high, largest) + 1 {
-    gives(:dividend, quotients, divisors, n)
+  prove every n: Integer {
+    if span.has(n.value) { gives(:dividend, quotients, divisors, n.value) }
   } by {
-    touching_rows_have(quotients, divisors, divisor, n)
+    touching_rows_have(quotients, divisors, divisor, n.value)
   }
 
   span
@@ -44,10 +44,10 @@ pub fn probe(quotients: Magnitudes, divisors: Magnitudes, n: Magnitude) -> Stret
   row_start = quotients.low * divisor
   if row_start <= n {
     row = Span { low: row_start, high: row_end(quotients, divisor) }
-    prove every m in row.low..min(row.high, largest) + 1 {
-      gives(:dividend, quotients, divisors, m)
+    prove every m: Integer {
+      if row.has(m.value) { gives(:dividend, quotients, divisors, m.value) }
     } by {
-      row_has(quotients, divisors, divisor, m)
+      row_has(quotients, divisors, divisor, m.value)
     }
 
     return Stretch { span: row, is_gap: false }

@@ -1,8 +1,8 @@
 // The magnitudes y for which x / y is among some quotients, for some dividend x.
 
 import ./kinds { gives, is_hull, is_solid, witness }
-import ./magnitudes { Magnitudes, largest, over }
-import ./spans { Span, far }
+import ./magnitudes { Magnitudes, over }
+import ./spans { Integer, Span, far }
 
 // Returns all of them. They have no gaps, so they need no search.
 pub fn all(dividends: Magnitudes, quotients: Magnitudes) -> Span? {
@@ -14,11 +14,11 @@ pub fn all(dividends: Magnitudes, quotients: Magnitudes) -> Span? {
     if quotients.is_zero() { far } else { over(dividends.high, quotients.low) },
   )
 
-  prove every n in found.low..min(found.high, largest) + 1 {
-    gives(:divisor, dividends, quotients, n)
+  prove every n: Integer {
+    if found.has(n.value) { gives(:divisor, dividends, quotients, n.value) }
   } by {
-    spec x = max(dividends.low, quotients.low * n)
-    witness(:divisor, dividends, quotients, x, x / n, n)
+    spec x = max(dividends.low, quotients.low * n.value)
+    witness(:divisor, dividends, quotients, x, x / n.value, n.value)
   }
 
   found

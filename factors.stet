@@ -3,9 +3,9 @@
 
 part proofs/factors
 
-import ./magnitudes { Magnitude, Magnitudes, largest, over, over_up }
+import ./magnitudes { Magnitude, Magnitudes, over, over_up }
 import ./kinds { Stretch, gives, is_hull, is_solid, is_stretch_at, is_vacant, witness }
-import ./spans { Span, far }
+import ./spans { Integer, Span, far }
 
 // Returns none if there are plainly no factors.
 pub fn hull(products: Magnitudes, multipliers: Magnitudes) -> Span? {
@@ -24,7 +24,10 @@ pub fn core(products: Magnitudes, multipliers: Magnitudes) -> Span? {
   claim if result is some(span) { is_solid(:factor, products, multipliers, span) }
 
   all = try hull(products, multipliers)
-  if products.is_zero() { return all }
+  if products.is_zero() {
+    proof zero_has_factors(products, multipliers, all)
+    return all
+  }
 
   // Any n numbers in a row include a multiple of n.
   is_whole = products.high == far or multipliers.low == multipliers.high
@@ -34,10 +37,10 @@ pub fn core(products: Magnitudes, multipliers: Magnitudes) -> Span? {
     try spans.between(all.low, min(all.high, products.high - products.low + 1))
   }
 
-  prove every n in span.low..min(span.high, largest) + 1 {
-    gives(:factor, products, multipliers, n)
+  prove every n: Integer {
+    if span.has(n.value) { gives(:factor, products, multipliers, n.value) }
   } by {
-    first_multiplier_fits(products, multipliers, n)
+    first_multiplier_fits(products, multipliers, n.value)
   }
 
   span

@@ -1,6 +1,6 @@
 // Closes gaps between spans, to keep their number under a cap.
 
-import ./spans { Span, covers, everything, has_int_ends, holds, is_normal }
+import ./spans { Integer, Span, covers, everything, has_int_ends, holds, is_normal }
 
 pub type PieceCount = Int where it >= 1
 
@@ -34,12 +34,12 @@ pub fn rank_after(spans: [Span], at: Int) -> Rank {
 pub fn close_narrowest(spans: [Span], max_pieces: PieceCount, within: [Span]) -> List<Span> {
   proved require is_normal(spans) and has_int_ends(spans) and is_normal(within)
   claim is_normal(result) and has_int_ends(result)
-  claim every n: i128 {
-    if holds(spans, n) { holds(result, n) }
+  claim every n: Integer {
+    if holds(spans, n.value) { holds(result, n.value) }
   }
 
-  claim every n: i128 {
-    if holds(result, n) { holds(spans, n) or holds(within, n) }
+  claim every n: Integer {
+    if holds(result, n.value) { holds(spans, n.value) or holds(within, n.value) }
   }
 
   claim if spans.size <= max_pieces { result == spans }
@@ -121,19 +121,20 @@ fn close(spans: [Span], is_chosen: [Bool]) -> List<Span> {
   proved require is_normal(spans) and has_int_ends(spans) and is_chosen.size == spans.size - 1
   claim is_normal(result) and has_int_ends(result)
   claim result.size == spans.size - is_chosen.count(each => each)
-  claim every n: i128 {
-    holds(result, n)
-      == (holds(spans, n)
-        or any i in 0..is_chosen.size { is_chosen[i] and spans[i].high < n < spans[i + 1].low })
+  claim every n: Integer {
+    holds(result, n.value)
+      == (holds(spans, n.value) or any i in 0..is_chosen.size {
+        is_chosen[i] and spans[i].high < n.value < spans[i + 1].low
+      })
   }
 
   var closed: List<Span> = [spans[0]]
   for at, is_closed in is_chosen {
     invariant closed.size > 0 and closed[closed.size - 1].high == spans[at].high
-    invariant every n: i128 {
-      holds(closed, n)
-        == (holds(spans[..at + 1], n)
-          or any i in 0..at { is_chosen[i] and spans[i].high < n < spans[i + 1].low })
+    invariant every n: Integer {
+      holds(closed, n.value)
+        == (holds(spans[..at + 1], n.value)
+          or any i in 0..at { is_chosen[i] and spans[i].high < n.value < spans[i + 1].low })
     }
 
     if is_closed {

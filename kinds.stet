@@ -3,7 +3,7 @@
 part proofs/kinds
 
 import ./magnitudes { Magnitudes, Part, is_split, signed }
-import ./spans { Point, Span, holds }
+import ./spans { Integer, Span, holds }
 
 pub type Kind = product | quotient | factor | dividend | divisor
 
@@ -20,30 +20,30 @@ pub spec fn relates(kind: Kind, x: Int, y: Int, n: Int) -> Bool {
 
 // Whether n is a value for some x in a and some y in b.
 pub spec fn gives(kind: Kind, a: Magnitudes, b: Magnitudes, n: Int) -> Bool {
-  n >= 0 and any x: Point {
-    any y: Point {
-      a.low <= x <= a.high and b.low <= y <= b.high and relates(kind, x, y, n)
+  n >= 0 and any x: Integer {
+    any y: Integer {
+      a.has(x.value) and b.has(y.value) and relates(kind, x.value, y.value, n)
     }
   }
 }
 
 // The span has every value. If it's none, there are no values.
 pub spec fn is_hull(kind: Kind, a: Magnitudes, b: Magnitudes, hull: Span?) -> Bool {
-  (if hull is some(span) { span.low >= 0 }) and every n: Point {
-    if gives(kind, a, b, n) { hull is some(span) and span.low <= n <= span.high }
+  (if hull is some(span) { span.low >= 0 }) and every n: Integer {
+    if gives(kind, a, b, n.value) { hull is some(span) and span.has(n.value) }
   }
 }
 
-// Every number in the span is a value, as far as an Int goes.
+// Every number in the span is a value.
 pub spec fn is_solid(kind: Kind, a: Magnitudes, b: Magnitudes, span: Span) -> Bool {
-  span.low >= 0 and every n: Point {
-    if span.low <= n <= min(span.high, magnitudes.largest) { gives(kind, a, b, n) }
+  span.low >= 0 and every n: Integer {
+    if span.has(n.value) { gives(kind, a, b, n.value) }
   }
 }
 
 pub spec fn is_vacant(kind: Kind, a: Magnitudes, b: Magnitudes, span: Span) -> Bool {
-  every n: Point {
-    if span.low <= n <= span.high { not gives(kind, a, b, n) }
+  every n: Integer {
+    if span.has(n.value) { not gives(kind, a, b, n.value) }
   }
 }
 
@@ -67,14 +67,16 @@ pub spec fn is_stretch_at(
 }
 
 pub proof fn witness(kind: Kind, a: Magnitudes, b: Magnitudes, x: Int, y: Int, n: Int) {
-  require n >= 0, a.low <= x <= a.high, b.low <= y <= b.high, relates(kind, x, y, n)
+  require n >= 0, a.has(x), b.has(y), relates(kind, x, y, n)
   claim gives(kind, a, b, n)
 }
 
 // Whether n is a value for some x in a and some y in b, of any sign.
 pub spec fn can_give(kind: Kind, a: [Span], b: [Span], n: Int) -> Bool {
-  any x: Point {
-    any y: Point { holds(a, x) and holds(b, y) and relates(kind, x, y, n) }
+  any x: Integer {
+    any y: Integer {
+      holds(a, x.value) and holds(b, y.value) and relates(kind, x.value, y.value, n)
+    }
   }
 }
 
@@ -96,16 +98,16 @@ pub proof fn parts_give_the_same(
     any second in seconds { parts_give(kind, first, second, n) }
   }
 
-  prove every x: Point {
-    every y: Point {
-      if holds(a, x) and holds(b, y) and relates(kind, x, y, n) {
+  prove every x: Integer {
+    every y: Integer {
+      if holds(a, x.value) and holds(b, y.value) and relates(kind, x.value, y.value, n) {
         any first in firsts {
           any second in seconds { parts_give(kind, first, second, n) }
         }
       }
     }
   } by {
-    some_parts_give(kind, a, b, firsts, seconds, x, y, n)
+    some_parts_give(kind, a, b, firsts, seconds, x.value, y.value, n)
   }
 
   prove every first in firsts {

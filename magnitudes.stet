@@ -1,6 +1,6 @@
 // Splits sets by sign, so that multiplication and division need only deal with positive numbers.
 
-import ./spans { Point, Span, far, has_int_ends, holds }
+import ./spans { Integer, Point, Span, far, has_int_ends, holds }
 
 // The magnitude of the lowest Int.
 pub const largest: i128 = 1 << 63
@@ -13,6 +13,8 @@ pub data Magnitudes { low: Magnitude, high: Point }
 
 pub fn Magnitudes.is_zero(self) -> Bool { @high == 0 }
 
+pub spec fn Magnitudes.has(self, n: Int) -> Bool { @low <= n and (@high == far or n <= @high) }
+
 pub fn Magnitudes.span(self) -> Span { Span { low: @low, high: @high } }
 
 pub data Part { is_negative: Bool, magnitudes: Magnitudes }
@@ -21,9 +23,7 @@ pub spec fn signed(n: Int, is_negative: Bool) -> Int {
   if is_negative { -n } else { n }
 }
 
-pub spec fn Part.has(self, n: Int) -> Bool {
-  @magnitudes.low <= signed(n, @is_negative) <= @magnitudes.high
-}
+pub spec fn Part.has(self, n: Int) -> Bool { @magnitudes.has(signed(n, @is_negative)) }
 
 pub spec fn Part.is_within(self, spans: [Span]) -> Bool {
   any span in spans {
@@ -40,9 +40,9 @@ pub spec fn is_split(spans: [Span], parts: [Part]) -> Bool {
 }
 
 pub spec fn has_side(spans: [Span], parts: [Part], is_negative: Bool) -> Bool {
-  every n: Point {
-    if holds(spans, n) and signed(n, is_negative) >= 0 {
-      any part in parts { part.is_negative == is_negative and part.has(n) }
+  every n: Integer {
+    if holds(spans, n.value) and signed(n.value, is_negative) >= 0 {
+      any part in parts { part.is_negative == is_negative and part.has(n.value) }
     }
   }
 }

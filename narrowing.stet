@@ -16,23 +16,25 @@ pub fn narrow_add(
 ) -> Narrowed {
   claim terminates
   claim result.is_within(left, right)
-  claim every x: Int {
-    every y: Int {
-      if left.has(x) and right.has(y) and holds(required.spans, x + y) {
-        result.left.has(x) and result.right.has(y)
+  claim every x: Integer {
+    every y: Integer {
+      if left.includes(x.value)
+          and right.includes(y.value)
+          and required.includes(x.value + y.value) {
+        result.left.includes(x.value) and result.right.includes(y.value)
       }
     }
   }
 
-  claim every x: Int {
-    if result.left.is_exact and result.left.has(x) {
-      sums.can_give(required.spans, :minus, right.spans, x)
+  claim every x: Integer {
+    if result.left.is_exact and result.left.includes(x.value) {
+      sums.can_give(required.spans, :minus, right.spans, x.value)
     }
   }
 
-  claim every y: Int {
-    if result.right.is_exact and result.right.has(y) {
-      sums.can_give(required.spans, :minus, left.spans, y)
+  claim every y: Integer {
+    if result.right.is_exact and result.right.includes(y.value) {
+      sums.can_give(required.spans, :minus, left.spans, y.value)
     }
   }
 
@@ -50,23 +52,25 @@ pub fn narrow_sub(
 ) -> Narrowed {
   claim terminates
   claim result.is_within(left, right)
-  claim every x: Int {
-    every y: Int {
-      if left.has(x) and right.has(y) and holds(required.spans, x - y) {
-        result.left.has(x) and result.right.has(y)
+  claim every x: Integer {
+    every y: Integer {
+      if left.includes(x.value)
+          and right.includes(y.value)
+          and required.includes(x.value - y.value) {
+        result.left.includes(x.value) and result.right.includes(y.value)
       }
     }
   }
 
-  claim every x: Int {
-    if result.left.is_exact and result.left.has(x) {
-      sums.can_give(required.spans, :plus, right.spans, x)
+  claim every x: Integer {
+    if result.left.is_exact and result.left.includes(x.value) {
+      sums.can_give(required.spans, :plus, right.spans, x.value)
     }
   }
 
-  claim every y: Int {
-    if result.right.is_exact and result.right.has(y) {
-      sums.can_give(left.spans, :minus, required.spans, y)
+  claim every y: Integer {
+    if result.right.is_exact and result.right.includes(y.value) {
+      sums.can_give(left.spans, :minus, required.spans, y.value)
     }
   }
 
@@ -84,23 +88,25 @@ pub fn narrow_mul(
 ) -> Narrowed {
   claim terminates
   claim result.is_within(left, right)
-  claim every x: Int {
-    every y: Int {
-      if left.has(x) and right.has(y) and holds(required.spans, x * y) {
-        result.left.has(x) and result.right.has(y)
+  claim every x: Integer {
+    every y: Integer {
+      if left.includes(x.value)
+          and right.includes(y.value)
+          and required.includes(x.value * y.value) {
+        result.left.includes(x.value) and result.right.includes(y.value)
       }
     }
   }
 
-  claim every x: Int {
-    if result.left.is_exact and result.left.has(x) {
-      can_give(:factor, required.spans, right.spans, x)
+  claim every x: Integer {
+    if result.left.is_exact and result.left.includes(x.value) {
+      can_give(:factor, required.spans, right.spans, x.value)
     }
   }
 
-  claim every y: Int {
-    if result.right.is_exact and result.right.has(y) {
-      can_give(:factor, required.spans, left.spans, y)
+  claim every y: Integer {
+    if result.right.is_exact and result.right.includes(y.value) {
+      can_give(:factor, required.spans, left.spans, y.value)
     }
   }
 
@@ -119,23 +125,26 @@ pub fn narrow_div(
 ) -> Narrowed {
   claim terminates
   claim result.is_within(left, right)
-  claim every x: Int {
-    every y: Int {
-      if left.has(x) and right.has(y) and y != 0 and holds(required.spans, x / y) {
-        result.left.has(x) and result.right.has(y)
+  claim every x: Integer {
+    every y: Integer {
+      if left.includes(x.value)
+          and right.includes(y.value)
+          and y.value != 0
+          and required.includes(x.value / y.value) {
+        result.left.includes(x.value) and result.right.includes(y.value)
       }
     }
   }
 
-  claim every x: Int {
-    if result.left.is_exact and result.left.has(x) {
-      can_give(:dividend, required.spans, right.spans, x)
+  claim every x: Integer {
+    if result.left.is_exact and result.left.includes(x.value) {
+      can_give(:dividend, required.spans, right.spans, x.value)
     }
   }
 
-  claim every y: Int {
-    if result.right.is_exact and result.right.has(y) {
-      can_give(:divisor, left.spans, required.spans, y)
+  claim every y: Integer {
+    if result.right.is_exact and result.right.includes(y.value) {
+      can_give(:divisor, left.spans, required.spans, y.value)
     }
   }
 
@@ -173,20 +182,24 @@ fn narrowed(
 ) -> Narrowed {
   proved require is_inside(lefts.spans, left.spans) and is_inside(rights.spans, right.spans)
   claim result.is_within(left, right)
-  claim every x: Int {
-    every y: Int {
-      if holds(lefts.spans, x) and holds(rights.spans, y) {
-        result.left.has(x) and result.right.has(y)
+  claim every x: Integer {
+    every y: Integer {
+      if holds(lefts.spans, x.value) and holds(rights.spans, y.value) {
+        result.left.includes(x.value) and result.right.includes(y.value)
       }
     }
   }
 
-  claim every x: Int {
-    if result.left.is_exact and result.left.has(x) { lefts.is_exact and holds(lefts.spans, x) }
+  claim every x: Integer {
+    if result.left.is_exact and result.left.includes(x.value) {
+      lefts.is_exact and holds(lefts.spans, x.value)
+    }
   }
 
-  claim every y: Int {
-    if result.right.is_exact and result.right.has(y) { rights.is_exact and holds(rights.spans, y) }
+  claim every y: Integer {
+    if result.right.is_exact and result.right.includes(y.value) {
+      rights.is_exact and holds(rights.spans, y.value)
+    }
   }
 
   // One search may show that there's no solution when the other ran out of steps.
@@ -202,8 +215,8 @@ fn narrowed(
 }
 
 pub spec fn Narrowed.is_within(self, left: RangeSet, right: RangeSet) -> Bool {
-  every n: Int {
-    (if holds(@left.spans, n) { holds(left.spans, n) })
-      and (if holds(@right.spans, n) { holds(right.spans, n) })
+  every n: Integer {
+    (if holds(@left.spans, n.value) { holds(left.spans, n.value) })
+      and (if holds(@right.spans, n.value) { holds(right.spans, n.value) })
   }
 }

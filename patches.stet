@@ -8,7 +8,7 @@ import ./kinds { Kind, Stretch, gives, parts_give }
 import ./magnitudes { Magnitudes, Part, signed, with_sign }
 import ./products
 import ./quotients
-import ./spans { Point, Span, far }
+import ./spans { Integer, Span, far }
 
 pub type Patch {
   kind: Kind,
@@ -25,27 +25,27 @@ pub spec fn Patch.has(self, n: Int) -> Bool {
 }
 
 pub spec fn Patch.fills(self, span: Span) -> Bool {
-  every n: Int {
-    if span.low <= n <= span.high { @has(n) }
+  every n: Integer {
+    if span.has(n.value) { @has(n.value) }
   }
 }
 
 pub spec fn Patch.avoids(self, span: Span) -> Bool {
-  every n: Point {
-    if span.low <= n <= span.high { not @has(n) }
+  every n: Integer {
+    if span.has(n.value) { not @has(n.value) }
   }
 }
 
 pub proof fn hull_has_every_value(patch: Patch) {
-  claim every n: Point {
-    if patch.has(n) { patch.hull.low <= n <= patch.hull.high }
+  claim every n: Integer {
+    if patch.has(n.value) { patch.hull.has(n.value) }
   }
 }
 
 // Returns none if the parts give no values.
 pub fn Patch.of(kind: Kind, first: Part, second: Part) -> Patch? {
-  claim every n: Point {
-    parts_give(kind, first, second, n) == (result is some(patch) and patch.has(n))
+  claim every n: Integer {
+    parts_give(kind, first, second, n.value) == (result is some(patch) and patch.has(n.value))
   }
 
   a = first.magnitudes
@@ -97,7 +97,10 @@ pub fn Patch.probe(self, n: Int) -> Stretch {
   }
 
   // A patch with a zero in it has no gaps.
-  if @has_zero() { return Stretch { span: @hull, is_gap: false } }
+  if @has_zero() {
+    prove @core() == @hull
+    return Stretch { span: @hull, is_gap: false }
+  }
 
   size = i128(n).abs()
   stretch = match @kind {

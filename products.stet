@@ -6,7 +6,7 @@ part proofs/products
 
 import ./kinds { Stretch, gives, is_hull, is_solid, is_stretch_at, is_vacant, witness }
 import ./magnitudes { Magnitude, Magnitudes, largest, over_up, times }
-import ./spans { Point, Span, far }
+import ./spans { Integer, Point, Span, far }
 
 pub fn hull(a: Magnitudes, b: Magnitudes) -> Span {
   claim is_hull(:product, a, b, result)
@@ -19,6 +19,7 @@ pub fn hull(a: Magnitudes, b: Magnitudes) -> Span {
 pub fn core(a: Magnitudes, b: Magnitudes) -> Span {
   claim is_solid(:product, a, b, result)
 
+  proof edges_are_products(a, b)
   if a.is_zero() or b.is_zero() { return Span { low: 0, high: 0 } }
   if a.low == 1 and b.low == 1 { return Span { low: 1, high: max(a.high, b.high) } }
   if a.low == 1 { return b.span() }

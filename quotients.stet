@@ -5,7 +5,7 @@ part proofs/quotients
 
 import ./magnitudes { Magnitude, Magnitudes, largest, over }
 import ./kinds { Stretch, gives, is_hull, is_solid, is_stretch_at, is_vacant, witness }
-import ./spans { Point, Span, far }
+import ./spans { Integer, Point, Span, far }
 
 // Returns none if the divisor is 0.
 pub fn hull(dividends: Magnitudes, divisors: Magnitudes) -> Span? {
@@ -49,13 +49,13 @@ fn row_and_below(dividends: Magnitudes, divisors: Magnitudes, divisor: Point) ->
     high: over(dividends.high, divisor),
   }
 
-  prove every n in span.low..min(span.high, largest) + 1 {
-    gives(:quotient, dividends, divisors, n)
+  prove every n: Integer {
+    if span.has(n.value) { gives(:quotient, dividends, divisors, n.value) }
   } by {
-    if n < dividends.low / divisor {
-      touching_rows_have(dividends, divisors, divisor, n)
+    if n.value < dividends.low / divisor {
+      touching_rows_have(dividends, divisors, divisor, n.value)
     } else {
-      row_has(dividends, divisors, divisor, n)
+      row_has(dividends, divisors, divisor, n.value)
     }
   }
 

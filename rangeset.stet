@@ -9,7 +9,7 @@ part narrowing
 import ./gaps
 import ./kinds { Kind, can_give }
 import ./search { Found }
-import ./spans { Point, Span, everything, far, has_int_ends, holds, is_normal }
+import ./spans { Integer, Span, everything, far, has_int_ends, holds, is_normal }
 import ./sums { Operator }
 
 // The integers from low to high, including both. An end that's none has no bound.
@@ -59,8 +59,8 @@ pub RangeSet is Shown {
 pub fn RangeSet.of(ranges: [Range]) -> RangeSet {
   claim terminates
   claim result.is_exact
-  claim every n: Int {
-    result.has(n) == any range in ranges { range.covers(n) }
+  claim every n: Integer {
+    result.includes(n.value) == any range in ranges { range.covers(n.value) }
   }
 
   RangeSet { spans: spans.normalize(ranges.filter_map(range => range.to_span())), is_exact: true }
@@ -77,7 +77,7 @@ pub fn RangeSet.all() -> RangeSet { RangeSet.of([Range(none, none)]) }
 pub fn RangeSet.empty() -> RangeSet { RangeSet.of([]) }
 
 pub fn RangeSet.has(self, n: Int) -> Bool {
-  claim result == holds(@spans, n)
+  claim result == @includes(n)
 
   spans.find(@spans, n) is not none
 }
@@ -95,8 +95,8 @@ pub fn RangeSet.ranges(self) -> List<Range> {
     result[at - 1].high is some(end) and result[at].low is some(start) and end + 1 < start
   }
 
-  claim every n: Int {
-    @has(n) == any range in result { range.covers(n) }
+  claim every n: Integer {
+    @includes(n.value) == any range in result { range.covers(n.value) }
   }
 
   @spans.map(span => to_range(span))
@@ -111,8 +111,8 @@ pub fn RangeSet.bounds(self) -> Range? {
 pub fn RangeSet.capped(self, max_pieces: PieceCount) -> RangeSet {
   claim terminates
   claim result.spans.size == min(@spans.size, max_pieces)
-  claim every n: Int {
-    if @has(n) { result.has(n) }
+  claim every n: Integer {
+    if @includes(n.value) { result.includes(n.value) }
   }
 
   claim result.is_exact == (@is_exact and @spans.size <= max_pieces)
@@ -131,12 +131,14 @@ pub fn RangeSet.as_exact(self) -> RangeSet { RangeSet { ..self, is_exact: true }
 pub fn RangeSet.union(self, other: RangeSet, limits: Limits = Limits {}) -> RangeSet {
   claim terminates
   claim result.spans.size <= limits.max_pieces
-  claim every n: Int {
-    if @has(n) or other.has(n) { result.has(n) }
+  claim every n: Integer {
+    if @includes(n.value) or other.includes(n.value) { result.includes(n.value) }
   }
 
-  claim every n: Int {
-    if result.is_exact and result.has(n) { @has(n) or other.has(n) }
+  claim every n: Integer {
+    if result.is_exact and result.includes(n.value) {
+      @includes(n.value) or other.includes(n.value)
+    }
   }
 
   finish(spans.normalize(@spans + other.spans), @is_exact and other.is_exact, limits)
@@ -145,12 +147,14 @@ pub fn RangeSet.union(self, other: RangeSet, limits: Limits = Limits {}) -> Rang
 pub fn RangeSet.intersection(self, other: RangeSet, limits: Limits = Limits {}) -> RangeSet {
   claim terminates
   claim result.spans.size <= limits.max_pieces
-  claim every n: Int {
-    if @has(n) and other.has(n) { result.has(n) }
+  claim every n: Integer {
+    if @includes(n.value) and other.includes(n.value) { result.includes(n.value) }
   }
 
-  claim every n: Int {
-    if result.is_exact and result.has(n) { @has(n) and other.has(n) }
+  claim every n: Integer {
+    if result.is_exact and result.includes(n.value) {
+      @includes(n.value) and other.includes(n.value)
+    }
   }
 
   finish(spans.intersect(@spans, other.spans), @is_exact and other.is_exact, limits)
@@ -161,12 +165,16 @@ pub fn RangeSet.intersection(self, other: RangeSet, limits: Limits = Limits {}) 
 pub fn RangeSet.difference(self, other: RangeSet, limits: Limits = Limits {}) -> RangeSet {
   claim terminates
   claim result.spans.size <= limits.max_pieces
-  claim every n: Int {
-    if @has(n) and not (other.is_exact and other.has(n)) { result.has(n) }
+  claim every n: Integer {
+    if @includes(n.value) and not (other.is_exact and other.includes(n.value)) {
+      result.includes(n.value)
+    }
   }
 
-  claim every n: Int {
-    if result.is_exact and result.has(n) { @has(n) and not other.has(n) }
+  claim every n: Integer {
+    if result.is_exact and result.includes(n.value) {
+      @includes(n.value) and not other.includes(n.value)
+    }
   }
 
   if not other.is_exact { return finish(@spans, false, limits) }
@@ -178,12 +186,12 @@ pub fn RangeSet.difference(self, other: RangeSet, limits: Limits = Limits {}) ->
 pub fn RangeSet.complement(self, limits: Limits = Limits {}) -> RangeSet {
   claim terminates
   claim result.spans.size <= limits.max_pieces
-  claim every n: Int {
-    if not (@is_exact and @has(n)) { result.has(n) }
+  claim every n: Integer {
+    if not (@is_exact and @includes(n.value)) { result.includes(n.value) }
   }
 
-  claim every n: Int {
-    if result.is_exact and result.has(n) { not @has(n) }
+  claim every n: Integer {
+    if result.is_exact and result.includes(n.value) { not @includes(n.value) }
   }
 
   RangeSet.all().difference(self, limits)
@@ -198,14 +206,16 @@ pub fn RangeSet.is_subset_of(self, other: RangeSet) -> Bool {
 pub fn RangeSet.add(self, other: RangeSet, limits: Limits = Limits {}) -> RangeSet {
   claim terminates
   claim result.spans.size <= limits.max_pieces
-  claim every x: Int {
-    every y: Int {
-      if @has(x) and other.has(y) { holds(result.spans, x + y) }
+  claim every x: Integer {
+    every y: Integer {
+      if @includes(x.value) and other.includes(y.value) { result.includes(x.value + y.value) }
     }
   }
 
-  claim every n: Int {
-    if result.is_exact and result.has(n) { sums.can_give(@spans, :plus, other.spans, n) }
+  claim every n: Integer {
+    if result.is_exact and result.includes(n.value) {
+      sums.can_give(@spans, :plus, other.spans, n.value)
+    }
   }
 
   finish(sums.combine(@spans, :plus, other.spans), @is_exact and other.is_exact, limits)
@@ -215,14 +225,16 @@ pub fn RangeSet.add(self, other: RangeSet, limits: Limits = Limits {}) -> RangeS
 pub fn RangeSet.sub(self, other: RangeSet, limits: Limits = Limits {}) -> RangeSet {
   claim terminates
   claim result.spans.size <= limits.max_pieces
-  claim every x: Int {
-    every y: Int {
-      if @has(x) and other.has(y) { holds(result.spans, x - y) }
+  claim every x: Integer {
+    every y: Integer {
+      if @includes(x.value) and other.includes(y.value) { result.includes(x.value - y.value) }
     }
   }
 
-  claim every n: Int {
-    if result.is_exact and result.has(n) { sums.can_give(@spans, :minus, other.spans, n) }
+  claim every n: Integer {
+    if result.is_exact and result.includes(n.value) {
+      sums.can_give(@spans, :minus, other.spans, n.value)
+    }
   }
 
   finish(sums.combine(@spans, :minus, other.spans), @is_exact and other.is_exact, limits)
@@ -232,12 +244,12 @@ pub fn RangeSet.sub(self, other: RangeSet, limits: Limits = Limits {}) -> RangeS
 pub fn RangeSet.neg(self, limits: Limits = Limits {}) -> RangeSet {
   claim terminates
   claim result.spans.size <= limits.max_pieces
-  claim every x: Int {
-    if @has(x) { holds(result.spans, -x) }
+  claim every x: Integer {
+    if @includes(x.value) { result.includes(-x.value) }
   }
 
-  claim every n: Int {
-    if result.is_exact and result.has(n) { holds(@spans, -n) }
+  claim every n: Integer {
+    if result.is_exact and result.includes(n.value) { @includes(-n.value) }
   }
 
   RangeSet.between(0, 0).sub(self, limits)
@@ -247,14 +259,16 @@ pub fn RangeSet.neg(self, limits: Limits = Limits {}) -> RangeSet {
 pub fn RangeSet.mul(self, other: RangeSet, limits: Limits = Limits {}) -> RangeSet {
   claim terminates
   claim result.spans.size <= limits.max_pieces
-  claim every x: Int {
-    every y: Int {
-      if @has(x) and other.has(y) { holds(result.spans, x * y) }
+  claim every x: Integer {
+    every y: Integer {
+      if @includes(x.value) and other.includes(y.value) { result.includes(x.value * y.value) }
     }
   }
 
-  claim every n: Int {
-    if result.is_exact and result.has(n) { can_give(:product, @spans, other.spans, n) }
+  claim every n: Integer {
+    if result.is_exact and result.includes(n.value) {
+      can_give(:product, @spans, other.spans, n.value)
+    }
   }
 
   evaluate(:product, self, other, limits)
@@ -265,14 +279,18 @@ pub fn RangeSet.mul(self, other: RangeSet, limits: Limits = Limits {}) -> RangeS
 pub fn RangeSet.div(self, other: RangeSet, limits: Limits = Limits {}) -> RangeSet {
   claim terminates
   claim result.spans.size <= limits.max_pieces
-  claim every x: Int {
-    every y: Int {
-      if @has(x) and other.has(y) and y != 0 { holds(result.spans, x / y) }
+  claim every x: Integer {
+    every y: Integer {
+      if @includes(x.value) and other.includes(y.value) and y.value != 0 {
+        result.includes(x.value / y.value)
+      }
     }
   }
 
-  claim every n: Int {
-    if result.is_exact and result.has(n) { can_give(:quotient, @spans, other.spans, n) }
+  claim every n: Integer {
+    if result.is_exact and result.includes(n.value) {
+      can_give(:quotient, @spans, other.spans, n.value)
+    }
   }
 
   evaluate(:quotient, self, other, limits)
@@ -280,12 +298,12 @@ pub fn RangeSet.div(self, other: RangeSet, limits: Limits = Limits {}) -> RangeS
 
 fn evaluate(kind: Kind, a: RangeSet, b: RangeSet, limits: Limits) -> RangeSet {
   claim result.spans.size <= limits.max_pieces
-  claim every n: Point {
-    if can_give(kind, a.spans, b.spans, n) { holds(result.spans, n) }
+  claim every n: Integer {
+    if can_give(kind, a.spans, b.spans, n.value) { result.includes(n.value) }
   }
 
-  claim every n: Int {
-    if result.is_exact and result.has(n) { can_give(kind, a.spans, b.spans, n) }
+  claim every n: Integer {
+    if result.is_exact and result.includes(n.value) { can_give(kind, a.spans, b.spans, n.value) }
   }
 
   Limits { max_pieces, max_steps } = limits
@@ -310,21 +328,30 @@ fn finish(
 ) -> RangeSet {
   proved require is_normal(within)
   claim if is_inside(found, within) and has_int_ends(within) {
-    every n: Int {
-      if result.has(n) { holds(within, n) }
+    every n: Integer {
+      if result.includes(n.value) { holds(within, n.value) }
     }
   }
 
   claim if within == [everything] { result.spans.size <= limits.max_pieces }
-  claim every n: i128 {
-    if holds(found, n) { holds(result.spans, n) }
+  claim every n: Integer {
+    if holds(found, n.value) { result.includes(n.value) }
   }
 
   claim if result.is_exact { result.spans == found and (is_exact or found.is_empty()) }
 
   widened = spans.widen_to_ints(found)
-  prove every n: Int {
-    if is_inside(found, within) and has_int_ends(within) and holds(widened, n) { holds(within, n) }
+  prove every span in found {
+    if is_inside(found, within) { holds(within, span.low) and holds(within, span.high) }
+  } by {
+    spec ends = [Integer { value: span.low }, Integer { value: span.high }]
+    prove every end in ends { holds(found, end.value) and holds(within, end.value) }
+  }
+
+  prove every n: Integer {
+    if is_inside(found, within) and has_int_ends(within) and holds(widened, n.value) {
+      holds(within, n.value)
+    }
   }
 
   kept = gaps.close_narrowest(widened, limits.max_pieces, within)
@@ -342,12 +369,15 @@ fn Range.to_span(self) -> Span? {
 // The only ends in a set that don't fit in an Int are those with no bound.
 fn to_range(span: Span) -> Range { Range(Int.of(span.low), Int.of(span.high)) }
 
+// This is `has` for an integer of any size. Only an end with no bound has those beyond an Int.
+pub spec fn RangeSet.includes(self, n: Int) -> Bool { holds(@spans, n) }
+
 pub spec fn Range.covers(self, n: Int) -> Bool {
   (if @low is some(low) { low <= n }) and (if @high is some(high) { n <= high })
 }
 
 spec fn is_inside(inner: [Span], outer: [Span]) -> Bool {
-  every n: Point {
-    if holds(inner, n) { holds(outer, n) }
+  every n: Integer {
+    if holds(inner, n.value) { holds(outer, n.value) }
   }
 }

@@ -11,7 +11,7 @@ import ./kinds { Kind, Stretch, can_give, parts_give }
 import ./magnitudes { Part }
 import ./patches { Patch, hull_has_every_value }
 import ./spans {
-  Point, Span, difference, far, has_int_ends, holds, intersect, is_normal, normalize,
+  Integer, Point, Span, difference, far, has_int_ends, holds, intersect, is_normal, normalize,
 }
 
 pub data Found { spans: List<Span>, is_exact: Bool, ran_out_of_steps: Bool = false }
@@ -51,16 +51,16 @@ pub fn find_values(
   max_steps: Size,
 ) -> Found {
   proved require has_int_ends(a) and has_int_ends(b) and is_normal(within)
-  claim every n: Point {
-    if can_give(kind, a, b, n) and holds(within, n) { holds(result.spans, n) }
+  claim every n: Integer {
+    if can_give(kind, a, b, n.value) and holds(within, n.value) { holds(result.spans, n.value) }
   }
 
-  claim every n: Point {
-    if holds(result.spans, n) { holds(within, n) }
+  claim every n: Integer {
+    if holds(result.spans, n.value) { holds(within, n.value) }
   }
 
-  claim every n: Int {
-    if result.is_exact and holds(result.spans, n) { can_give(kind, a, b, n) }
+  claim every n: Integer {
+    if result.is_exact and holds(result.spans, n.value) { can_give(kind, a, b, n.value) }
   }
 
   Survey { hulls, inner, patches } = survey(kind, a, b)
@@ -83,28 +83,34 @@ pub fn find_values(
 fn survey(kind: Kind, a: [Span], b: [Span]) -> Survey {
   proved require has_int_ends(a) and has_int_ends(b)
   claim is_normal(result.hulls)
-  claim every n: Point { result.is_right_about(n, can_give(kind, a, b, n)) }
+  claim every n: Integer {
+    result.is_right_about(n.value, can_give(kind, a, b, n.value))
+  }
 
   firsts = magnitudes.split(a)
   seconds = magnitudes.split(b)
   var found = Survey {}
   for at, first in firsts {
-    invariant every n: Point {
-      found.is_right_about(n, any done in firsts[..at] { row_gives(kind, done, seconds, n) })
+    invariant every n: Integer {
+      found.is_right_about(n.value, any done in firsts[..at] {
+        row_gives(kind, done, seconds, n.value)
+      })
     }
 
     found.add_row(kind, first, seconds)
   }
 
-  prove every n: Point { found.is_right_about(n, can_give(kind, a, b, n)) } by {
-    kinds.parts_give_the_same(kind, a, b, firsts, seconds, n)
+  prove every n: Integer { found.is_right_about(n.value, can_give(kind, a, b, n.value)) } by {
+    kinds.parts_give_the_same(kind, a, b, firsts, seconds, n.value)
   }
 
   Survey { ..found, hulls: normalize(found.hulls), inner: normalize(found.inner) }
 }
 
 fn Survey.add_row(edit self, kind: Kind, first: Part, seconds: [Part]) {
-  claim every n: Point { @extends(old self, n, row_gives(kind, first, seconds, n)) }
+  claim every n: Integer {
+    @extends(old self, n.value, row_gives(kind, first, seconds, n.value))
+  }
 
   for second in seconds {
     if Patch.of(kind, first, second) is some(patch) { @add(patch) }
@@ -112,7 +118,7 @@ fn Survey.add_row(edit self, kind: Kind, first: Part, seconds: [Part]) {
 }
 
 fn Survey.add(edit self, patch: Patch) {
-  claim every n: Point { @extends(old self, n, patch.has(n)) }
+  claim every n: Integer { @extends(old self, n.value, patch.has(n.value)) }
 
   core = patch.core()
   @hulls.push(patch.hull)
@@ -208,12 +214,14 @@ fn probe(
 
 fn conclude(outer: [Span], inner: [Span], stretches: [Stretch]) -> Found {
   proved require is_normal(outer)
-  claim every n: Point {
-    holds(result.spans, n) == (holds(outer, n) and not is_in(stretches, true, n))
+  claim every n: Integer {
+    holds(result.spans, n.value) == (holds(outer, n.value) and not is_in(stretches, true, n.value))
   }
 
-  claim every n: Point {
-    if result.is_exact and holds(result.spans, n) { holds(inner, n) or is_in(stretches, false, n) }
+  claim every n: Integer {
+    if result.is_exact and holds(result.spans, n.value) {
+      holds(inner, n.value) or is_in(stretches, false, n.value)
+    }
   }
 
   holes = stretches.filter(stretch => stretch.is_gap).map(stretch => stretch.span)

@@ -23,8 +23,16 @@ pub fn Span.overlap(self, other: Span) -> Span? {
 
 pub fn Span.negated(self) -> Span { Span { low: -@high, high: -@low } }
 
+// An integer of any size, for claims to range over. `every n: Int` would stop at 64 bits.
+pub spec data Integer { value: Int }
+
+// An end with no bound has every integer on its side, even those beyond `far`.
+pub spec fn Span.has(self, n: Int) -> Bool {
+  (@low == -far or @low <= n) and (@high == far or n <= @high)
+}
+
 pub spec fn holds(spans: [Span], n: Int) -> Bool {
-  any span in spans { span.low <= n <= span.high }
+  any span in spans { span.has(n) }
 }
 
 // The spans are in order, with at least one integer between any two.
@@ -45,7 +53,7 @@ pub spec fn has_int_ends(spans: [Span]) -> Bool {
 // Sorts the spans, and joins those that overlap or touch.
 pub fn normalize(take spans: List<Span>) -> List<Span> {
   claim is_normal(result)
-  claim every n: i128 { holds(result, n) == holds(old spans, n) }
+  claim every n: Integer { holds(result, n.value) == holds(old spans, n.value) }
   claim if has_int_ends(old spans) { has_int_ends(result) }
 
   spans.sort_with((a, b) => a.low < b.low)
@@ -58,7 +66,7 @@ fn join_sorted(spans: [Span]) -> List<Span> {
   }
 
   claim is_normal(result)
-  claim every n: i128 { holds(result, n) == holds(spans, n) }
+  claim every n: Integer { holds(result, n.value) == holds(spans, n.value) }
   claim if has_int_ends(spans) { has_int_ends(result) }
 
   var joined = List<Span>()
@@ -76,7 +84,7 @@ fn join_sorted(spans: [Span]) -> List<Span> {
 }
 
 // Returns the span that has n in it.
-pub fn find(spans: [Span], n: i128) -> Span? {
+pub fn find(spans: [Span], n: Point) -> Span? {
   proved require is_normal(spans)
   claim (result is not none) == holds(spans, n)
   claim if result is some(span) { spans.has(span) and span.low <= n <= span.high }
@@ -96,7 +104,9 @@ pub fn covers(spans: [Span], part: Span) -> Bool {
 pub fn intersect(a: [Span], b: [Span]) -> List<Span> {
   proved require is_normal(a) and is_normal(b)
   claim is_normal(result)
-  claim every n: i128 { holds(result, n) == (holds(a, n) and holds(b, n)) }
+  claim every n: Integer {
+    holds(result, n.value) == (holds(a, n.value) and holds(b, n.value))
+  }
 
   var both = List<Span>(), i = 0, j = 0
   while i < a.size and j < b.size {
@@ -104,8 +114,9 @@ pub fn intersect(a: [Span], b: [Span]) -> List<Span> {
       if i < a.size and j < b.size { span.high + 1 < max(a[i].low, b[j].low) }
     }
 
-    invariant every n: i128 {
-      (holds(both, n) or holds(a[i..], n) and holds(b[j..], n)) == (holds(a, n) and holds(b, n))
+    invariant every n: Integer {
+      (holds(both, n.value) or holds(a[i..], n.value) and holds(b[j..], n.value))
+        == (holds(a, n.value) and holds(b, n.value))
     }
 
     decreases a.size - i + b.size - j
@@ -120,12 +131,15 @@ pub fn intersect(a: [Span], b: [Span]) -> List<Span> {
 pub fn complement(spans: [Span]) -> List<Span> {
   proved require is_normal(spans)
   claim is_normal(result)
-  claim every n: Point { holds(result, n) != holds(spans, n) }
+  claim every n: Integer { holds(result, n.value) != holds(spans, n.value) }
 
   var rest = List<Span>(), next: i128 = -far
   for at, span in spans {
     invariant next == if at == 0 { -far } else { spans[at - 1].high + 1 }
-    invariant every n: Point { holds(rest, n) == (n < next and not holds(spans, n)) }
+    invariant every n: Integer {
+      holds(rest, n.value)
+        == ((next > far or next > -far and n.value < next) and not holds(spans, n.value))
+    }
 
     if next < span.low { rest.push(Span { low: next, high: span.low - 1 }) }
     next = span.high + 1
@@ -138,7 +152,9 @@ pub fn complement(spans: [Span]) -> List<Span> {
 pub fn difference(a: [Span], b: [Span]) -> List<Span> {
   proved require is_normal(a) and is_normal(b)
   claim is_normal(result)
-  claim every n: i128 { holds(result, n) == (holds(a, n) and not holds(b, n)) }
+  claim every n: Integer {
+    holds(result, n.value) == (holds(a, n.value) and not holds(b, n.value))
+  }
 
   intersect(a, complement(b))
 }
@@ -146,11 +162,20 @@ pub fn difference(a: [Span], b: [Span]) -> List<Span> {
 // Moves each end that doesn't fit in an Int outward, to the nearest one that a set can hold.
 pub fn widen_to_ints(spans: [Span]) -> List<Span> {
   claim is_normal(result) and has_int_ends(result)
-  claim every n: i128 {
-    if holds(spans, n) { holds(result, n) }
+  claim every n: Integer {
+    if holds(spans, n.value) { holds(result, n.value) }
   }
 
-  // The only Ints that it adds are the highest and lowest, for spans that lie beyond them.
+  // It only adds values at or past the highest or lowest Int, for a span that goes past it.
+  claim every n: Integer {
+    if holds(result, n.value) {
+      holds(spans, n.value)
+        or n.value >= Int.max_value() and (any span in spans { span.high > Int.max_value() })
+        or n.value <= Int.min_value() and (any span in spans { span.low < Int.min_value() })
+    }
+  }
+
+  // It doesn't add the highest or lowest Int unless a span lies wholly past it.
   claim every n: Int {
     if holds(result, n) {
       holds(spans, n)
@@ -172,7 +197,7 @@ fn Span.widened(self) -> Span {
 // Returns a span for each value, or none if there are more than max_count.
 pub fn one_by_one(spans: [Span], max_count: Size) -> List<Span>? {
   claim if result is some(singles) {
-    has_int_ends(singles) and every n: i128 { holds(singles, n) == holds(spans, n) }
+    has_int_ends(singles) and every n: Integer { holds(singles, n.value) == holds(spans, n.value) }
   }
 
   var singles = List<Span>()
@@ -188,7 +213,8 @@ pub fn one_by_one(spans: [Span], max_count: Size) -> List<Span>? {
 
 fn singles_from(low: Int, count: Size) -> List<Span> {
   proved require low + count - 1 <= Int.max_value()
-  claim has_int_ends(result) and every n: i128 { holds(result, n) == (low <= n < low + count) }
+  claim has_int_ends(result)
+    and every n: Integer { holds(result, n.value) == (low <= n.value < low + count) }
 
   var singles = List<Span>()
   for i in 0..count { singles.push(Span { low: low + i, high: low + i }) }

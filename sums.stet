@@ -1,6 +1,6 @@
 // Adds and subtracts spans. The sum of two spans has no gaps, so this needs no search.
 
-import ./spans { Point, Span, far, has_int_ends, holds, is_normal }
+import ./spans { Integer, Span, far, has_int_ends, holds, is_normal }
 
 pub type Operator = plus | minus
 
@@ -13,17 +13,17 @@ pub spec fn apply(operator: Operator, x: Int, y: Int) -> Int {
 
 // Whether some x in a and some y in b give n.
 pub spec fn can_give(a: [Span], operator: Operator, b: [Span], n: Int) -> Bool {
-  any x: Point {
-    any y: Point { holds(a, x) and holds(b, y) and apply(operator, x, y) == n }
+  any x: Integer {
+    any y: Integer {
+      holds(a, x.value) and holds(b, y.value) and apply(operator, x.value, y.value) == n
+    }
   }
 }
 
 pub spec fn has_every_sum(sums: [Span], a: [Span], operator: Operator, b: [Span]) -> Bool {
-  every x: Point {
-    every y: Point {
-      if holds(a, x) and holds(b, y) and -far <= apply(operator, x, y) <= far {
-        holds(sums, apply(operator, x, y))
-      }
+  every x: Integer {
+    every y: Integer {
+      if holds(a, x.value) and holds(b, y.value) { holds(sums, apply(operator, x.value, y.value)) }
     }
   }
 }
@@ -33,16 +33,16 @@ pub fn combine(a: [Span], operator: Operator, b: [Span]) -> List<Span> {
   claim is_normal(result)
   claim has_every_sum(result, a, operator, b)
 
-  claim every n: Int {
-    if holds(result, n) { can_give(a, operator, b, n) }
+  claim every n: Integer {
+    if holds(result, n.value) { can_give(a, operator, b, n.value) }
   }
 
   var sums = List<Span>(), joined_size: Size = 0
   for at, left in a {
     invariant has_every_sum(sums, a[..at], operator, b)
 
-    invariant every n: Int {
-      if holds(sums, n) { can_give(a, operator, b, n) }
+    invariant every n: Integer {
+      if holds(sums, n.value) { can_give(a, operator, b, n.value) }
     }
 
     sums.append(combine_with_each(left, operator, b))
@@ -61,8 +61,8 @@ fn combine_with_each(left: Span, operator: Operator, b: [Span]) -> List<Span> {
   proved require has_int_ends([left]) and has_int_ends(b)
   claim has_every_sum(result, [left], operator, b)
 
-  claim every n: Int {
-    if holds(result, n) { can_give([left], operator, b, n) }
+  claim every n: Integer {
+    if holds(result, n.value) { can_give([left], operator, b, n.value) }
   }
 
   b.map(right => combine_pair(left, operator, right))
@@ -70,8 +70,8 @@ fn combine_with_each(left: Span, operator: Operator, b: [Span]) -> List<Span> {
 
 fn combine_pair(left: Span, operator: Operator, right: Span) -> Span {
   proved require has_int_ends([left]) and has_int_ends([right])
-  claim every n: Int {
-    if result.low <= n <= result.high { can_give([left], operator, [right], n) }
+  claim every n: Integer {
+    if result.has(n.value) { can_give([left], operator, [right], n.value) }
   }
 
   term = if operator == :plus { right } else { right.negated() }
@@ -80,18 +80,24 @@ fn combine_pair(left: Span, operator: Operator, right: Span) -> Span {
     high: if left.high == far or term.high == far { far } else { left.high + term.high },
   }
 
-  prove every n: Int {
-    if sum.low <= n <= sum.high { can_give([left], operator, [right], n) }
+  prove every n: Integer {
+    if sum.has(n.value) { can_give([left], operator, [right], n.value) }
   } by {
-    spec x = max(left.low, n - term.high)
-    spec y = if operator == :plus { n - x } else { x - n }
-    gives([left], operator, [right], Point(x), Point(y))
+    // An end with no bound stands in for one that's far enough out.
+    spec reach = far + n.value.abs()
+    spec x = max(
+      if left.low == -far { -reach } else { left.low },
+      n.value - if term.high == far { reach } else { term.high },
+    )
+
+    spec y = if operator == :plus { n.value - x } else { x - n.value }
+    gives([left], operator, [right], x, y)
   }
 
   sum
 }
 
-proof fn gives(a: [Span], operator: Operator, b: [Span], x: Point, y: Point) {
+proof fn gives(a: [Span], operator: Operator, b: [Span], x: Int, y: Int) {
   require holds(a, x), holds(b, y)
   claim can_give(a, operator, b, apply(operator, x, y))
 }

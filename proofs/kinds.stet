@@ -21,8 +21,8 @@ proof fn some_parts_give(
   b: [Span],
   firsts: [Part],
   seconds: [Part],
-  x: Point,
-  y: Point,
+  x: Int,
+  y: Int,
   n: Int,
 ) {
   require is_split(a, firsts),
@@ -55,15 +55,15 @@ proof fn sets_give(kind: Kind, a: [Span], b: [Span], first: Part, second: Part, 
   claim can_give(kind, a, b, n)
 
   spec size = signed(n, first.is_negative != second.is_negative)
-  prove every x: Point {
-    every y: Point {
-      if first.magnitudes.low <= x <= first.magnitudes.high
-          and second.magnitudes.low <= y <= second.magnitudes.high
-          and relates(kind, x, y, size) {
+  prove every x: Integer {
+    every y: Integer {
+      if first.magnitudes.has(x.value)
+          and second.magnitudes.has(y.value)
+          and relates(kind, x.value, y.value, size) {
         can_give(kind, a, b, n)
       }
     }
   } by {
-    signs_carry(kind, x, y, size, first.is_negative, second.is_negative)
+    signs_carry(kind, x.value, y.value, size, first.is_negative, second.is_negative)
   }
 }

@@ -1,8 +1,7 @@
 part of quotients
 
 proof fn row_has(dividends: Magnitudes, divisors: Magnitudes, divisor: Int, n: Int) {
-  require 1 <= divisors.low <= divisor <= divisors.high, divisor <= largest + 1
-  require 0 <= n <= largest
+  require divisors.low >= 1, divisors.has(divisor), n >= 0
   require dividends.low < (n + 1) * divisor, dividends.high == far or n * divisor <= dividends.high
   claim gives(:quotient, dividends, divisors, n)
 
@@ -13,7 +12,7 @@ proof fn row_has(dividends: Magnitudes, divisors: Magnitudes, divisor: Int, n: I
 proof fn touching_rows_have(dividends: Magnitudes, divisors: Magnitudes, divisor: Int, n: Int) {
   require 1 <= divisors.low <= divisor <= divisors.high
   require dividends.low / divisor - divisor <= dividends.high - dividends.low + 1
-  require 0 <= n <= largest, dividends.low / divisors.high <= n < dividends.low / divisor
+  require dividends.low / divisors.high <= n < dividends.low / divisor
   claim gives(:quotient, dividends, divisors, n)
 
   spec before = dividends.low / (n + 1)
@@ -22,11 +21,13 @@ proof fn touching_rows_have(dividends: Magnitudes, divisors: Magnitudes, divisor
 
 // Between two rows, the one divisor and those above it give too little, and the rest too much.
 proof fn between_rows(dividends: Magnitudes, divisors: Magnitudes, divisor: Int, gap: Span) {
-  require divisor >= 2, divisors.low >= 1
+  require divisor >= 2, divisors.low >= 1, dividends.high < far
   require gap.low > dividends.high / divisor, gap.high < dividends.low / (divisor - 1)
   claim is_vacant(:quotient, dividends, divisors, gap)
 
   prove every x in dividends.low..dividends.high + 1 {
-    every y in 1..divisors.high + 1 { x / y < gap.low or gap.high < x / y }
+    every y: Integer {
+      if y.value >= 1 { not gap.has(x / y.value) }
+    }
   }
 }

@@ -8,16 +8,15 @@ spec fn Survey.lists(self, n: Int) -> Bool {
   holds(@inner, n) or any patch in @patches { patch.has(n) }
 }
 
-// A value is in a hull, and an Int is listed just if it's a value.
+// A value is in a hull, and a number is listed just if it's a value.
 spec fn Survey.is_right_about(self, n: Int, is_value: Bool) -> Bool {
-  (if is_value { holds(@hulls, n) })
-    and (if Int.min_value() <= n <= Int.max_value() { @lists(n) == is_value })
+  (if is_value { holds(@hulls, n) }) and @lists(n) == is_value
 }
 
 // This survey is the earlier one, with n added if it's a new value.
 spec fn Survey.extends(self, earlier: Survey, n: Int, is_value: Bool) -> Bool {
   (if is_value or holds(earlier.hulls, n) { holds(@hulls, n) })
-    and (if Int.min_value() <= n <= Int.max_value() { @lists(n) == (is_value or earlier.lists(n)) })
+    and @lists(n) == (is_value or earlier.lists(n))
 }
 
 spec fn reaches(patch: Patch, low: Int, high: Int) -> Bool {
@@ -50,7 +49,5 @@ spec fn is_true(stretch: Stretch, patches: [Patch], open: [Span]) -> Bool {
 }
 
 spec fn is_in(stretches: [Stretch], is_gap: Bool, n: Int) -> Bool {
-  any stretch in stretches {
-    stretch.is_gap == is_gap and stretch.span.low <= n <= stretch.span.high
-  }
+  any stretch in stretches { stretch.is_gap == is_gap and stretch.span.has(n) }
 }
