@@ -67,14 +67,45 @@ pub fn RangeSet.of(ranges: [Range]) -> RangeSet {
 }
 
 pub fn RangeSet.of_values(values: [Int]) -> RangeSet {
+  claim terminates
+  claim result.is_exact
+  claim every n: Integer {
+    result.includes(n.value) == any value in values { value == n.value }
+  }
+
   RangeSet.of(values.map(value => Range(value, value)))
 }
 
-pub fn RangeSet.between(low: Int, high: Int) -> RangeSet { RangeSet.of([Range(low, high)]) }
-pub fn RangeSet.at_least(low: Int) -> RangeSet { RangeSet.of([Range(low, none)]) }
-pub fn RangeSet.at_most(high: Int) -> RangeSet { RangeSet.of([Range(none, high)]) }
-pub fn RangeSet.all() -> RangeSet { RangeSet.of([Range(none, none)]) }
-pub fn RangeSet.empty() -> RangeSet { RangeSet.of([]) }
+pub fn RangeSet.between(low: Int, high: Int) -> RangeSet {
+  claim result.is_exact
+    and every n: Integer { result.includes(n.value) == (low <= n.value <= high) }
+
+  RangeSet.of([Range(low, high)])
+}
+
+pub fn RangeSet.at_least(low: Int) -> RangeSet {
+  claim result.is_exact and every n: Integer { result.includes(n.value) == (n.value >= low) }
+
+  RangeSet.of([Range(low, none)])
+}
+
+pub fn RangeSet.at_most(high: Int) -> RangeSet {
+  claim result.is_exact and every n: Integer { result.includes(n.value) == (n.value <= high) }
+
+  RangeSet.of([Range(none, high)])
+}
+
+pub fn RangeSet.all() -> RangeSet {
+  claim result.is_exact and every n: Integer { result.includes(n.value) }
+
+  RangeSet.of([Range(none, none)])
+}
+
+pub fn RangeSet.empty() -> RangeSet {
+  claim result.is_exact and result.is_empty()
+
+  RangeSet.of([])
+}
 
 pub fn RangeSet.has(self, n: Int) -> Bool {
   claim result == @includes(n)
@@ -82,7 +113,12 @@ pub fn RangeSet.has(self, n: Int) -> Bool {
   spans.find(@spans, n) is not none
 }
 
-pub fn RangeSet.is_empty(self) -> Bool { @spans.is_empty() }
+pub fn RangeSet.is_empty(self) -> Bool {
+  claim result == every n: Integer { not @includes(n.value) }
+
+  proof spans.ends_are_held(@spans)
+  @spans.is_empty()
+}
 
 // Returns the set's pieces, which are in order and never touch.
 pub fn RangeSet.ranges(self) -> List<Range> {
@@ -104,6 +140,19 @@ pub fn RangeSet.ranges(self) -> List<Range> {
 
 // Returns the smallest range that covers the set, or none if the set is empty.
 pub fn RangeSet.bounds(self) -> Range? {
+  claim (result is none) == @is_empty()
+  claim if result is some(range) {
+    every n: Integer {
+      if @includes(n.value) { range.covers(n.value) }
+    }
+  }
+
+  // It's no larger than it has to be.
+  claim if result is some(range) {
+    (if range.low is some(low) { @includes(low) } else { @includes(Int.min_value() - 1) })
+      and (if range.high is some(high) { @includes(high) } else { @includes(Int.max_value() + 1) })
+  }
+
   Range(to_range(try @spans.first()).low, to_range(try @spans.last()).high)
 }
 
@@ -126,7 +175,11 @@ pub fn RangeSet.capped(self, max_pieces: PieceCount) -> RangeSet {
 }
 
 // Returns a set with the same values that's marked exact.
-pub fn RangeSet.as_exact(self) -> RangeSet { RangeSet { ..self, is_exact: true } }
+pub fn RangeSet.as_exact(self) -> RangeSet {
+  claim result.is_exact and every n: Integer { result.includes(n.value) == @includes(n.value) }
+
+  RangeSet { ..self, is_exact: true }
+}
 
 pub fn RangeSet.union(self, other: RangeSet, limits: Limits = Limits {}) -> RangeSet {
   claim terminates
@@ -199,7 +252,14 @@ pub fn RangeSet.complement(self, limits: Limits = Limits {}) -> RangeSet {
 
 // Whether the other set has every value that this one has. It doesn't matter if either is exact.
 pub fn RangeSet.is_subset_of(self, other: RangeSet) -> Bool {
-  spans.difference(@spans, other.spans).is_empty()
+  claim terminates
+  claim result == every n: Integer {
+    if @includes(n.value) { other.includes(n.value) }
+  }
+
+  rest = spans.difference(@spans, other.spans)
+  proof spans.ends_are_held(rest)
+  rest.is_empty()
 }
 
 // Returns every x + y, for x in this set and y in the other.
@@ -371,6 +431,17 @@ fn to_range(span: Span) -> Range { Range(Int.of(span.low), Int.of(span.high)) }
 
 // This is `has` for an integer of any size. Only an end with no bound has those beyond an Int.
 pub spec fn RangeSet.includes(self, n: Int) -> Bool { holds(@spans, n) }
+
+// Two sets are equal just if they have the same values, and both are exact or neither is.
+pub proof fn equal_by_values(a: RangeSet, b: RangeSet) {
+  claim (a == b)
+    == (a.is_exact == b.is_exact
+      and every n: Integer { a.includes(n.value) == b.includes(n.value) })
+
+  if every n: Integer { a.includes(n.value) == b.includes(n.value) } {
+    spans.same_values_same_spans(a.spans, b.spans)
+  }
+}
 
 pub spec fn Range.covers(self, n: Int) -> Bool {
   (if @low is some(low) { low <= n }) and (if @high is some(high) { n <= high })

@@ -3,6 +3,8 @@
 // A span's ends are wider than an Int, so that a sum or a product of two Ints is held exactly. An
 // end with no bound is held as `far` or `-far`, which no such result reaches.
 
+part proofs/spans
+
 pub const far: i128 = 3 << 125
 
 pub type Point = i128 where -far <= it <= far
