@@ -16,6 +16,7 @@ pub fn narrow_add(
 ) -> Narrowed {
   claim terminates
   claim result.is_within(left, right)
+  claim result.inherits_approximation(left, right, required)
   claim every x: Integer {
     every y: Integer {
       if left.includes(x.value)
@@ -52,6 +53,7 @@ pub fn narrow_sub(
 ) -> Narrowed {
   claim terminates
   claim result.is_within(left, right)
+  claim result.inherits_approximation(left, right, required)
   claim every x: Integer {
     every y: Integer {
       if left.includes(x.value)
@@ -88,6 +90,7 @@ pub fn narrow_mul(
 ) -> Narrowed {
   claim terminates
   claim result.is_within(left, right)
+  claim result.inherits_approximation(left, right, required)
   claim every x: Integer {
     every y: Integer {
       if left.includes(x.value)
@@ -125,6 +128,7 @@ pub fn narrow_div(
 ) -> Narrowed {
   claim terminates
   claim result.is_within(left, right)
+  claim result.inherits_approximation(left, right, required)
   claim every x: Integer {
     every y: Integer {
       if left.includes(x.value)
@@ -182,6 +186,7 @@ fn narrowed(
 ) -> Narrowed {
   proved require is_inside(lefts.spans, left.spans) and is_inside(rights.spans, right.spans)
   claim result.is_within(left, right)
+  claim result.inherits_approximation(left, right, required)
   claim every x: Integer {
     every y: Integer {
       if holds(lefts.spans, x.value) and holds(rights.spans, y.value) {
@@ -218,5 +223,19 @@ pub spec fn Narrowed.is_within(self, left: RangeSet, right: RangeSet) -> Bool {
   every n: Integer {
     (if holds(@left.spans, n.value) { holds(left.spans, n.value) })
       and (if holds(@right.spans, n.value) { holds(right.spans, n.value) })
+  }
+}
+
+// If any of the three sets is approximate, then so is each operand, unless it's empty.
+pub spec fn Narrowed.inherits_approximation(
+  self,
+  left: RangeSet,
+  right: RangeSet,
+  required: RangeSet,
+) -> Bool {
+  every operand in [@left, @right] {
+    if operand.is_exact {
+      operand.is_empty() or left.is_exact and right.is_exact and required.is_exact
+    }
   }
 }

@@ -43,6 +43,7 @@ pub data Limits {
 pub type RangeSet { spans: List<Span>, pub readonly is_exact: Bool }
   claim is_normal(@spans)
   claim has_int_ends(@spans)
+  claim if @spans.is_empty() { @is_exact }
 
 pub RangeSet is Equal
 
@@ -184,6 +185,7 @@ pub fn RangeSet.as_exact(self) -> RangeSet {
 pub fn RangeSet.union(self, other: RangeSet, limits: Limits = Limits {}) -> RangeSet {
   claim terminates
   claim result.spans.size <= limits.max_pieces
+  claim if result.is_exact { result.is_empty() or @is_exact and other.is_exact }
   claim every n: Integer {
     if @includes(n.value) or other.includes(n.value) { result.includes(n.value) }
   }
@@ -200,6 +202,7 @@ pub fn RangeSet.union(self, other: RangeSet, limits: Limits = Limits {}) -> Rang
 pub fn RangeSet.intersection(self, other: RangeSet, limits: Limits = Limits {}) -> RangeSet {
   claim terminates
   claim result.spans.size <= limits.max_pieces
+  claim if result.is_exact { result.is_empty() or @is_exact and other.is_exact }
   claim every n: Integer {
     if @includes(n.value) and other.includes(n.value) { result.includes(n.value) }
   }
@@ -218,6 +221,7 @@ pub fn RangeSet.intersection(self, other: RangeSet, limits: Limits = Limits {}) 
 pub fn RangeSet.difference(self, other: RangeSet, limits: Limits = Limits {}) -> RangeSet {
   claim terminates
   claim result.spans.size <= limits.max_pieces
+  claim if result.is_exact { result.is_empty() or @is_exact and other.is_exact }
   claim every n: Integer {
     if @includes(n.value) and not (other.is_exact and other.includes(n.value)) {
       result.includes(n.value)
@@ -239,6 +243,7 @@ pub fn RangeSet.difference(self, other: RangeSet, limits: Limits = Limits {}) ->
 pub fn RangeSet.complement(self, limits: Limits = Limits {}) -> RangeSet {
   claim terminates
   claim result.spans.size <= limits.max_pieces
+  claim if result.is_exact { result.is_empty() or @is_exact }
   claim every n: Integer {
     if not (@is_exact and @includes(n.value)) { result.includes(n.value) }
   }
@@ -266,6 +271,7 @@ pub fn RangeSet.is_subset_of(self, other: RangeSet) -> Bool {
 pub fn RangeSet.add(self, other: RangeSet, limits: Limits = Limits {}) -> RangeSet {
   claim terminates
   claim result.spans.size <= limits.max_pieces
+  claim if result.is_exact { result.is_empty() or @is_exact and other.is_exact }
   claim every x: Integer {
     every y: Integer {
       if @includes(x.value) and other.includes(y.value) { result.includes(x.value + y.value) }
@@ -285,6 +291,7 @@ pub fn RangeSet.add(self, other: RangeSet, limits: Limits = Limits {}) -> RangeS
 pub fn RangeSet.sub(self, other: RangeSet, limits: Limits = Limits {}) -> RangeSet {
   claim terminates
   claim result.spans.size <= limits.max_pieces
+  claim if result.is_exact { result.is_empty() or @is_exact and other.is_exact }
   claim every x: Integer {
     every y: Integer {
       if @includes(x.value) and other.includes(y.value) { result.includes(x.value - y.value) }
@@ -304,6 +311,7 @@ pub fn RangeSet.sub(self, other: RangeSet, limits: Limits = Limits {}) -> RangeS
 pub fn RangeSet.neg(self, limits: Limits = Limits {}) -> RangeSet {
   claim terminates
   claim result.spans.size <= limits.max_pieces
+  claim if result.is_exact { result.is_empty() or @is_exact }
   claim every x: Integer {
     if @includes(x.value) { result.includes(-x.value) }
   }
@@ -319,6 +327,7 @@ pub fn RangeSet.neg(self, limits: Limits = Limits {}) -> RangeSet {
 pub fn RangeSet.mul(self, other: RangeSet, limits: Limits = Limits {}) -> RangeSet {
   claim terminates
   claim result.spans.size <= limits.max_pieces
+  claim if result.is_exact { result.is_empty() or @is_exact and other.is_exact }
   claim every x: Integer {
     every y: Integer {
       if @includes(x.value) and other.includes(y.value) { result.includes(x.value * y.value) }
@@ -339,6 +348,7 @@ pub fn RangeSet.mul(self, other: RangeSet, limits: Limits = Limits {}) -> RangeS
 pub fn RangeSet.div(self, other: RangeSet, limits: Limits = Limits {}) -> RangeSet {
   claim terminates
   claim result.spans.size <= limits.max_pieces
+  claim if result.is_exact { result.is_empty() or @is_exact and other.is_exact }
   claim every x: Integer {
     every y: Integer {
       if @includes(x.value) and other.includes(y.value) and y.value != 0 {
@@ -358,6 +368,7 @@ pub fn RangeSet.div(self, other: RangeSet, limits: Limits = Limits {}) -> RangeS
 
 fn evaluate(kind: Kind, a: RangeSet, b: RangeSet, limits: Limits) -> RangeSet {
   claim result.spans.size <= limits.max_pieces
+  claim if result.is_exact { result.is_empty() or a.is_exact and b.is_exact }
   claim every n: Integer {
     if can_give(kind, a.spans, b.spans, n.value) { result.includes(n.value) }
   }
