@@ -1,6 +1,10 @@
 // Closes gaps between spans, to keep their number under a cap.
 
-import ./spans { Integer, Span, covers, everything, has_int_ends, holds, is_normal }
+part proofs/gaps
+
+import ./spans {
+  Integer, Span, covers, everything, has_int_ends, holds, is_held, is_inside, is_normal,
+}
 
 pub type PieceCount = Int where it >= 1
 
@@ -45,6 +49,7 @@ pub fn close_narrowest(spans: [Span], max_pieces: PieceCount, within: [Span]) ->
   claim if spans.size <= max_pieces { result == spans }
   claim if within == [everything] { result.size == min(spans.size, max_pieces) }
   claim if within == [everything] { is_narrowest_first(spans, result) }
+  claim keeps_to_cap(result, max_pieces, within)
 
   if spans.size <= max_pieces { return copy spans }
   ranks = List.filled_by(spans.size - 1, at => rank_after(spans, at))
@@ -64,6 +69,10 @@ fn find_closable(spans: [Span], within: [Span]) -> List<Int> {
     0 <= at < spans.size - 1 and covers(within, after(spans, at))
   }
 
+  claim every at in 0..spans.size - 1 {
+    if may_close(spans, at, within) { result.has(at) }
+  }
+
   claim result.strictly_sorted((a, b) => a < b)
   claim if within == [everything] { result == range_list(0, spans.size - 1) }
 
@@ -73,6 +82,18 @@ fn find_closable(spans: [Span], within: [Span]) -> List<Int> {
   }
 
   closable
+}
+
+// The gap after spans[at] lies in `within`.
+pub spec fn may_close(spans: [Span], at: Int, within: [Span]) -> Bool {
+  0 <= at < spans.size - 1 and any span in within {
+    span.low <= spans[at].high + 1 and spans[at + 1].low - 1 <= span.high
+  }
+}
+
+// There are more than max_pieces spans only if none of their gaps may close.
+pub spec fn keeps_to_cap(spans: [Span], max_pieces: Int, within: [Span]) -> Bool {
+  spans.size <= max_pieces or every at in 0..spans.size - 1 { not may_close(spans, at, within) }
 }
 
 // No gap that was closed is wider than one that was left open.
@@ -97,6 +118,10 @@ fn choose_first(ranks: [Rank], candidates: [Int], count: Int) -> List<Bool> {
   claim result.count(each => each) == min(count, candidates.size)
   claim every i in 0..ranks.size {
     if result[i] { candidates.has(i) }
+  }
+
+  claim if count >= candidates.size {
+    every at in candidates { result[at] }
   }
 
   claim every i in 0..ranks.size {
@@ -128,8 +153,11 @@ fn close(spans: [Span], is_chosen: [Bool]) -> List<Span> {
       })
   }
 
+  claim has_unchosen_gaps(result, spans, is_chosen)
+
   var closed: List<Span> = [spans[0]]
   for at, is_closed in is_chosen {
+    invariant has_unchosen_gaps(closed, spans, is_chosen)
     invariant closed.size > 0 and closed[closed.size - 1].high == spans[at].high
     invariant every n: Integer {
       holds(closed, n.value)

@@ -17,6 +17,7 @@ pub fn narrow_add(
   claim terminates
   claim result.is_within(left, right)
   claim result.inherits_approximation(left, right, required)
+  claim result.left.keeps_to_cap(left, limits) and result.right.keeps_to_cap(right, limits)
   claim every x: Integer {
     every y: Integer {
       if left.includes(x.value)
@@ -54,6 +55,7 @@ pub fn narrow_sub(
   claim terminates
   claim result.is_within(left, right)
   claim result.inherits_approximation(left, right, required)
+  claim result.left.keeps_to_cap(left, limits) and result.right.keeps_to_cap(right, limits)
   claim every x: Integer {
     every y: Integer {
       if left.includes(x.value)
@@ -91,6 +93,7 @@ pub fn narrow_mul(
   claim terminates
   claim result.is_within(left, right)
   claim result.inherits_approximation(left, right, required)
+  claim result.left.keeps_to_cap(left, limits) and result.right.keeps_to_cap(right, limits)
   claim every x: Integer {
     every y: Integer {
       if left.includes(x.value)
@@ -129,6 +132,7 @@ pub fn narrow_div(
   claim terminates
   claim result.is_within(left, right)
   claim result.inherits_approximation(left, right, required)
+  claim result.left.keeps_to_cap(left, limits) and result.right.keeps_to_cap(right, limits)
   claim every x: Integer {
     every y: Integer {
       if left.includes(x.value)
@@ -187,6 +191,7 @@ fn narrowed(
   proved require is_inside(lefts.spans, left.spans) and is_inside(rights.spans, right.spans)
   claim result.is_within(left, right)
   claim result.inherits_approximation(left, right, required)
+  claim result.left.keeps_to_cap(left, limits) and result.right.keeps_to_cap(right, limits)
   claim every x: Integer {
     every y: Integer {
       if holds(lefts.spans, x.value) and holds(rights.spans, y.value) {
@@ -213,10 +218,11 @@ fn narrowed(
   }
 
   is_exact = left.is_exact and right.is_exact and required.is_exact
-  Narrowed {
-    left: finish(lefts.spans, is_exact and lefts.is_exact, limits, left.spans),
-    right: finish(rights.spans, is_exact and rights.is_exact, limits, right.spans),
-  }
+  new_left = finish(lefts.spans, is_exact and lefts.is_exact, limits, left.spans)
+  new_right = finish(rights.spans, is_exact and rights.is_exact, limits, right.spans)
+  proof gaps.no_more_pieces_than(new_left.spans, limits.max_pieces, left.spans)
+  proof gaps.no_more_pieces_than(new_right.spans, limits.max_pieces, right.spans)
+  Narrowed { left: new_left, right: new_right }
 }
 
 pub spec fn Narrowed.is_within(self, left: RangeSet, right: RangeSet) -> Bool {
@@ -238,4 +244,11 @@ pub spec fn Narrowed.inherits_approximation(
       operand.is_empty() or left.is_exact and right.is_exact and required.is_exact
     }
   }
+}
+
+// A narrowed operand is over the cap only if each of its gaps takes in one that it had before, and
+// then it has no more pieces than before.
+pub spec fn RangeSet.keeps_to_cap(self, before: RangeSet, limits: Limits) -> Bool {
+  gaps.keeps_to_cap(@spans, limits.max_pieces, before.spans)
+    and @spans.size <= max(limits.max_pieces, before.spans.size)
 }

@@ -9,7 +9,7 @@ part narrowing
 import ./gaps
 import ./kinds { Kind, can_give }
 import ./search { Found }
-import ./spans { Integer, Span, everything, far, has_int_ends, holds, is_normal }
+import ./spans { Integer, Span, everything, far, has_int_ends, holds, is_inside, is_normal }
 import ./sums { Operator }
 
 // The integers from low to high, including both. An end that's none has no bound.
@@ -405,6 +405,7 @@ fn finish(
   }
 
   claim if within == [everything] { result.spans.size <= limits.max_pieces }
+  claim gaps.keeps_to_cap(result.spans, limits.max_pieces, within)
   claim every n: Integer {
     if holds(found, n.value) { result.includes(n.value) }
   }
@@ -456,10 +457,4 @@ pub proof fn equal_by_values(a: RangeSet, b: RangeSet) {
 
 pub spec fn Range.covers(self, n: Int) -> Bool {
   (if @low is some(low) { low <= n }) and (if @high is some(high) { n <= high })
-}
-
-spec fn is_inside(inner: [Span], outer: [Span]) -> Bool {
-  every n: Integer {
-    if holds(inner, n.value) { holds(outer, n.value) }
-  }
 }

@@ -37,6 +37,12 @@ pub spec fn holds(spans: [Span], n: Int) -> Bool {
   any span in spans { span.has(n) }
 }
 
+pub spec fn is_inside(inner: [Span], outer: [Span]) -> Bool {
+  every n: Integer {
+    if holds(inner, n.value) { holds(outer, n.value) }
+  }
+}
+
 // The spans are in order, with at least one integer between any two.
 pub spec fn is_normal(spans: [Span]) -> Bool {
   every j in 0..spans.size {
