@@ -50,6 +50,7 @@ pub fn close_narrowest(spans: [Span], max_pieces: PieceCount, within: [Span]) ->
   claim if within == [everything] { result.size == min(spans.size, max_pieces) }
   claim if within == [everything] { is_narrowest_first(spans, result) }
   claim keeps_to_cap(result, max_pieces, within)
+  claim fills_only_what_it_must(spans, result, max_pieces, within)
 
   if spans.size <= max_pieces { return copy spans }
   ranks = List.filled_by(spans.size - 1, at => rank_after(spans, at))
@@ -94,6 +95,32 @@ pub spec fn may_close(spans: [Span], at: Int, within: [Span]) -> Bool {
 // There are more than max_pieces spans only if none of their gaps may close.
 pub spec fn keeps_to_cap(spans: [Span], max_pieces: Int, within: [Span]) -> Bool {
   spans.size <= max_pieces or every at in 0..spans.size - 1 { not may_close(spans, at, within) }
+}
+
+// No end is new, and each value that was added is in a gap that had to close.
+pub spec fn fills_only_what_it_must(
+  spans: [Span],
+  closed: [Span],
+  max_pieces: Int,
+  within: [Span],
+) -> Bool {
+  (every span in closed { holds(spans, span.low) and holds(spans, span.high) })
+    and every n: Integer {
+      if holds(closed, n.value) and not holds(spans, n.value) {
+        any i in 0..spans.size - 1 {
+          spans[i].high < n.value < spans[i + 1].low
+            and had_to_close(spans[i + 1].low - spans[i].high - 1, closed, max_pieces, within)
+        }
+      }
+    }
+}
+
+// Had a gap of this width been left open, there would be more than max_pieces spans, and no gap
+// that could close in its place is narrower.
+pub spec fn had_to_close(width: Int, spans: [Span], max_pieces: Int, within: [Span]) -> Bool {
+  spans.size >= max_pieces and every at in 0..spans.size - 1 {
+    if may_close(spans, at, within) { width <= spans[at + 1].low - spans[at].high - 1 }
+  }
 }
 
 // No gap that was closed is wider than one that was left open.
@@ -154,6 +181,7 @@ fn close(spans: [Span], is_chosen: [Bool]) -> List<Span> {
   }
 
   claim has_unchosen_gaps(result, spans, is_chosen)
+  claim every span in result { holds(spans, span.low) and holds(spans, span.high) }
 
   var closed: List<Span> = [spans[0]]
   for at, is_closed in is_chosen {

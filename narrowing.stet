@@ -40,6 +40,20 @@ pub fn narrow_add(
     }
   }
 
+  spec are_exact = left.is_exact and right.is_exact and required.is_exact
+  claim result.left.is_best_part_of(
+    left,
+    x => sums.can_give(required.spans, :minus, right.spans, x),
+    are_exact,
+    limits,
+  )
+  claim result.right.is_best_part_of(
+    right,
+    y => sums.can_give(required.spans, :minus, left.spans, y),
+    are_exact,
+    limits,
+  )
+
   lefts = narrow_term(left, required, :minus, right)
   rights = narrow_term(right, required, :minus, left)
   narrowed(left, right, required, lefts, rights, limits)
@@ -77,6 +91,20 @@ pub fn narrow_sub(
       sums.can_give(left.spans, :minus, required.spans, y.value)
     }
   }
+
+  spec are_exact = left.is_exact and right.is_exact and required.is_exact
+  claim result.left.is_best_part_of(
+    left,
+    x => sums.can_give(required.spans, :plus, right.spans, x),
+    are_exact,
+    limits,
+  )
+  claim result.right.is_best_part_of(
+    right,
+    y => sums.can_give(left.spans, :minus, required.spans, y),
+    are_exact,
+    limits,
+  )
 
   lefts = narrow_term(left, required, :plus, right)
   rights = narrow_term(right, left, :minus, required)
@@ -188,6 +216,7 @@ fn narrowed(
   rights: Found,
   limits: Limits,
 ) -> Narrowed {
+  proved require is_normal(lefts.spans) and is_normal(rights.spans)
   proved require is_inside(lefts.spans, left.spans) and is_inside(rights.spans, right.spans)
   claim result.is_within(left, right)
   claim result.inherits_approximation(left, right, required)
@@ -212,8 +241,23 @@ fn narrowed(
     }
   }
 
+  spec are_exact = left.is_exact and right.is_exact and required.is_exact
+  claim result.left.is_best_part_of(
+    left,
+    x => holds(lefts.spans, x),
+    are_exact and lefts.is_exact,
+    limits,
+  )
+  claim result.right.is_best_part_of(
+    right,
+    y => holds(rights.spans, y),
+    are_exact and rights.is_exact,
+    limits,
+  )
+
   // One search may show that there's no solution when the other ran out of steps.
   if lefts.spans.is_empty() or rights.spans.is_empty() {
+    proof tightness.nothing_is_filled_in()
     return Narrowed { left: RangeSet.empty(), right: RangeSet.empty() }
   }
 
@@ -251,4 +295,17 @@ pub spec fn Narrowed.inherits_approximation(
 pub spec fn RangeSet.keeps_to_cap(self, before: RangeSet, limits: Limits) -> Bool {
   gaps.keeps_to_cap(@spans, limits.max_pieces, before.spans)
     and @spans.size <= max(limits.max_pieces, before.spans.size)
+}
+
+// This is `is_best` for a narrowed operand, in which the gaps that it had before may not close.
+// `can_fit` tells which values fit the other two sets.
+pub spec fn RangeSet.is_best_part_of(
+  self,
+  before: RangeSet,
+  can_fit: fn(Int) -> Bool,
+  are_operands_exact: Bool,
+  limits: Limits,
+) -> Bool {
+  is_tight(@spans, n => before.includes(n) and can_fit(n), limits.max_pieces, before.spans)
+    and if are_operands_exact and has_only(@spans, can_fit) { @is_exact }
 }

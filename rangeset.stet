@@ -11,6 +11,7 @@ import ./kinds { Kind, can_give }
 import ./search { Found }
 import ./spans { Integer, Span, everything, far, has_int_ends, holds, is_inside, is_normal }
 import ./sums { Operator }
+import ./tightness { has_only, is_tight }
 
 // The integers from low to high, including both. An end that's none has no bound.
 pub data Range { low: Int?, high: Int? }
@@ -196,6 +197,8 @@ pub fn RangeSet.union(self, other: RangeSet, limits: Limits = Limits {}) -> Rang
     }
   }
 
+  claim result.is_best(n => @includes(n) or other.includes(n), @is_exact and other.is_exact, limits)
+
   finish(spans.normalize(@spans + other.spans), @is_exact and other.is_exact, limits)
 }
 
@@ -212,6 +215,12 @@ pub fn RangeSet.intersection(self, other: RangeSet, limits: Limits = Limits {}) 
       @includes(n.value) and other.includes(n.value)
     }
   }
+
+  claim result.is_best(
+    n => @includes(n) and other.includes(n),
+    @is_exact and other.is_exact,
+    limits,
+  )
 
   finish(spans.intersect(@spans, other.spans), @is_exact and other.is_exact, limits)
 }
@@ -234,6 +243,12 @@ pub fn RangeSet.difference(self, other: RangeSet, limits: Limits = Limits {}) ->
     }
   }
 
+  claim result.is_best(
+    n => @includes(n) and not (other.is_exact and other.includes(n)),
+    @is_exact and other.is_exact,
+    limits,
+  )
+
   if not other.is_exact { return finish(@spans, false, limits) }
   finish(spans.difference(@spans, other.spans), @is_exact, limits)
 }
@@ -251,6 +266,8 @@ pub fn RangeSet.complement(self, limits: Limits = Limits {}) -> RangeSet {
   claim every n: Integer {
     if result.is_exact and result.includes(n.value) { not @includes(n.value) }
   }
+
+  claim result.is_best(n => not (@is_exact and @includes(n)), @is_exact, limits)
 
   RangeSet.all().difference(self, limits)
 }
@@ -284,6 +301,12 @@ pub fn RangeSet.add(self, other: RangeSet, limits: Limits = Limits {}) -> RangeS
     }
   }
 
+  claim result.is_best(
+    n => sums.can_give(@spans, :plus, other.spans, n),
+    @is_exact and other.is_exact,
+    limits,
+  )
+
   finish(sums.combine(@spans, :plus, other.spans), @is_exact and other.is_exact, limits)
 }
 
@@ -304,6 +327,12 @@ pub fn RangeSet.sub(self, other: RangeSet, limits: Limits = Limits {}) -> RangeS
     }
   }
 
+  claim result.is_best(
+    n => sums.can_give(@spans, :minus, other.spans, n),
+    @is_exact and other.is_exact,
+    limits,
+  )
+
   finish(sums.combine(@spans, :minus, other.spans), @is_exact and other.is_exact, limits)
 }
 
@@ -319,6 +348,8 @@ pub fn RangeSet.neg(self, limits: Limits = Limits {}) -> RangeSet {
   claim every n: Integer {
     if result.is_exact and result.includes(n.value) { @includes(-n.value) }
   }
+
+  claim result.is_best(n => @includes(-n), @is_exact, limits)
 
   RangeSet.between(0, 0).sub(self, limits)
 }
@@ -411,6 +442,8 @@ fn finish(
   }
 
   claim if result.is_exact { result.spans == found and (is_exact or found.is_empty()) }
+  claim is_tight(result.spans, n => holds(found, n), limits.max_pieces, within)
+  claim if is_exact and is_normal(found) and is_inside(result.spans, found) { result.is_exact }
 
   widened = spans.widen_to_ints(found)
   prove every span in found {
@@ -427,6 +460,10 @@ fn finish(
   }
 
   kept = gaps.close_narrowest(widened, limits.max_pieces, within)
+  proof tightness.after_closing(found, widened, kept, limits.max_pieces, within)
+  prove if is_normal(found) and is_inside(kept, found) { kept == found } by {
+    spans.same_values_same_spans(kept, found)
+  }
 
   // No value is ever lost, so an empty result is exact whatever it came from.
   RangeSet { is_exact: (is_exact or found.is_empty()) and kept == found, spans: kept }
@@ -443,6 +480,18 @@ fn to_range(span: Span) -> Range { Range(Int.of(span.low), Int.of(span.high)) }
 
 // This is `has` for an integer of any size. Only an end with no bound has those beyond an Int.
 pub spec fn RangeSet.includes(self, n: Int) -> Bool { holds(@spans, n) }
+
+// The set is no larger than it has to be, with the narrowest gaps closed first. It's marked exact
+// if its operands were and nothing was filled in.
+pub spec fn RangeSet.is_best(
+  self,
+  is_possible: fn(Int) -> Bool,
+  are_operands_exact: Bool,
+  limits: Limits,
+) -> Bool {
+  is_tight(@spans, is_possible, limits.max_pieces, [everything])
+    and if are_operands_exact and has_only(@spans, is_possible) { @is_exact }
+}
 
 // Two sets are equal just if they have the same values, and both are exact or neither is.
 pub proof fn equal_by_values(a: RangeSet, b: RangeSet) {

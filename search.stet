@@ -51,6 +51,7 @@ pub fn find_values(
   max_steps: Size,
 ) -> Found {
   proved require has_int_ends(a) and has_int_ends(b) and is_normal(within)
+  claim is_normal(result.spans)
   claim every n: Integer {
     if can_give(kind, a, b, n.value) and holds(within, n.value) { holds(result.spans, n.value) }
   }
@@ -214,6 +215,7 @@ fn probe(
 
 fn conclude(outer: [Span], inner: [Span], stretches: [Stretch]) -> Found {
   proved require is_normal(outer)
+  claim is_normal(result.spans)
   claim every n: Integer {
     holds(result.spans, n.value) == (holds(outer, n.value) and not is_in(stretches, true, n.value))
   }

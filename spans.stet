@@ -174,14 +174,7 @@ pub fn widen_to_ints(spans: [Span]) -> List<Span> {
     if holds(spans, n.value) { holds(result, n.value) }
   }
 
-  // It only adds values at or past the highest or lowest Int, for a span that goes past it.
-  claim every n: Integer {
-    if holds(result, n.value) {
-      holds(spans, n.value)
-        or n.value >= Int.max_value() and (any span in spans { span.high > Int.max_value() })
-        or n.value <= Int.min_value() and (any span in spans { span.low < Int.min_value() })
-    }
-  }
+  claim is_widening(spans, result)
 
   // It doesn't add the highest or lowest Int unless a span lies wholly past it.
   claim every n: Int {
@@ -193,6 +186,17 @@ pub fn widen_to_ints(spans: [Span]) -> List<Span> {
   }
 
   normalize(spans.map(span => span.widened()))
+}
+
+// Values are only added at or past the highest or lowest Int, for a span that goes past it.
+pub spec fn is_widening(spans: [Span], widened: [Span]) -> Bool {
+  every n: Integer {
+    if holds(widened, n.value) {
+      holds(spans, n.value)
+        or n.value >= Int.max_value() and (any span in spans { span.high > Int.max_value() })
+        or n.value <= Int.min_value() and (any span in spans { span.low < Int.min_value() })
+    }
+  }
 }
 
 fn Span.widened(self) -> Span {
