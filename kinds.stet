@@ -3,7 +3,7 @@
 part proofs/kinds
 
 import ./magnitudes { Magnitudes, Part, is_split, signed }
-import ./spans { Integer, Span, holds }
+import ./spans { Integer, Span, are_singles, holds }
 
 pub type Kind = product | quotient | factor | dividend | divisor
 
@@ -78,6 +78,15 @@ pub spec fn can_give(kind: Kind, a: [Span], b: [Span], n: Int) -> Bool {
       holds(a, x.value) and holds(b, y.value) and relates(kind, x.value, y.value, n)
     }
   }
+}
+
+// Whether each part of a and each part of b give one row of values with no gaps.
+pub spec fn needs_no_search(kind: Kind, a: [Span], b: [Span]) -> Bool {
+  kind == :divisor or are_singles(b) and (kind != :product or are_singles(a))
+}
+
+pub spec fn is_one_row(kind: Kind, a: Magnitudes, b: Magnitudes) -> Bool {
+  kind == :divisor or b.low == b.high and (kind != :product or a.low == a.high)
 }
 
 pub spec fn parts_give(kind: Kind, a: Part, b: Part, n: Int) -> Bool {

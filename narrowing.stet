@@ -144,6 +144,25 @@ pub fn narrow_mul(
     }
   }
 
+  spec are_exact = left.is_exact and right.is_exact and required.is_exact
+  claim if are_singles(right.spans) {
+    result.left.is_best_part_of(
+      left,
+      x => can_give(:factor, required.spans, right.spans, x),
+      are_exact,
+      limits,
+    )
+  }
+
+  claim if are_singles(left.spans) {
+    result.right.is_best_part_of(
+      right,
+      y => can_give(:factor, required.spans, left.spans, y),
+      are_exact,
+      limits,
+    )
+  }
+
   lefts = narrow_by_search(left, :factor, required, right, limits)
   rights = narrow_by_search(right, :factor, required, left, limits)
   narrowed(left, right, required, lefts, rights, limits)
@@ -183,6 +202,23 @@ pub fn narrow_div(
       can_give(:divisor, left.spans, required.spans, y.value)
     }
   }
+
+  spec are_exact = left.is_exact and right.is_exact and required.is_exact
+  claim if are_singles(right.spans) {
+    result.left.is_best_part_of(
+      left,
+      x => can_give(:dividend, required.spans, right.spans, x),
+      are_exact,
+      limits,
+    )
+  }
+
+  claim result.right.is_best_part_of(
+    right,
+    y => can_give(:divisor, left.spans, required.spans, y),
+    are_exact,
+    limits,
+  )
 
   lefts = narrow_by_search(left, :dividend, required, right, limits)
   rights = narrow_by_search(right, :divisor, left, required, limits)

@@ -24,6 +24,8 @@ pub spec fn Patch.has(self, n: Int) -> Bool {
   gives(@kind, @first, @second, signed(n, @is_negative))
 }
 
+pub spec fn Patch.is_one_row(self) -> Bool { kinds.is_one_row(@kind, @first, @second) }
+
 pub spec fn Patch.fills(self, span: Span) -> Bool {
   every n: Integer {
     if span.has(n.value) { @has(n.value) }
@@ -48,6 +50,10 @@ pub fn Patch.of(kind: Kind, first: Part, second: Part) -> Patch? {
     parts_give(kind, first, second, n.value) == (result is some(patch) and patch.has(n.value))
   }
 
+  claim if result is some(patch) {
+    patch.is_one_row() == kinds.is_one_row(kind, first.magnitudes, second.magnitudes)
+  }
+
   a = first.magnitudes
   b = second.magnitudes
   is_negative = first.is_negative != second.is_negative
@@ -70,6 +76,7 @@ fn unsigned_hull(kind: Kind, a: Magnitudes, b: Magnitudes) -> Span? {
 // Returns a span that's all values. A patch whose core is its hull needs no search.
 pub fn Patch.core(self) -> Span? {
   claim if result is some(span) { @fills(span) }
+  claim if @is_one_row() { result == @hull }
 
   core = match @kind {
     :product => products.core(@first, @second)

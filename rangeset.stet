@@ -7,9 +7,11 @@ must not panic
 part narrowing
 
 import ./gaps
-import ./kinds { Kind, can_give }
+import ./kinds { Kind, can_give, needs_no_search }
 import ./search { Found }
-import ./spans { Integer, Span, everything, far, has_int_ends, holds, is_inside, is_normal }
+import ./spans {
+  Integer, Span, are_singles, everything, far, has_int_ends, holds, is_inside, is_normal,
+}
 import ./sums { Operator }
 import ./tightness { has_only, is_tight }
 
@@ -279,9 +281,7 @@ pub fn RangeSet.is_subset_of(self, other: RangeSet) -> Bool {
     if @includes(n.value) { other.includes(n.value) }
   }
 
-  rest = spans.difference(@spans, other.spans)
-  proof spans.ends_are_held(rest)
-  rest.is_empty()
+  spans.difference(@spans, other.spans).is_empty()
 }
 
 // Returns every x + y, for x in this set and y in the other.
@@ -371,6 +371,14 @@ pub fn RangeSet.mul(self, other: RangeSet, limits: Limits = Limits {}) -> RangeS
     }
   }
 
+  claim if are_singles(@spans) and are_singles(other.spans) {
+    result.is_best(
+      n => can_give(:product, @spans, other.spans, n),
+      @is_exact and other.is_exact,
+      limits,
+    )
+  }
+
   evaluate(:product, self, other, limits)
 }
 
@@ -394,6 +402,14 @@ pub fn RangeSet.div(self, other: RangeSet, limits: Limits = Limits {}) -> RangeS
     }
   }
 
+  claim if are_singles(other.spans) {
+    result.is_best(
+      n => can_give(:quotient, @spans, other.spans, n),
+      @is_exact and other.is_exact,
+      limits,
+    )
+  }
+
   evaluate(:quotient, self, other, limits)
 }
 
@@ -406,6 +422,10 @@ fn evaluate(kind: Kind, a: RangeSet, b: RangeSet, limits: Limits) -> RangeSet {
 
   claim every n: Integer {
     if result.is_exact and result.includes(n.value) { can_give(kind, a.spans, b.spans, n.value) }
+  }
+
+  claim if needs_no_search(kind, a.spans, b.spans) {
+    result.is_best(n => can_give(kind, a.spans, b.spans, n), a.is_exact and b.is_exact, limits)
   }
 
   Limits { max_pieces, max_steps } = limits

@@ -7,11 +7,12 @@
 part proofs/search
 
 import ./gaps { PieceCount, Rank }
-import ./kinds { Kind, Stretch, can_give, parts_give }
+import ./kinds { Kind, Stretch, can_give, is_one_row, needs_no_search, parts_give }
 import ./magnitudes { Part }
 import ./patches { Patch, hull_has_every_value }
 import ./spans {
-  Integer, Point, Span, difference, far, has_int_ends, holds, intersect, is_normal, normalize,
+  Integer, Point, Span, difference, far, has_int_ends, holds, intersect, is_inside, is_normal,
+  normalize,
 }
 
 pub data Found { spans: List<Span>, is_exact: Bool, ran_out_of_steps: Bool = false }
@@ -64,6 +65,8 @@ pub fn find_values(
     if result.is_exact and holds(result.spans, n.value) { can_give(kind, a, b, n.value) }
   }
 
+  claim if needs_no_search(kind, a, b) { result.is_exact and not result.ran_out_of_steps }
+
   Survey { hulls, inner, patches } = survey(kind, a, b)
   outer = intersect(hulls, within)
 
@@ -84,6 +87,7 @@ pub fn find_values(
 fn survey(kind: Kind, a: [Span], b: [Span]) -> Survey {
   proved require has_int_ends(a) and has_int_ends(b)
   claim is_normal(result.hulls)
+  claim if needs_no_search(kind, a, b) { result.is_settled() }
   claim every n: Integer {
     result.is_right_about(n.value, can_give(kind, a, b, n.value))
   }
@@ -92,6 +96,7 @@ fn survey(kind: Kind, a: [Span], b: [Span]) -> Survey {
   seconds = magnitudes.split(b)
   var found = Survey {}
   for at, first in firsts {
+    invariant if needs_no_search(kind, a, b) { found.is_settled() }
     invariant every n: Integer {
       found.is_right_about(n.value, any done in firsts[..at] {
         row_gives(kind, done, seconds, n.value)
@@ -113,6 +118,11 @@ fn Survey.add_row(edit self, kind: Kind, first: Part, seconds: [Part]) {
     @extends(old self, n.value, row_gives(kind, first, seconds, n.value))
   }
 
+  claim if (old self).is_settled()
+      and every second in seconds { is_one_row(kind, first.magnitudes, second.magnitudes) } {
+    @is_settled()
+  }
+
   for second in seconds {
     if Patch.of(kind, first, second) is some(patch) { @add(patch) }
   }
@@ -120,6 +130,7 @@ fn Survey.add_row(edit self, kind: Kind, first: Part, seconds: [Part]) {
 
 fn Survey.add(edit self, patch: Patch) {
   claim every n: Integer { @extends(old self, n.value, patch.has(n.value)) }
+  claim if (old self).is_settled() and patch.is_one_row() { @is_settled() }
 
   core = patch.core()
   @hulls.push(patch.hull)
@@ -225,6 +236,8 @@ fn conclude(outer: [Span], inner: [Span], stretches: [Stretch]) -> Found {
       holds(inner, n.value) or is_in(stretches, false, n.value)
     }
   }
+
+  claim if is_inside(outer, inner) { result.is_exact }
 
   holes = stretches.filter(stretch => stretch.is_gap).map(stretch => stretch.span)
   values = stretches.filter(stretch => not stretch.is_gap).map(stretch => stretch.span)

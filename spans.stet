@@ -58,6 +58,10 @@ pub spec fn has_int_ends(spans: [Span]) -> Bool {
   }
 }
 
+pub spec fn are_singles(spans: [Span]) -> Bool {
+  every span in spans { span.low == span.high }
+}
+
 // Sorts the spans, and joins those that overlap or touch.
 pub fn normalize(take spans: List<Span>) -> List<Span> {
   claim is_normal(result)
@@ -164,7 +168,11 @@ pub fn difference(a: [Span], b: [Span]) -> List<Span> {
     holds(result, n.value) == (holds(a, n.value) and not holds(b, n.value))
   }
 
-  intersect(a, complement(b))
+  claim result.is_empty() == is_inside(a, b)
+
+  rest = intersect(a, complement(b))
+  proof ends_are_held(rest)
+  rest
 }
 
 // Moves each end that doesn't fit in an Int outward, to the nearest one that a set can hold.

@@ -19,6 +19,9 @@ spec fn Survey.extends(self, earlier: Survey, n: Int, is_value: Bool) -> Bool {
     and @lists(n) == (is_value or earlier.lists(n))
 }
 
+// The hulls are all values, so there's nothing left to search for.
+spec fn Survey.is_settled(self) -> Bool { is_inside(@hulls, @inner) }
+
 spec fn reaches(patch: Patch, low: Int, high: Int) -> Bool {
   patch.hull.low <= high and low <= patch.hull.high
 }
