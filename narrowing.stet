@@ -163,6 +163,17 @@ pub fn narrow_mul(
     )
   }
 
+  claim result.left.is_tight_part_of(
+    left,
+    x => is_in_reach(:factor, required.spans, right.spans, x),
+    limits,
+  )
+  claim result.right.is_tight_part_of(
+    right,
+    y => is_in_reach(:factor, required.spans, left.spans, y),
+    limits,
+  )
+
   lefts = narrow_by_search(left, :factor, required, right, limits)
   rights = narrow_by_search(right, :factor, required, left, limits)
   narrowed(left, right, required, lefts, rights, limits)
@@ -217,6 +228,12 @@ pub fn narrow_div(
     right,
     y => can_give(:divisor, left.spans, required.spans, y),
     are_exact,
+    limits,
+  )
+
+  claim result.left.is_tight_part_of(
+    left,
+    x => is_in_reach(:dividend, required.spans, right.spans, x),
     limits,
   )
 
@@ -333,8 +350,23 @@ pub spec fn RangeSet.keeps_to_cap(self, before: RangeSet, limits: Limits) -> Boo
     and @spans.size <= max(limits.max_pieces, before.spans.size)
 }
 
-// This is `is_best` for a narrowed operand, in which the gaps that it had before may not close.
+// This is `is_tight` for a narrowed operand, in which the gaps that it had before may not close.
 // `can_fit` tells which values fit the other two sets.
+pub spec fn RangeSet.is_tight_part_of(
+  self,
+  before: RangeSet,
+  can_fit: fn(Int) -> Bool,
+  limits: Limits,
+) -> Bool {
+  tightness.is_tight(
+    @spans,
+    n => before.includes(n) and can_fit(n),
+    limits.max_pieces,
+    before.spans,
+  )
+}
+
+// This is `is_best` for a narrowed operand.
 pub spec fn RangeSet.is_best_part_of(
   self,
   before: RangeSet,
@@ -342,6 +374,6 @@ pub spec fn RangeSet.is_best_part_of(
   are_operands_exact: Bool,
   limits: Limits,
 ) -> Bool {
-  is_tight(@spans, n => before.includes(n) and can_fit(n), limits.max_pieces, before.spans)
+  @is_tight_part_of(before, can_fit, limits)
     and if are_operands_exact and has_only(@spans, can_fit) { @is_exact }
 }

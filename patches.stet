@@ -8,6 +8,7 @@ import ./kinds { Kind, Stretch, gives, parts_give }
 import ./magnitudes { Magnitudes, Part, signed, with_sign }
 import ./products
 import ./quotients
+import ./reach { parts_reach, reaches }
 import ./spans { Integer, Span, far }
 
 pub type Patch {
@@ -50,6 +51,12 @@ pub fn Patch.of(kind: Kind, first: Part, second: Part) -> Patch? {
     parts_give(kind, first, second, n.value) == (result is some(patch) and patch.has(n.value))
   }
 
+  claim every n: Integer {
+    if result is some(patch) and patch.hull.has(n.value) {
+      parts_reach(kind, first, second, n.value)
+    }
+  }
+
   claim if result is some(patch) {
     patch.is_one_row() == kinds.is_one_row(kind, first.magnitudes, second.magnitudes)
   }
@@ -63,6 +70,17 @@ pub fn Patch.of(kind: Kind, first: Part, second: Part) -> Patch? {
 
 fn unsigned_hull(kind: Kind, a: Magnitudes, b: Magnitudes) -> Span? {
   claim kinds.is_hull(kind, a, b, result)
+  claim every n: Integer {
+    if result is some(hull) and hull.has(n.value) { reaches(kind, a, b, n.value) }
+  } by {
+    match kind {
+      :product => reach.products_reach(a, b, n.value)
+      :quotient => reach.quotients_reach(a, b, n.value)
+      :factor => reach.factors_reach(a, b, n.value)
+      :dividend => reach.dividends_reach(a, b, n.value)
+      :divisor => {}
+    }
+  }
 
   match kind {
     :product => products.hull(a, b)

@@ -4,6 +4,7 @@
 // `in_a(n)` says whether n is one of a's. Each law gives for a result just what it asks of the
 // operands, so they carry through any number of steps.
 
+import ./kinds { Kind, relates }
 import ./rangeset { Limits, Narrowed, RangeSet, narrow_add, narrow_div, narrow_mul, narrow_sub }
 import ./spans { Integer }
 
@@ -38,6 +39,27 @@ pub proof fn forward_steps_compose(
   claim if a.div(b, limits) returns quotient {
     stands_for(quotient, n => any_pair(in_a, in_b, (x, y) => y != 0 and x / y == n))
   }
+
+  // These steps save the proof a long search.
+  if a.mul(b, limits) returns product { searches_compose(:product, a, b, product, in_a, in_b) }
+  if a.div(b, limits) returns quotient { searches_compose(:quotient, a, b, quotient, in_a, in_b) }
+}
+
+proof fn searches_compose(
+  kind: Kind,
+  a: RangeSet,
+  b: RangeSet,
+  found: RangeSet,
+  in_a: fn(Int) -> Bool,
+  in_b: fn(Int) -> Bool,
+) {
+  require stands_for(a, in_a), stands_for(b, in_b)
+  require if found.is_exact { found.is_empty() or a.is_exact and b.is_exact }
+  require stands_for(
+    found,
+    n => any_pair(x => a.includes(x), y => b.includes(y), (x, y) => relates(kind, x, y, n)),
+  )
+  claim stands_for(found, n => any_pair(in_a, in_b, (x, y) => relates(kind, x, y, n)))
 }
 
 pub proof fn backward_steps_compose(

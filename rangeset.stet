@@ -8,12 +8,13 @@ part narrowing
 
 import ./gaps
 import ./kinds { Kind, can_give, needs_no_search }
+import ./reach { is_in_reach }
 import ./search { Found }
 import ./spans {
   Integer, Span, are_singles, everything, far, has_int_ends, holds, is_inside, is_normal,
 }
 import ./sums { Operator }
-import ./tightness { has_only, is_tight }
+import ./tightness { has_only }
 
 // The integers from low to high, including both. An end that's none has no bound.
 pub data Range { low: Int?, high: Int? }
@@ -351,7 +352,16 @@ pub fn RangeSet.neg(self, limits: Limits = Limits {}) -> RangeSet {
 
   claim result.is_best(n => @includes(-n), @is_exact, limits)
 
-  RangeSet.between(0, 0).sub(self, limits)
+  zero = RangeSet.between(0, 0)
+
+  // This step saves the proof a long search.
+  prove every n: Integer {
+    sums.can_give(zero.spans, :minus, @spans, n.value) == @includes(-n.value)
+  } by {
+    if @includes(-n.value) { sums.gives(zero.spans, :minus, @spans, 0, -n.value) }
+  }
+
+  zero.sub(self, limits)
 }
 
 // Returns every x * y, for x in this set and y in the other.
@@ -371,6 +381,7 @@ pub fn RangeSet.mul(self, other: RangeSet, limits: Limits = Limits {}) -> RangeS
     }
   }
 
+  claim result.is_tight(n => is_in_reach(:product, @spans, other.spans, n), limits)
   claim if are_singles(@spans) and are_singles(other.spans) {
     result.is_best(
       n => can_give(:product, @spans, other.spans, n),
@@ -402,6 +413,7 @@ pub fn RangeSet.div(self, other: RangeSet, limits: Limits = Limits {}) -> RangeS
     }
   }
 
+  claim result.is_tight(n => is_in_reach(:quotient, @spans, other.spans, n), limits)
   claim if are_singles(other.spans) {
     result.is_best(
       n => can_give(:quotient, @spans, other.spans, n),
@@ -424,6 +436,7 @@ fn evaluate(kind: Kind, a: RangeSet, b: RangeSet, limits: Limits) -> RangeSet {
     if result.is_exact and result.includes(n.value) { can_give(kind, a.spans, b.spans, n.value) }
   }
 
+  claim result.is_tight(n => is_in_reach(kind, a.spans, b.spans, n), limits)
   claim if needs_no_search(kind, a.spans, b.spans) {
     result.is_best(n => can_give(kind, a.spans, b.spans, n), a.is_exact and b.is_exact, limits)
   }
@@ -435,6 +448,7 @@ fn evaluate(kind: Kind, a: RangeSet, b: RangeSet, limits: Limits) -> RangeSet {
   if found.ran_out_of_steps
       and spans.one_by_one(a.spans, max_steps) is some(xs)
       and spans.one_by_one(b.spans, max_steps / max(xs.size, 1)) is some(ys) {
+    proof reach.singles_reach_no_further(kind, a.spans, b.spans, xs, ys)
     found = search.find_values(kind, xs, ys, [everything], max_pieces, max_steps)
   }
 
@@ -462,7 +476,7 @@ fn finish(
   }
 
   claim if result.is_exact { result.spans == found and (is_exact or found.is_empty()) }
-  claim is_tight(result.spans, n => holds(found, n), limits.max_pieces, within)
+  claim tightness.is_tight(result.spans, n => holds(found, n), limits.max_pieces, within)
   claim if is_exact and is_normal(found) and is_inside(result.spans, found) { result.is_exact }
 
   widened = spans.widen_to_ints(found)
@@ -501,15 +515,19 @@ fn to_range(span: Span) -> Range { Range(Int.of(span.low), Int.of(span.high)) }
 // This is `has` for an integer of any size. Only an end with no bound has those beyond an Int.
 pub spec fn RangeSet.includes(self, n: Int) -> Bool { holds(@spans, n) }
 
-// The set is no larger than it has to be, with the narrowest gaps closed first. It's marked exact
-// if its operands were and nothing was filled in.
+// The set is no larger than it has to be, with the narrowest gaps closed first.
+pub spec fn RangeSet.is_tight(self, is_possible: fn(Int) -> Bool, limits: Limits) -> Bool {
+  tightness.is_tight(@spans, is_possible, limits.max_pieces, [everything])
+}
+
+// The set is tight, and it's marked exact if its operands were and nothing was filled in.
 pub spec fn RangeSet.is_best(
   self,
   is_possible: fn(Int) -> Bool,
   are_operands_exact: Bool,
   limits: Limits,
 ) -> Bool {
-  is_tight(@spans, is_possible, limits.max_pieces, [everything])
+  @is_tight(is_possible, limits)
     and if are_operands_exact and has_only(@spans, is_possible) { @is_exact }
 }
 

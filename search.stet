@@ -10,6 +10,7 @@ import ./gaps { PieceCount, Rank }
 import ./kinds { Kind, Stretch, can_give, is_one_row, needs_no_search, parts_give }
 import ./magnitudes { Part }
 import ./patches { Patch, hull_has_every_value }
+import ./reach { is_in_reach, parts_reach }
 import ./spans {
   Integer, Point, Span, difference, far, has_int_ends, holds, intersect, is_inside, is_normal,
   normalize,
@@ -58,7 +59,7 @@ pub fn find_values(
   }
 
   claim every n: Integer {
-    if holds(result.spans, n.value) { holds(within, n.value) }
+    if holds(result.spans, n.value) { holds(within, n.value) and is_in_reach(kind, a, b, n.value) }
   }
 
   claim every n: Integer {
@@ -92,6 +93,10 @@ fn survey(kind: Kind, a: [Span], b: [Span]) -> Survey {
     result.is_right_about(n.value, can_give(kind, a, b, n.value))
   }
 
+  claim every n: Integer {
+    if holds(result.hulls, n.value) { is_in_reach(kind, a, b, n.value) }
+  }
+
   firsts = magnitudes.split(a)
   seconds = magnitudes.split(b)
   var found = Survey {}
@@ -101,6 +106,10 @@ fn survey(kind: Kind, a: [Span], b: [Span]) -> Survey {
       found.is_right_about(n.value, any done in firsts[..at] {
         row_gives(kind, done, seconds, n.value)
       })
+    }
+
+    invariant every n: Integer {
+      if holds(found.hulls, n.value) { is_in_reach(kind, a, b, n.value) }
     }
 
     found.add_row(kind, first, seconds)
@@ -123,6 +132,12 @@ fn Survey.add_row(edit self, kind: Kind, first: Part, seconds: [Part]) {
     @is_settled()
   }
 
+  claim every n: Integer {
+    if holds(@hulls, n.value) and not holds(old @hulls, n.value) {
+      any second in seconds { parts_reach(kind, first, second, n.value) }
+    }
+  }
+
   for second in seconds {
     if Patch.of(kind, first, second) is some(patch) { @add(patch) }
   }
@@ -131,6 +146,7 @@ fn Survey.add_row(edit self, kind: Kind, first: Part, seconds: [Part]) {
 fn Survey.add(edit self, patch: Patch) {
   claim every n: Integer { @extends(old self, n.value, patch.has(n.value)) }
   claim if (old self).is_settled() and patch.is_one_row() { @is_settled() }
+  claim @hulls == old @hulls + [patch.hull]
 
   core = patch.core()
   @hulls.push(patch.hull)

@@ -217,7 +217,9 @@ fn Span.widened(self) -> Span {
 // Returns a span for each value, or none if there are more than max_count.
 pub fn one_by_one(spans: [Span], max_count: Size) -> List<Span>? {
   claim if result is some(singles) {
-    has_int_ends(singles) and every n: Integer { holds(singles, n.value) == holds(spans, n.value) }
+    are_singles(singles)
+      and has_int_ends(singles)
+      and every n: Integer { holds(singles, n.value) == holds(spans, n.value) }
   }
 
   var singles = List<Span>()
@@ -233,8 +235,8 @@ pub fn one_by_one(spans: [Span], max_count: Size) -> List<Span>? {
 
 fn singles_from(low: Int, count: Size) -> List<Span> {
   proved require low + count - 1 <= Int.max_value()
-  claim has_int_ends(result)
-    and every n: Integer { holds(result, n.value) == (low <= n.value < low + count) }
+  claim are_singles(result) and has_int_ends(result)
+  claim every n: Integer { holds(result, n.value) == (low <= n.value < low + count) }
 
   var singles = List<Span>()
   for i in 0..count { singles.push(Span { low: low + i, high: low + i }) }

@@ -97,7 +97,7 @@ fn combine_pair(left: Span, operator: Operator, right: Span) -> Span {
   sum
 }
 
-proof fn gives(a: [Span], operator: Operator, b: [Span], x: Int, y: Int) {
+pub proof fn gives(a: [Span], operator: Operator, b: [Span], x: Int, y: Int) {
   require holds(a, x), holds(b, y)
   claim can_give(a, operator, b, apply(operator, x, y))
 }
