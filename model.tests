@@ -35,13 +35,18 @@ pub fn capped(values: [Int], cap: Int, may_close: fn(Int, Int) -> Bool) -> List<
     gaps = List.filled_by(pieces.size - 1, at => (at, pieces[at].1 + 1, pieces[at + 1].0 - 1))
     (at, _, _) = gaps
         .filter(((_, low, high)) => may_close(low, high))
-        .min_by(((_, low, high)) => (high - low, 0 - (0).clamp(low, high).abs(), low))
+        .min_by(((_, low, high)) => (i128(high) - low, -i128((0).clamp(low, high)).abs(), low))
       else break
     pieces[at].1 = pieces[at + 1].1
     _ = pieces.remove(at + 1)
   }
 
   pieces
+}
+
+// Caps the useful values of a narrowed operand, without closing a gap that it had before.
+pub fn narrowed(before: [Int], useful: [Int], cap: Int) -> List<(Int, Int)> {
+  capped(useful, cap, (low, high) => before.count(n => low <= n <= high) > i128(high) - low)
 }
 
 // Returns what the operation gives for every pair. It returns none for a pair that gives nothing.

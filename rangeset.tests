@@ -213,8 +213,7 @@ fn expect_narrowed(
 }
 
 fn expect_operand(set: RangeSet, before: [Int], useful: [Int], cap: Int) {
-  pieces =
-    model.capped(useful, cap, (low, high) => before.count(n => low <= n <= high) > high - low)
+  pieces = model.narrowed(before, useful, cap)
   expect set.ranges() == pieces.map(((low, high)) => Range(low, high))
   expect set.is_exact == (pieces == model.runs(useful))
   expect pieces.size <= max(cap, model.runs(before).size)

@@ -38,7 +38,7 @@ pub table Operator {
   div
 }
 
-fn End.value(self) -> Int {
+pub fn End.value(self) -> Int {
   landmarks[Int(@landmark) % landmarks.size].saturating_add(Int(@offset) % 4)
 }
 
