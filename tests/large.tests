@@ -1,6 +1,8 @@
-// With the default limits, a product of real size should be just what listing it would give.
+// With the default limits, a result of real size should be just what listing it would give.
 
-import rangeset { Limits, Range, RangeSet }
+import rangeset { Limits, Narrowed, Range, RangeSet }
+
+import ../model
 
 data Piece { start: Int, length: Int } where -1000 <= start <= 1000 and 1 <= length <= 40
 type Pieces = List<Piece> where 1 <= it.size <= 4
@@ -54,4 +56,54 @@ fn narrowest_gap(set: RangeSet) -> Int? {
     .ranges()
     .filter_map(gap => (try gap.high) - (try gap.low) + 1)
     .min()
+}
+
+// With the fewest steps that are promised to be enough, the search is closest to skipping the
+// middle of the table, and with a high cap it would have to keep the gaps there.
+test "a step for each pair is enough for a square table" {
+  set_time_limit(120s)
+  for low in [1, 2, 30, 1000] {
+    for size in 1..=24 {
+      a = RangeSet.between(low, low + size - 1)
+      listed = RangeSet.of_values(model.results(list(a), list(a), (x, y) => x * y))
+      for max_pieces in [2, 5, 20, 64, 1000] {
+        expect a.mul(a, Limits { max_pieces, max_steps: size * size }) == listed.capped(max_pieces)
+      }
+    }
+  }
+}
+
+test "the quotients of a large dividend" {
+  set_time_limit(120s)
+  a = RangeSet.of([Range(-9_000_020, -9_000_000), Range(1_000_000_000, 1_000_000_005)])
+  b = RangeSet.of([Range(-700, 900), Range(30_000, 33_000)])
+  listed = RangeSet.of_values(model.results(list(a), list(b), model.divide))
+  for max_pieces in [64, 100_000] {
+    expect a.div(b, Limits { max_pieces }) == listed.capped(max_pieces)
+  }
+}
+
+test "narrowing long ranges finds every gap, and keeps the widest" {
+  set_time_limit(120s)
+  (a, b) = (RangeSet.between(-6000, 6000), RangeSet.between(40, 140))
+  products = RangeSet.of([Range(-55_441, -55_440), Range(200_000, 200_060)])
+  expect_narrowed(rangeset.narrow_mul(a, b, products), a, b, (x, y) => products.has(x * y))
+  (divisors, quotients) = (RangeSet.between(-45, 45), RangeSet.of_values([-130, 97]))
+  expect_narrowed(rangeset.narrow_div(a, divisors, quotients), a, divisors, (x, y) => {
+    y != 0 and quotients.has(x / y)
+  })
+}
+
+// Neither operand has gaps of its own, so any gap may close.
+fn expect_narrowed(
+  narrowed: Narrowed,
+  a: RangeSet,
+  b: RangeSet,
+  is_solution: fn(Int, Int) -> Bool,
+) {
+  (xs, ys) = (list(a), list(b))
+  lefts = RangeSet.of_values(xs.filter(x => ys.any(y => is_solution(x, y))))
+  rights = RangeSet.of_values(ys.filter(y => xs.any(x => is_solution(x, y))))
+  expect lefts.ranges().size > 64
+  expect narrowed == Narrowed { left: lefts.capped(64), right: rights.capped(64) }
 }
