@@ -185,7 +185,6 @@ fn close(spans: [Span], is_chosen: [Bool]) -> List<Span> {
 
   var closed: List<Span> = [spans[0]]
   for at, is_closed in is_chosen {
-    invariant has_unchosen_gaps(closed, spans, is_chosen)
     invariant closed.size > 0 and closed[closed.size - 1].high == spans[at].high
     invariant every n: Integer {
       holds(closed, n.value)

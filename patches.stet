@@ -112,6 +112,7 @@ pub fn Patch.probe(self, n: Int) -> Stretch {
   claim result.span.low <= n <= result.span.high
   claim if result.is_gap { @avoids(result.span) } else { @fills(result.span) }
 
+  // All that lies outside the hull is gap.
   proof hull_has_every_value(self)
   if n < @hull.low {
     return Stretch { span: Span { low: -far, high: @hull.low - 1 }, is_gap: true }

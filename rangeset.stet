@@ -482,15 +482,6 @@ fn finish(
   widened = spans.widen_to_ints(found)
   prove every span in found {
     if is_inside(found, within) { holds(within, span.low) and holds(within, span.high) }
-  } by {
-    spec ends = [Integer { value: span.low }, Integer { value: span.high }]
-    prove every end in ends { holds(found, end.value) and holds(within, end.value) }
-  }
-
-  prove every n: Integer {
-    if is_inside(found, within) and has_int_ends(within) and holds(widened, n.value) {
-      holds(within, n.value)
-    }
   }
 
   kept = gaps.close_narrowest(widened, limits.max_pieces, within)

@@ -172,6 +172,7 @@ fn explore(
   }
 
   while steps_left > 0 {
+    // This is why the search can stop at any step.
     invariant every stretch in stretches { is_true(stretch, patches, open) }
     invariant every window in windows.items() {
       is_complete(window.low, window.high, patches, window.patches)
@@ -275,7 +276,6 @@ fn Window.of(low: Int, high: Int, patches: [Patch], candidates: [Size]) -> Windo
   var widest_in_any: i128 = 0, widest_in_all: i128 = far
   for done, at in candidates {
     invariant low <= start <= high and low <= end <= high and (nearby.is_empty() or start <= end)
-    invariant every i in nearby { i < patches.size }
     invariant every i in candidates[..done] {
       if reaches(patches[i], low, high) { nearby.has(i) }
     }

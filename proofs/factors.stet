@@ -24,7 +24,6 @@ proof fn row_is_solid(products: Magnitudes, multipliers: Magnitudes, multiplier:
   prove every n: Integer {
     if row.has(n.value) { gives(:factor, products, multipliers, n.value) }
   } by {
-    prove products.has(n.value * multiplier)
     witness(:factor, products, multipliers, n.value * multiplier, multiplier, n.value)
   }
 }
@@ -34,10 +33,6 @@ proof fn between_rows(products: Magnitudes, multipliers: Magnitudes, multiplier:
   require products.low >= 1, products.high < far, multiplier >= 2
   require gap.low > products.high / multiplier, gap.high <= (products.low - 1) / (multiplier - 1)
   claim is_vacant(:factor, products, multipliers, gap)
-
-  prove every n in gap.low..gap.high + 1 {
-    every y: Integer { not products.has(n * y.value) }
-  }
 }
 
 // A product of 0 has the factor 0, and has every factor if the multiplier is 0.

@@ -27,8 +27,5 @@ proof fn lies_no_earlier(spans: [Span], within: [Span], at: Int) {
   decreases at
 
   is_held(spans, spans[at].high)
-  if at > 0 {
-    lies_no_earlier(spans, within, at - 1)
-    prove not may_close(spans, at - 1, within)
-  }
+  if at > 0 { lies_no_earlier(spans, within, at - 1) }
 }

@@ -10,11 +10,6 @@ proof fn signs_carry(kind: Kind, x: Int, y: Int, n: Int, x_is_negative: Bool, y_
   )
 }
 
-proof fn positives_give_positives(kind: Kind, x: Int, y: Int, n: Int) {
-  require x > 0, y > 0, relates(kind, x, y, n)
-  claim n >= 0
-}
-
 proof fn some_parts_give(
   kind: Kind,
   a: [Span],
@@ -37,17 +32,7 @@ proof fn some_parts_give(
   // An operand of 0 takes whichever sign suits n.
   spec x_is_negative = if x == 0 { (n < 0) != (y < 0) } else { x < 0 }
   spec y_is_negative = if y == 0 { (n < 0) != x_is_negative } else { y < 0 }
-  spec size = signed(n, x_is_negative != y_is_negative)
   signs_carry(kind, x, y, n, x_is_negative, y_is_negative)
-  if x != 0 and y != 0 {
-    positives_give_positives(kind, signed(x, x_is_negative), signed(y, y_is_negative), size)
-  }
-
-  if firsts.first_where(part => part.is_negative == x_is_negative and part.has(x)) is some(first)
-      and seconds.first_where(part => part.is_negative == y_is_negative and part.has(y))
-        is some(second) {
-    prove parts_give(kind, first, second, n)
-  }
 }
 
 proof fn sets_give(kind: Kind, a: [Span], b: [Span], first: Part, second: Part, n: Int) {

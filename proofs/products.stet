@@ -43,15 +43,4 @@ proof fn edges_are_products(a: Magnitudes, b: Magnitudes) {
   claim if b.low == 1 { is_solid(:product, a, b, a.span()) }
 
   witness(:product, a, b, a.low, b.low, a.low * b.low)
-  prove every n: Integer {
-    if a.low == 1 and b.has(n.value) { gives(:product, a, b, n.value) }
-  } by {
-    witness(:product, a, b, 1, n.value, n.value)
-  }
-
-  prove every n: Integer {
-    if b.low == 1 and a.has(n.value) { gives(:product, a, b, n.value) }
-  } by {
-    witness(:product, a, b, n.value, 1, n.value)
-  }
 }

@@ -24,10 +24,4 @@ proof fn between_rows(dividends: Magnitudes, divisors: Magnitudes, divisor: Int,
   require divisor >= 2, divisors.low >= 1, dividends.high < far
   require gap.low > dividends.high / divisor, gap.high < dividends.low / (divisor - 1)
   claim is_vacant(:quotient, dividends, divisors, gap)
-
-  prove every x in dividends.low..dividends.high + 1 {
-    every y: Integer {
-      if y.value >= 1 { not gap.has(x / y.value) }
-    }
-  }
 }

@@ -9,8 +9,6 @@ pub proof fn is_held(spans: [Span], n: Int) {
 pub proof fn ends_are_held(spans: [Span]) {
   claim every span in spans { holds(spans, span.low) and holds(spans, span.high) }
   claim spans.size == 0 or any n: Integer { holds(spans, n.value) }
-
-  if spans.size > 0 { is_held(spans, spans[0].low) }
 }
 
 // There's only one way to write a set of values as normal spans.
@@ -23,19 +21,9 @@ pub proof fn same_values_same_spans(a: [Span], b: [Span]) {
   ends_are_held(a)
   ends_are_held(b)
   if a.size > 0 {
-    is_held(a, a[0].low)
-    is_held(b, b[0].low)
-    prove a[0].low == b[0].low
     if a[0].high < b[0].high { is_held(b, a[0].high + 1) }
     if b[0].high < a[0].high { is_held(a, b[0].high + 1) }
     prove a[0] == b[0]
-    prove every n: Integer {
-      holds(a[1..], n.value) == (holds(a, n.value) and not a[0].has(n.value))
-    }
-
-    prove every n: Integer {
-      holds(b[1..], n.value) == (holds(b, n.value) and not b[0].has(n.value))
-    }
 
     same_values_same_spans(a[1..], b[1..])
   }

@@ -15,6 +15,7 @@ pub proof fn after_closing(
   prove every span in kept {
     is_needed(span.low, n => holds(found, n)) and is_needed(span.high, n => holds(found, n))
   } by {
+    // Closing gaps makes no new end, so both are values of the widened spans.
     widened_value_is_needed(found, widened, span.low)
     widened_value_is_needed(found, widened, span.high)
   }
@@ -24,10 +25,6 @@ pub proof fn after_closing(
       gaps.had_to_close(run.high - run.low + 1, kept, max_pieces, within)
     }
   } by {
-    prove every n: Integer {
-      if run.has(n.value) { holds(kept, n.value) and not holds(widened, n.value) }
-    }
-
     run_had_to_close(run, widened, kept, max_pieces, within)
   }
 }
@@ -36,7 +33,6 @@ proof fn widened_value_is_needed(found: [Span], widened: [Span], end: Int) {
   require is_widening(found, widened), holds(widened, end)
   claim is_needed(end, n => holds(found, n))
 
-  is_held(widened, end)
   if found.first_where(span => span.high > Int.max_value()) is some(span) {
     is_held(found, span.high)
   }
