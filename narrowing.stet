@@ -16,6 +16,7 @@ pub fn narrow_add(
 ) -> Narrowed {
   claim terminates
   claim result.is_within(left, right)
+  claim result.left.is_empty() == result.right.is_empty()
   claim result.inherits_approximation(left, right, required)
   claim result.left.keeps_to_cap(left, limits) and result.right.keeps_to_cap(right, limits)
   claim every x: Integer {
@@ -68,6 +69,7 @@ pub fn narrow_sub(
 ) -> Narrowed {
   claim terminates
   claim result.is_within(left, right)
+  claim result.left.is_empty() == result.right.is_empty()
   claim result.inherits_approximation(left, right, required)
   claim result.left.keeps_to_cap(left, limits) and result.right.keeps_to_cap(right, limits)
   claim every x: Integer {
@@ -120,6 +122,7 @@ pub fn narrow_mul(
 ) -> Narrowed {
   claim terminates
   claim result.is_within(left, right)
+  claim result.left.is_empty() == result.right.is_empty()
   claim result.inherits_approximation(left, right, required)
   claim result.left.keeps_to_cap(left, limits) and result.right.keeps_to_cap(right, limits)
   claim every x: Integer {
@@ -189,6 +192,7 @@ pub fn narrow_div(
 ) -> Narrowed {
   claim terminates
   claim result.is_within(left, right)
+  claim result.left.is_empty() == result.right.is_empty()
   claim result.inherits_approximation(left, right, required)
   claim result.left.keeps_to_cap(left, limits) and result.right.keeps_to_cap(right, limits)
   claim every x: Integer {
@@ -272,6 +276,7 @@ fn narrowed(
   proved require is_normal(lefts.spans) and is_normal(rights.spans)
   proved require is_inside(lefts.spans, left.spans) and is_inside(rights.spans, right.spans)
   claim result.is_within(left, right)
+  claim result.left.is_empty() == result.right.is_empty()
   claim result.inherits_approximation(left, right, required)
   claim result.left.keeps_to_cap(left, limits) and result.right.keeps_to_cap(right, limits)
   claim every x: Integer {
