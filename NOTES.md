@@ -12,16 +12,20 @@
   produces no value.
 
 ## Rules that must always hold
-1. No possible value is ever lost: a result has every value that its operands could produce.
-2. A result that's marked exact has no other values.
+1. No possible value is ever lost: a result has every value that its operands could produce. That
+   includes values beyond an Int, which a later step may bring back.
+2. A result that's marked exact has no other values. So what comes from an approximate set is
+   approximate, unless it's empty.
 3. A set's ranges are sorted, and never overlap or touch.
 4. A result has no more pieces than the cap. To get there the narrowest gap closes first, and no
    more gaps close than have to.
 5. Narrowing keeps every value that's part of a solution, and never adds one to an operand.
 6. No set, however large or unbounded, makes an operation overflow, panic or run forever.
+7. No operation gives up. A result has no more values than the cap and overflow call for, and it's
+   marked exact if its operands were and nothing was filled in.
 
-Rule 4 gives way in the two cases under the open questions: narrowing keeps an operand's own gaps,
-and a gap that the search didn't reach stays filled.
+Rules 4 and 7 give way in the two cases under the open questions: narrowing keeps an operand's own
+gaps, and a gap that the search didn't reach stays filled.
 
 ## Other rules
 - A range whose low is above its high is empty, and isn't an error.

@@ -62,18 +62,46 @@ and a hard case, such as factoring 10^18, about half a second. Its time and memo
 the number of pairs of pieces, so cap a set that has thousands first.
 
 ## What's proved
-For all sets and limits, and all values that fit in an Int:
-- A set's ranges are sorted and never touch, and `RangeSet.of` has just the values that it was given.
-- A set operation or arithmetic loses no value, even one that overflows. If its result is marked
-  exact, it has no others. It has at most `max_pieces` ranges.
+These hold for all sets and limits, and for integers of any size, including those beyond an Int that
+an open end stands for. The proofs assume the standard library's claims, and enough memory.
+
+**Sets**
+- A set's ranges are sorted and never touch, and an empty set is exact.
+- Each way to build a set gives just the values that it was given. `has`, `ranges`, `bounds`,
+  `is_empty`, `is_subset_of` and `==` answer correctly, and `as_exact` changes no value.
 - `capped` closes only as many gaps as it has to, and none that's wider than one it leaves open.
-- Narrowing keeps both values of every solution, and adds no value to an operand. If an operand
-  comes back exact, each of its values is part of a solution.
-- No call panics, and each of those above ends.
+
+**Every set operation, arithmetic and narrowing**
+- No value is lost, even one that overflows. A result that's marked exact has no others.
+- What comes from an approximate set is approximate, unless it's empty.
+- So both rules carry through a formula of any number of steps, forward or backward (proved.stet).
+- A set operation or arithmetic leaves at most `max_pieces` ranges.
+- Narrowing keeps both values of every solution, adds no value to an operand, and empties both
+  operands or neither. An operand stays over the cap only if each gap that's left takes in one that
+  it had before, and it then has no more pieces than before.
+- These calls end, and no call of the package panics.
+
+**The best result.** Each of its ranges ends at a possible value, or stands for one that overflowed.
+Apart from that, values are filled in only to meet the cap, narrowest gap first (in narrowing, of
+the gaps that may close). It's marked exact if its operands were and nothing was filled in. That's
+proved of:
+- `union`, `intersection`, `difference`, `complement`, `add`, `sub` and `neg`
+- `narrow_add`, `narrow_sub`, and the divisor from `narrow_div`
+- `mul`, if each range of both operands is a single value
+- `div`, and the dividend from `narrow_div`, if each range of the divisor is a single value
+- a factor from `narrow_mul`, if each range of the other factor is a single value
+
+**The other products, quotients, factors and dividends** need a search, and less is proved of them.
+They're never looser than plain interval arithmetic would be, done on each pair of ranges and each
+sign, and then capped. The proofs don't say that the search finds any gap beyond that, or that its
+result is ever marked exact.
 
 ## What's only tested
-These are compared with a model that lists every value, and with examples for huge sets:
-- that the other operations close the same gaps as `capped` would, and how ties are broken
-- that a result is marked exact when it can be, and approximate when an operand was
-- how many pieces narrowing leaves, and which gaps it closes
-- the other ways to build and read a set, and its text
+These are compared with a model that lists every value, on small sets, on ranges of thousands of
+values and at the edges of an Int. For sets that can't be listed there are only examples.
+- that the search finds the widest gaps, and marks its result exact when it can
+- that `max_steps` is enough for `mul` and `div` when it's at least the number of pairs of values
+- which of two equally narrow gaps closes first
+
+A set's text, and how the search counts its steps, have only examples. The times under Limits were
+measured by hand.
