@@ -248,6 +248,12 @@ pub fn narrow_div(
 
 // Returns the operand's values that a and b can give.
 fn narrow_term(operand: RangeSet, a: RangeSet, operator: Operator, b: RangeSet) -> Found {
+  claim result.is_exact and is_normal(result.spans)
+  claim every n: Integer {
+    holds(result.spans, n.value)
+      == (operand.includes(n.value) and sums.can_give(a.spans, operator, b.spans, n.value))
+  }
+
   Found {
     spans: spans.intersect(operand.spans, sums.combine(a.spans, operator, b.spans)),
     is_exact: true,
