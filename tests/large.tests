@@ -73,6 +73,15 @@ test "a step for each pair is enough for a square table" {
   }
 }
 
+test "a table whose rows lie far apart keeps every gap between them" {
+  set_time_limit(120s)
+  (low, high) = (1_000_000_000, 1_000_001_001)
+  rows = List.filled_by(2500, i => Range((i + 1) * low, (i + 1) * high))
+  product = RangeSet.between(1, 2500).mul(RangeSet.between(low, high), Limits { max_pieces: 2500 })
+  expect product.ranges().size == rows.size
+  for at, range in product.ranges() { expect range == rows[at] }
+}
+
 test "the quotients of a large dividend" {
   set_time_limit(120s)
   a = RangeSet.of([Range(-9_000_020, -9_000_000), Range(1_000_000_000, 1_000_000_005)])
