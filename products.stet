@@ -82,6 +82,11 @@ fn scan_rows(rows: Magnitudes, columns: Magnitudes, n: Magnitude) -> Stretch {
 // Returns the middle of the table, in which a probe might have to scan more than about max_rows
 // rows. With so many rows crossing it, its gaps tend to be the narrowest.
 pub fn crowded_middle(a: Magnitudes, b: Magnitudes, max_rows: u32) -> Span? {
+  // The search never looks there, so a probe that would be cheap mustn't be in it.
+  claim every n: Magnitude {
+    if result is some(span) and span.low <= n <= span.high { probe_cost(a, b, n) > max_rows }
+  }
+
   if a.high - a.low <= max_rows or b.high - b.low <= max_rows { return none }
   low = max((a.low + max_rows) * b.low, (b.low + max_rows) * a.low)
   if a.high == far or b.high == far { return Span { low, high: far } }
