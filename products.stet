@@ -85,12 +85,24 @@ pub fn crowded_middle(a: Magnitudes, b: Magnitudes, max_rows: u32) -> Span? {
   // The search never looks there, so a probe that would be cheap mustn't be in it.
   claim every n: Magnitude {
     if result is some(span) and span.low <= n <= span.high { probe_cost(a, b, n) > max_rows }
+  } by {
+    rows_cross(a, b, max_rows, n)
+    rows_cross(b, a, max_rows, n)
   }
 
   if a.high - a.low <= max_rows or b.high - b.low <= max_rows { return none }
-  low = max((a.low + max_rows) * b.low, (b.low + max_rows) * a.low)
+  low = max(crowd_start(a, b, max_rows), crowd_start(b, a, max_rows))
   if a.high == far or b.high == far { return Span { low, high: far } }
   spans.between(low, min((a.high - max_rows) * b.high, (b.high - max_rows) * a.high))
+}
+
+// Returns about the first place that max_rows rows cross.
+fn crowd_start(rows: Magnitudes, columns: Magnitudes, max_rows: u32) -> Point {
+  proved require columns.high - columns.low > max_rows
+
+  // A row before this one is too short: it ends before the next max_rows have all started.
+  long_enough = columns.low * max_rows / (columns.high - columns.low) + 1
+  (max(rows.low, long_enough) + max_rows) * columns.low
 }
 
 // No gap between products is wider than this, among those that start at or below n.

@@ -44,3 +44,17 @@ proof fn edges_are_products(a: Magnitudes, b: Magnitudes) {
 
   witness(:product, a, b, a.low, b.low, a.low * b.low)
 }
+
+// At least max_rows rows cross n, from where the crowd starts until too few rows are left.
+proof fn rows_cross(rows: Magnitudes, columns: Magnitudes, max_rows: u32, n: Magnitude) {
+  require rows.high - rows.low > max_rows, columns.high - columns.low > max_rows
+  require crowd_start(rows, columns, max_rows) <= n
+  require rows.high == far or columns.high == far or n <= (rows.high - max_rows) * columns.high
+  claim count_rows(rows, columns, n) >= max_rows
+
+  spec row = n / columns.low - max_rows
+  prove row >= rows.low and row > columns.low * max_rows / (columns.high - columns.low)
+  prove row * (columns.high - columns.low) > columns.low * max_rows
+  prove (row + 1) * columns.high >= n
+  prove over_up(n, columns.high) <= row + 1
+}
