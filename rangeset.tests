@@ -200,6 +200,12 @@ test "quotients of huge sets" {
   expect "{RangeSet.of_values([bottom]).div(RangeSet.of_values([-1]))}" == "{top}.. (approximate)"
 }
 
+test "a quotient with a billion gaps keeps its widest" {
+  dividend = RangeSet.of_values([1_000_000_000_000_000_000])
+  quotient = dividend.div(RangeSet.between(1_000_000, 1_000_000_000), Limits { max_pieces: 3 })
+  expect "{quotient}" == "1000000000..=999998000003, 999999000000, 1000000000000 (approximate)"
+}
+
 // Checks both operands against every pair of their values.
 fn expect_narrowed(
   narrowed: Narrowed,
