@@ -2,7 +2,7 @@
 
 import rangeset { Limits, Narrowed, Range, RangeSet }
 
-import ../model
+import ../model { Cap }
 
 data Piece { start: Int, length: Int } where -1000 <= start <= 1000 and 1 <= length <= 40
 type Pieces = List<Piece> where 1 <= it.size <= 4
@@ -90,6 +90,25 @@ test "the quotients of a large dividend" {
   for max_pieces in [64, 100_000] {
     expect a.div(b, Limits { max_pieces }) == listed.capped(max_pieces)
   }
+}
+
+data Division { scale: Int, spread: Int, first_divisor: Int, more_divisors: Int, is_negative: Bool }
+  where 1 <= scale <= 90_000
+    and 0 <= spread <= 1_000_000
+    and 1 <= first_divisor <= 100_000
+    and 0 <= more_divisors <= 3000
+
+// Each divisor gives one range, so these can be listed by divisor. There may be thousands of gaps
+// of much the same width, and there are only steps for a few probes near each one that's kept.
+test "a quotient finds its widest gaps without visiting the rest" (division: Division, cap: Cap) {
+  set_time_limit(120s)
+  Division { scale, spread, first_divisor, more_divisors, is_negative } = division
+  size = scale * 100_000_000_000_000
+  (low, high) = if is_negative { (-size - spread, -size) } else { (size, size + spread) }
+  divisors = RangeSet.between(first_divisor, first_divisor + more_divisors)
+  listed = RangeSet.of(list(divisors).map(y => Range(low / y, high / y)))
+  limits = Limits { max_pieces: cap, max_steps: 500 }
+  expect RangeSet.between(low, high).div(divisors, limits) == listed.capped(cap)
 }
 
 test "narrowing long ranges finds every gap, and keeps the widest" {
