@@ -37,6 +37,21 @@ pub fn probe(dividends: Magnitudes, divisors: Magnitudes, n: Magnitude) -> Stret
   Stretch { span: gap, is_gap: true }
 }
 
+// No gap that starts at or below n is wider than this, since the gaps narrow as the divisors grow.
+pub fn widest_gap(dividends: Magnitudes, divisors: Magnitudes, n: Magnitude) -> i128 {
+  proved require divisors.low >= 1
+
+  if dividends.high == far or n == 0 { return 0 }
+
+  // The highest such gap lies between the rows of this divisor and the next.
+  divisor = max(divisors.low, dividends.high / n)
+
+  // Rounding can make a lower gap 1 wider than this one, so the distance between the two rows is
+  // worked out as a fraction.
+  numerator = dividends.low * (divisor + 1) - dividends.high * divisor
+  if numerator <= 0 { 0 } else { (numerator - 1) / (divisor * (divisor + 1)) }
+}
+
 // Returns a divisor's row, together with all the lower ones if they leave no gaps.
 fn row_and_below(dividends: Magnitudes, divisors: Magnitudes, divisor: Point) -> Span {
   proved require 1 <= divisors.low <= divisor <= min(divisors.high, largest + 1)
