@@ -162,6 +162,19 @@ test "a huge product keeps its widest gaps" {
   expect "{RangeSet.at_least(2).mul(RangeSet.at_least(2), three)}" == "4, 6, 8.. (approximate)"
 }
 
+test "a product keeps the gaps of its last row, however far from zero its operands start" {
+  three = Limits { max_pieces: 3 }
+  quantity = RangeSet.of([Range(2, 5), Range(10, 12)])
+  expect "{quantity.mul(RangeSet.between(1_000_000, 1_000_000_000), three)}"
+    == "2000000..=11000000004, 11000000016, 11000000028..=12000000000 (approximate)"
+
+  // Above 4361 * 549391 there are only multiples of 4362, with 125 gaps between them.
+  pieces = RangeSet.between(1863, 4362).mul(RangeSet.between(548_592, 549_391)).ranges()
+  for at in 1..pieces.size {
+    expect pieces[at].low == pieces[at - 1].high.map(end => end + 4362)
+  }
+}
+
 test "a product that doesn't fit in an Int is kept, in an approximate set" {
   expect "{RangeSet.of_values([bottom]).mul(RangeSet.of_values([bottom]))}"
     == "{top}.. (approximate)"
