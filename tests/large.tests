@@ -73,6 +73,24 @@ test "a step for each pair is enough for a square table" {
   }
 }
 
+data LongTable { first_row: Int, more_rows: Int, start: Int, length: Int, is_negative: Bool }
+  where 1 <= first_row <= 12
+    and 0 <= more_rows <= 4
+    and 1 <= start <= 1_000_000
+    and 300 <= length <= 2000
+
+// Where the rows start mustn't matter to how much work it is to find their widest gaps.
+test "a few long rows take few steps, wherever they start" (shape: LongTable, cap: Cap) {
+  set_time_limit(120s)
+  LongTable { first_row, more_rows, start, length, is_negative } = shape
+  a = RangeSet.between(first_row, first_row + more_rows)
+  columns = RangeSet.between(start, start + length)
+  b = if is_negative { columns.neg() } else { columns }
+  listed = RangeSet.of_values(model.results(list(a), list(b), (x, y) => x * y))
+  limits = Limits { max_pieces: cap, max_steps: 600 }
+  expect a.mul(b, limits) == listed.capped(cap) and b.mul(a, limits) == listed.capped(cap)
+}
+
 test "a table whose rows lie far apart keeps every gap between them" {
   set_time_limit(120s)
   (low, high) = (1_000_000_000, 1_000_001_001)
