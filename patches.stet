@@ -166,7 +166,7 @@ pub fn Patch.widest_gap(self, low: Int, high: Int) -> i128 {
   (one_end, other_end) = (i128(low).abs(), i128(high).abs())
   (nearest, furthest) = (min(one_end, other_end), max(one_end, other_end))
   match @kind {
-    :product => min(width, products.widest_gap(@first, @second, furthest))
+    :product => min(width, products.widest_gap(@first, @second, nearest, furthest))
     :quotient => min(width, quotients.widest_gap(@first, @second, furthest))
     :dividend => min(width, dividends.widest_gap(@first, @second, nearest))
     // Rows of factors can be empty, so any number of gaps may join up.

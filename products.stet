@@ -105,18 +105,20 @@ fn crowd_start(rows: Magnitudes, columns: Magnitudes, max_rows: u32) -> Point {
   (max(rows.low, long_enough) + max_rows) * columns.low
 }
 
-// No gap between products is wider than this, among those that start at or below n.
-pub fn widest_gap(a: Magnitudes, b: Magnitudes, n: Magnitude) -> i128 {
-  proved require a.low >= 1 and b.low >= 1 and n >= 1
+// No gap between products is wider than this, among those that reach into low..=high.
+pub fn widest_gap(a: Magnitudes, b: Magnitudes, low: Magnitude, high: Magnitude) -> i128 {
+  proved require a.low >= 1 and b.low >= 1 and 1 <= low <= high
 
-  min(longest_stride(a, b, n), longest_stride(b, a, n)) - 1
+  min(longest_stride(a, b, low, high), longest_stride(b, a, low, high)) - 1
 }
 
-// One way to get past n is to go down the first column, and then along the first row that's long
-// enough. Each stride on the way lands on a product.
-fn longest_stride(rows: Magnitudes, columns: Magnitudes, n: Magnitude) -> i128 {
-  proved require columns.low >= 1 and n >= 1
+// One way to get from low to high is to go along each row to its end, and then jump to the next.
+// Each stride on the way lands on a product. Later rows have longer strides, and shorter jumps.
+fn longest_stride(rows: Magnitudes, columns: Magnitudes, low: Magnitude, high: Magnitude) -> i128 {
+  proved require columns.low >= 1 and 1 <= low <= high
 
-  row = min(over_up(n, columns.high), rows.high)
-  if row <= rows.low { rows.low } else { max(columns.low, row) }
+  // These are the first row that reaches high, and the first that a jump past low could land on.
+  last = over_up(high, columns.high).clamp(rows.low, rows.high)
+  next = max(low / columns.low, rows.low) + 1
+  if next > last { last } else { max(last, next * columns.low - (next - 1) * columns.high) }
 }

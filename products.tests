@@ -14,7 +14,9 @@ test "every answer about a small table agrees with listing it" {
         gap = Span { low: runs[at - 1].1 + 1, high: runs[at].0 - 1 }
         for n in [gap.low, (gap.low + gap.high) / 2, gap.high] {
           expect probe(a, b, n).is_gap and probe(a, b, n).span == gap
-          expect widest_gap(a, b, n) >= gap.high - gap.low + 1
+          for (low, high) in [(n, n), (hull(a, b).low, n), (n, hull(a, b).high)] {
+            expect widest_gap(a, b, low, high) >= gap.high - gap.low + 1
+          }
         }
       }
     }
