@@ -172,6 +172,7 @@ pub fn RangeSet.capped(self, max_pieces: PieceCount) -> RangeSet {
   claim result.is_exact == (@is_exact and @spans.size <= max_pieces)
   claim if @spans.size <= max_pieces { result == self }
   claim gaps.is_narrowest_first(@spans, result.spans)
+  claim gaps.fills_only_what_it_must(@spans, result.spans, max_pieces, [everything])
 
   RangeSet {
     spans: gaps.close_narrowest(@spans, max_pieces, [everything]),
