@@ -100,6 +100,14 @@ test "a table whose rows lie far apart keeps every gap between them" {
   for at, range in product.ranges() { expect range == rows[at] }
 }
 
+test "a max_steps above the default finds the gaps that the default can't" {
+  set_time_limit(120s)
+  a = RangeSet.between(1, 1100)
+  max_pieces = 1100 * 1100
+  expect not a.mul(a, Limits { max_pieces }).is_exact
+  expect a.mul(a, Limits { max_pieces, max_steps: 1100 * 1100 }).is_exact
+}
+
 test "the quotients of a large dividend" {
   set_time_limit(120s)
   a = RangeSet.of([Range(-9_000_020, -9_000_000), Range(1_000_000_000, 1_000_000_005)])
