@@ -7,7 +7,12 @@
   narrowest first.
 - **How hard should it look for gaps?** `2.. * 2..` has a gap at every prime, and narrowing a
   product is factoring. So the search has a limit that the caller can raise, and the gaps that it
-  doesn't reach stay filled, whatever their width.
+  doesn't reach stay filled, whatever their width. That also happens to sets that could be listed:
+  with the defaults, `160119..=239494 * 188609..=188708` fills gaps of over 180,000 and leaves one
+  of 49,315 open. The alternative is a higher default, which costs time and memory.
+- **Should narrowing try every pair when there are few, as `mul` and `div` do?** It doesn't. So
+  narrowing `2..=300 * 2..=300` to the primes below 90,000 leaves most of both operands, marked
+  approximate, though there's no solution. Ten times the default `max_steps` finds that out.
 - **How does division round, and what about 0?** Toward zero, as Stet's `/` does. A divisor of 0
   produces no value.
 
@@ -24,7 +29,7 @@
 7. No operation gives up. A result has no more values than the cap and overflow call for, and it's
    marked exact if its operands were and nothing was filled in.
 
-Rules 4 and 7 give way in the two cases under the open questions: narrowing keeps an operand's own
+Rules 4 and 7 give way in two cases under the open questions: narrowing keeps an operand's own
 gaps, and a gap that the search didn't reach stays filled.
 
 ## Other rules

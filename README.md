@@ -55,11 +55,13 @@ was over the cap may stay over it. Building a set applies no cap.
 `narrow_div`. Ranges aren't listed value by value, so they can be huge or unbounded. The search looks
 first where wide gaps are likely. Any that it doesn't reach stay filled, even if narrower ones are
 open, and the result is approximate. That can't happen to `mul` or `div` if the operands make at
-most `max_steps` pairs of values.
+most `max_steps` pairs of values. Narrowing has no such promise: it can run out of steps on small
+operands, if the required set has many pieces.
 
 With the defaults, arithmetic on sets of up to 64 pieces usually takes a few milliseconds or less,
 and a hard case, such as factoring 10^18, about half a second. Its time and memory also grow with
-the number of pairs of pieces, so cap a set that has thousands first.
+the number of pairs of pieces, so cap a set that has thousands first. They grow with `max_steps`
+too, and a hard case can take 100 bytes for each step.
 
 ## What's proved
 These hold for all sets and limits, and for integers of any size, including those beyond an Int that
@@ -69,7 +71,8 @@ an open end stands for. The proofs assume the standard library's claims, and eno
 - A set's ranges are sorted and never touch, and an empty set is exact.
 - Each way to build a set gives just the values that it was given. `has`, `ranges`, `bounds`,
   `is_empty`, `is_subset_of` and `==` answer correctly, and `as_exact` changes no value.
-- `capped` closes only as many gaps as it has to, and none that's wider than one it leaves open.
+- `capped` closes only as many gaps as it has to, and none that's wider than one it leaves open. It
+  adds no other value.
 
 **Every set operation, arithmetic and narrowing**
 - No value is lost, even one that overflows. A result that's marked exact has no others.
@@ -92,14 +95,17 @@ proved of:
 - a factor from `narrow_mul`, if each range of the other factor is a single value
 
 **The other products, quotients, factors and dividends** need a search, and less is proved of them.
-They're never looser than plain interval arithmetic would be, done on each pair of ranges and each
-sign, and then capped. The proofs don't say that the search finds any gap beyond that, or that its
-result is ever marked exact.
+Take the bounds that plain interval arithmetic gives, for each pair of ranges and each sign. Every
+range of the result ends within those bounds. A gap between them is filled only to meet the cap, and
+only if no narrower gap could close instead. The proofs don't say that the search finds any gap
+inside the bounds, or that its result is ever marked exact.
 
 ## What's only tested
 These are compared with a model that lists every value, on small sets, on ranges of thousands of
 values and at the edges of an Int. For sets that can't be listed there are only examples.
-- that the search finds the widest gaps, and marks its result exact when it can
+- that the search finds the widest gaps if it has steps enough, and marks its result exact when it can
+- that a few hundred steps are enough for a low cap, when a long range is multiplied by a few small
+  numbers, or a huge number is divided by a long range
 - that `max_steps` is enough for `mul` and `div` when it's at least the number of pairs of values
 - which of two equally narrow gaps closes first
 
