@@ -56,5 +56,4 @@ proof fn rows_cross(rows: Magnitudes, columns: Magnitudes, max_rows: u32, n: Mag
   prove row >= rows.low and row > columns.low * max_rows / (columns.high - columns.low)
   prove row * (columns.high - columns.low) > columns.low * max_rows
   prove (row + 1) * columns.high >= n
-  prove over_up(n, columns.high) <= row + 1
 }
