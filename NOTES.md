@@ -1,20 +1,12 @@
 # Notes
 
 ## Open questions about the spec
-- **May narrowing close a gap that the operand already had?** "The narrowest gap closes first" says
-  yes, but then narrowing would bring back values that were ruled out, and a loop that narrows until
-  nothing changes might never end. So narrowing closes only the gaps that it opened itself,
-  narrowest first.
-- **How hard should it look for gaps?** `2.. * 2..` has a gap at every prime, and narrowing a
-  product is factoring. So the search has a limit that the caller can raise, and the gaps that it
-  doesn't reach stay filled, whatever their width. That also happens to sets that could be listed:
-  with the defaults, `160119..=239494 * 188609..=188708` fills gaps of over 180,000 and leaves one
-  of 49,315 open. The alternative is a higher default, which costs time and memory.
-- **Should narrowing try every pair when there are few, as `mul` and `div` do?** It doesn't. So
-  narrowing `2..=300 * 2..=300` to the primes below 90,000 leaves most of both operands, marked
-  approximate, though there's no solution. Ten times the default `max_steps` finds that out.
-- **How does division round, and what about 0?** Toward zero, as Stet's `/` does. A divisor of 0
-  produces no value.
+- **Which wins, the step limit or the promise of a best answer?** Trying a combination takes as long
+  as the formulas are, and the ticket promises to try up to `max_steps` of them. So a combination
+  counts as one step, even when narrowing has used the steps up, and very long rules take longer.
+- **Does a step "have to fill in" when the call's steps run out?** It's taken to. All of a call's
+  operations share one step limit, so a formula with no repeated name can come out approximate
+  though each operation, called alone with the whole limit, would be exact.
 
 ## Rules that must always hold
 1. No possible value is ever lost: a result has every value that its operands could produce. That
@@ -23,14 +15,29 @@
    approximate, unless it's empty.
 3. A set's ranges are sorted, and never overlap or touch.
 4. A result has no more pieces than the cap. To get there the narrowest gap closes first, and no
-   more gaps close than have to.
-5. Narrowing keeps every value that's part of a solution, and never adds one to an operand.
-6. No set, however large or unbounded, makes an operation overflow, panic or run forever.
-7. No operation gives up. A result has no more values than the cap and overflow call for, and it's
-   marked exact if its operands were and nothing was filled in.
+   more gaps close than have to. But narrowing keeps the gaps that an operand or a quantity was
+   given, even over the cap.
+5. Narrowing keeps every value that's part of a solution, and never adds one to an operand or a
+   quantity.
+6. No set, however large or unbounded, and no text makes a call overflow, panic or run forever.
+7. No operation gives up. A result has no more values than the cap, overflow and the step limit call
+   for, and it's marked exact if its operands were and nothing was filled in.
+8. The search for gaps stops at the step limit, which is 1,000,000 by default, and a gap that it
+   didn't reach stays filled, whatever its width. Narrowing two operands needn't try every pair.
+9. Division rounds toward zero, and a divisor of 0 gives no value.
 
-Rules 4 and 7 give way in two cases under the open questions: narrowing keeps an operand's own
-gaps, and a gap that the search didn't reach stays filled.
+For named quantities, a solution gives each name one value from its set, the same wherever it
+appears, and meets every requirement in true integers, without dividing by 0.
+
+10. No answer loses a value that some solution has, and one marked exact has only such values,
+    however often a name is used. If any given set is approximate, so is every answer that isn't
+    empty.
+11. Once it's found that there's no solution, every answer is empty.
+12. Quantities are narrowed through every step of every requirement, until nothing changes or the
+    steps run out. If the names in use then make no more combinations than the step limit, the
+    answer is the best one, unless a step overflows.
+13. If no name appears twice, and no step had to fill anything in, the answer is exact.
+14. Choosing a set leaves the earlier rules as they were.
 
 ## Other rules
 - A range whose low is above its high is empty, and isn't an error.
@@ -38,3 +45,7 @@ gaps, and a gap that the search didn't reach stays filled.
 - If narrowing leaves one operand empty, both come back empty.
 - Two sets are `==` if they have the same values and the same `is_exact`. `has` and `is_subset_of`
   look only at the values, including any that were filled in.
+- In a formula, tabs and line breaks count as spaces, and a number may have leading zeros.
+- `-9223372036854775808` is a number, since a range can hold it, though its digits alone are too
+  large.
+- A quantity that no requirement mentions is only marked exact if a solution is known to exist.
