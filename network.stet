@@ -1,0 +1,37 @@
+// Formulas and requirements, broken into steps of one operation each.
+//
+// Each quantity, number and step's result has a slot, which holds the set that it must lie in. A
+// name has the same slot wherever it appears.
+
+import ./rangeset { RangeSet }
+
+// A comparison gives 0 if it holds. Otherwise it gives no value, just as dividing by 0 doesn't.
+pub type Operation = plus | minus | times | over | equal | unequal | less | at_most
+
+pub type Slot = Size
+
+pub data Step { operation: Operation, left: Slot, right: Slot, out: Slot }
+
+pub type Network { pub readonly sets: List<RangeSet>, pub readonly steps: List<Step> }
+
+pub fn Network.new() -> Network { Network { sets: [], steps: [] } }
+
+pub fn Network.add_slot(edit self, take set: RangeSet) -> Slot {
+  @sets.push(set)
+  @sets.size - 1
+}
+
+pub fn Network.add_number(edit self, n: Int) -> Slot { @add_slot(RangeSet.between(n, n)) }
+
+// Returns the slot of the step's result, which must lie in `allowed`.
+pub fn Network.add_step(
+  edit self,
+  left: Slot,
+  operation: Operation,
+  right: Slot,
+  take allowed: RangeSet = RangeSet.all(),
+) -> Slot {
+  out = @add_slot(allowed)
+  @steps.push(Step { operation, left, right, out })
+  out
+}
