@@ -4,9 +4,30 @@
 // name has the same slot wherever it appears.
 
 import ./rangeset { RangeSet }
+import ./spans { far }
 
 // A comparison gives 0 if it holds. Otherwise it gives no value, just as dividing by 0 doesn't.
 pub type Operation = plus | minus | times | over | equal | unequal | less | at_most
+
+// It's wider than an Int, so that a product which a later step brings back is still exact.
+pub type Value = i128 where -far < it < far
+
+pub type Outcome = value(Value) | nothing | overflow
+
+pub fn Operation.apply(self, x: Value, y: Value) -> Outcome {
+  wide: i128? = match self {
+    :plus => i128(x).checked_add(y)
+    :minus => i128(x).checked_sub(y)
+    :times => i128(x).checked_mul(y)
+    :over => if y == 0 { return :nothing } else { x / y }
+    :equal => if x == y { 0 } else { return :nothing }
+    :unequal => if x != y { 0 } else { return :nothing }
+    :less => if x < y { 0 } else { return :nothing }
+    :at_most => if x <= y { 0 } else { return :nothing }
+  }
+
+  if wide is some(n) and -far < n < far { :value(n) } else { :overflow }
+}
 
 pub type Slot = Size
 
@@ -20,6 +41,8 @@ pub fn Network.add_slot(edit self, take set: RangeSet) -> Slot {
   @sets.push(set)
   @sets.size - 1
 }
+
+pub fn Network.replace_set(edit self, slot: Slot, take set: RangeSet) { @sets[slot] = set }
 
 pub fn Network.add_number(edit self, n: Int) -> Slot { @add_slot(RangeSet.between(n, n)) }
 

@@ -44,7 +44,7 @@ pub data Limits {
 }
 
 // A set of integers. If it isn't exact, it has all the values that it should, and maybe others.
-pub type RangeSet { spans: List<Span>, pub readonly is_exact: Bool }
+pub type RangeSet { internal readonly spans: List<Span>, pub readonly is_exact: Bool }
   claim is_normal(@spans)
   claim has_int_ends(@spans)
   claim if @spans.is_empty() { @is_exact }
@@ -457,7 +457,7 @@ fn evaluate(kind: Kind, a: RangeSet, b: RangeSet, limits: Limits) -> RangeSet {
 }
 
 // Turns what an operation worked out into its result. Only gaps that lie in `within` may close.
-fn finish(
+internal fn finish(
   found: [Span],
   is_exact: Bool,
   limits: Limits,

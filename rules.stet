@@ -5,9 +5,10 @@ pub module
 must not panic
 
 import ./errors
-import ./network { Network }
+import ./network { Network, Slot }
 import ./parser { Names }
-import ./rangeset { RangeSet }
+import ./rangeset { Limits, RangeSet }
+import ./solver
 
 pub type RuleError = errors.RuleError
 pub type Source = errors.Source
@@ -57,4 +58,35 @@ pub fn Rules.of(quantities: [Quantity], requirements: [Requirement]) -> Rules fa
   }
 
   Rules { names, network }
+}
+
+// Returns the same rules, with another set in place of the one that a quantity was given.
+pub fn Rules.choose(self, name: Str, take set: RangeSet) -> Rules fails RuleError {
+  slot = @names.get(name)
+    else fail RuleError { source: :choice, offset: 0, problem: :unknown_name(name) }
+  var network = copy @network
+  network.replace_set(slot, set)
+  Rules { names: @names, network }
+}
+
+// Returns the values that each quantity has in some solution, by name and in the order given. As
+// with a narrowed operand, the cap never closes a gap that a quantity was given.
+pub fn Rules.narrow(self, limits: Limits = Limits {}) -> Map<Text, RangeSet> {
+  slots = List.filled_by(@names.size, at => Slot(at))
+  found = solver.solve(@network, slots, limits)
+  var answers = Map<Text, RangeSet>()
+  for name, slot in @names {
+    given = @network.sets[slot].spans
+    answers[name] = rangeset.finish(found.values[slot], found.is_exact, limits, given)
+  }
+
+  answers
+}
+
+// Returns the values that a formula takes over the solutions. Where it divides by 0, it gives none.
+pub fn Rules.evaluate(self, formula: Str, limits: Limits = Limits {}) -> RangeSet fails RuleError {
+  var network = copy @network
+  slot = parser.add_formula(edit network, @names, formula, :formula)
+  found = solver.solve(network, [slot], limits)
+  rangeset.finish(found.values[0], found.is_exact, limits)
 }

@@ -1,0 +1,130 @@
+// Examples of narrowing, evaluating and choosing.
+
+import rangeset { Limits, Range, RangeSet }
+import rangeset/rules { Quantity, Requirement, RuleError, Rules }
+
+import ./samples { bottom, top }
+
+fn between(name: Str, low: Int, high: Int) -> Quantity {
+  Quantity(name, RangeSet.between(low, high))
+}
+
+fn rules_of(quantities: [Quantity], texts: [Str]) -> Rules {
+  Rules.of(quantities, texts.map(text => Requirement.holds(text)))
+}
+
+fn narrowed(rules: Rules, limits: Limits = Limits {}) -> Text {
+  rules.narrow(limits).map((name, set) => "{name} {set}").join("; ")
+}
+
+fn evaluated(rules: Rules, formula: Str, limits: Limits = Limits {}) -> Text {
+  "{rules.evaluate(formula, limits)}"
+}
+
+fn shelving(more: [Requirement]) -> Rules {
+  quantities = [
+    Quantity("bays", RangeSet.of([Range(2, 5), Range(10, 12)])),
+    Quantity("width", RangeSet.of_values([60, 80])),
+    between("trim", 0, 10),
+  ]
+
+  Rules.of(
+    quantities,
+    [Requirement.lies_in("bays * width + trim", RangeSet.between(650, 800))] + more,
+  )
+}
+
+test "shelving is narrowed to what fits the wall" {
+  expect narrowed(shelving([])) == "bays 10..=12; width 60, 80; trim 0..=10"
+  expect evaluated(shelving([]), "bays * width + trim") == "660..=670, 720..=730, 800"
+  expect narrowed(shelving([:holds("trim > 0")])) == "bays 11..=12; width 60; trim 1..=10"
+}
+
+test "choosing replaces a set, and leaves the earlier rules as they were" {
+  before = shelving([])
+  after = before.choose("width", RangeSet.of_values([80]))
+  expect narrowed(after) == "bays 10; width 80; trim 0"
+  expect narrowed(before) == "bays 10..=12; width 60, 80; trim 0..=10"
+  expect narrowed(after.choose("width", RangeSet.of_values([200]))) == "bays 4; width 200; trim 0"
+}
+
+test "an unknown name can't be chosen or evaluated" {
+  expect shelving([]).choose("depth", RangeSet.all()) fails RuleError {
+    source: :choice,
+    offset: 0,
+    problem: :unknown_name("depth"),
+  }
+
+  expect shelving([]).evaluate("2 * depth") fails RuleError {
+    source: :formula,
+    offset: 4,
+    problem: :unknown_name("depth"),
+  }
+}
+
+test "a name has the same value wherever it appears" {
+  rules = rules_of([between("a", -3, 3)], [])
+  expect evaluated(rules, "a - a") == "0"
+  expect evaluated(rules, "a * a") == "0..=1, 4, 9"
+  expect evaluated(rules, "a * a", Limits { max_pieces: 2 }) == "0..=4, 9 (approximate)"
+}
+
+test "dividing by 0 gives no value, and no solution" {
+  a = [between("a", -3, 3)]
+  expect evaluated(rules_of(a, []), "12 / a") == "-12, -6, -4, 4, 6, 12"
+  expect evaluated(rules_of(a, []), "0 * (1 / 0)") == "empty"
+  expect narrowed(rules_of(a, ["12 / a != 6"])) == "a -3..=-1, 1, 3"
+}
+
+fn value_of(formula: Str) -> Text { evaluated(rules_of([], []), formula) }
+
+test value_of {
+  "20 - 6 - 2 * -(7 / 2)" => "20"
+  "100 / 10 / 5"          => "2"
+  "7 / 2 * 2"             => "6"
+  "7 / -(2) * 2"          => "-6"
+  "-(2) + 3"              => "1"
+  "1--1"                  => "2"
+  "- - -7/2"              => "-3"
+  "(1+2)*((3)-5)"         => "-6"
+  "-9223372036854775808"  => "{bottom}"
+}
+
+test "with no solution, every answer is empty" {
+  quantities = [between("x", 1, 2), between("y", 1, 2), between("z", 1, 2), between("w", 0, top)]
+  rules = rules_of(quantities, ["x != y", "y != z", "x != z"])
+  expect narrowed(rules) == "x empty; y empty; z empty; w empty"
+  expect evaluated(rules, "1 + 1") == "empty"
+
+  unmentioned = rules_of(quantities, ["x < y"]).choose("w", RangeSet.empty())
+  expect narrowed(unmentioned) == "x empty; y empty; z empty; w empty"
+}
+
+test "the cap never closes a gap that a quantity was given" {
+  rules = rules_of([Quantity("x", RangeSet.of([Range(1, 20), Range(22, 30)]))], ["x / 5 * 5 = x"])
+  expect narrowed(rules) == "x 5, 10, 15, 20, 25, 30"
+  for max_pieces in [1, 2] {
+    expect narrowed(rules, Limits { max_pieces }) == "x 5..=20, 25..=30 (approximate)"
+  }
+
+  expect evaluated(rules, "x", Limits { max_pieces: 1 }) == "5..=30 (approximate)"
+}
+
+test "any approximate set makes every answer approximate" {
+  rough = RangeSet.of_values([1, 30]).capped(1)
+  rules = rules_of([Quantity("x", rough), between("y", 1, 2)], ["x / 5 * 5 = x"])
+  expect narrowed(rules) == "x 5, 10, 15, 20, 25, 30 (approximate); y 1..=2 (approximate)"
+  expect evaluated(rules, "1") == "1 (approximate)"
+  expect narrowed(rules.choose("x", RangeSet.between(1, 9))) == "x 5; y 1..=2"
+  expect narrowed(Rules.of([between("x", 0, 2)], [:lies_in("x", rough)])) == "x 1..=2 (approximate)"
+}
+
+test "a step that overflows loses no value" {
+  rules = rules_of([between("x", 1 << 62, 1 << 62)], ["x * x / x = x"])
+  expect narrowed(rules) == "x 4611686018427387904"
+  expect evaluated(rules, "x * x / x") == "4611686018427387904"
+  expect evaluated(rules, "x * x") == "{top}.. (approximate)"
+
+  beyond = rules.evaluate("x * x * x / x / x")
+  expect beyond.has(1 << 62) and not beyond.is_exact
+}
