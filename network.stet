@@ -9,6 +9,8 @@ import ./spans { far }
 // A comparison gives 0 if it holds. Otherwise it gives no value, just as dividing by 0 doesn't.
 pub type Operation = plus | minus | times | over | equal | unequal | less | at_most
 
+pub fn Operation.is_comparison(self) -> Bool { self is :equal | :unequal | :less | :at_most }
+
 // It's wider than an Int, so that a product which a later step brings back is still exact.
 pub type Value = i128 where -far < it < far
 
@@ -32,6 +34,16 @@ pub fn Operation.apply(self, x: Value, y: Value) -> Outcome {
 pub type Slot = Size
 
 pub data Step { operation: Operation, left: Slot, right: Slot, out: Slot }
+
+pub type Role = left | right | out
+
+pub fn Step.slot(self, role: Role) -> Slot {
+  match role {
+    :left => @left
+    :right => @right
+    :out => @out
+  }
+}
 
 pub type Network { pub readonly sets: List<RangeSet>, pub readonly steps: List<Step> }
 

@@ -73,7 +73,7 @@ pub fn Rules.choose(self, name: Str, take set: RangeSet) -> Rules fails RuleErro
 // with a narrowed operand, the cap never closes a gap that a quantity was given.
 pub fn Rules.narrow(self, limits: Limits = Limits {}) -> Map<Text, RangeSet> {
   slots = List.filled_by(@names.size, at => Slot(at))
-  found = solver.solve(@network, slots, limits)
+  found = solver.solve(@network, @network.steps.size, slots, limits)
   var answers = Map<Text, RangeSet>()
   for name, slot in @names {
     given = @network.sets[slot].spans
@@ -87,6 +87,6 @@ pub fn Rules.narrow(self, limits: Limits = Limits {}) -> Map<Text, RangeSet> {
 pub fn Rules.evaluate(self, formula: Str, limits: Limits = Limits {}) -> RangeSet fails RuleError {
   var network = copy @network
   slot = parser.add_formula(edit network, @names, formula, :formula)
-  found = solver.solve(network, [slot], limits)
+  found = solver.solve(network, @network.steps.size, [slot], limits)
   rangeset.finish(found.values[0], found.is_exact, limits)
 }

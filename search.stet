@@ -16,7 +16,13 @@ import ./spans {
   normalize,
 }
 
-pub data Found { spans: List<Span>, is_exact: Bool, ran_out_of_steps: Bool = false }
+pub data Found {
+  spans: List<Span>,
+  is_exact: Bool,
+  ran_out_of_steps: Bool = false,
+  // How much of max_steps the search used.
+  steps: Size = 0,
+}
 
 // What's known before any search.
 data Survey {
@@ -82,7 +88,8 @@ pub fn find_values(
 
   var steps_left: i128 = max_steps
   stretches = explore(patches, open, widest, edit steps_left)
-  Found { ..conclude(outer, inner, stretches), ran_out_of_steps: steps_left <= 0 }
+  steps = max_steps - Size(steps_left.clamp(0, max_steps))
+  Found { ..conclude(outer, inner, stretches), ran_out_of_steps: steps_left <= 0, steps }
 }
 
 fn survey(kind: Kind, a: [Span], b: [Span]) -> Survey {

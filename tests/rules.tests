@@ -128,3 +128,37 @@ test "a step that overflows loses no value" {
   beyond = rules.evaluate("x * x * x / x / x")
   expect beyond.has(1 << 62) and not beyond.is_exact
 }
+
+fn at_least(name: Str, low: Int) -> Quantity { Quantity(name, RangeSet.at_least(low)) }
+
+test "unbounded quantities are narrowed until their combinations can be tried" {
+  quantities = [at_least("x", 0), at_least("y", 0), between("z", 1, 5)]
+  for texts in [["x + y = 10", "x - y = 2"], ["x - y = 2", "x + y = 10"]] {
+    expect narrowed(rules_of(quantities, texts)) == "x 6; y 4; z 1..=5"
+  }
+
+  odd = rules_of(quantities, ["x + y = 10", "x - y = 3"])
+  expect narrowed(odd) == "x empty; y empty; z empty"
+  expect evaluated(odd, "1 + 1") == "empty"
+}
+
+test "narrowing goes on until nothing changes" {
+  halves = rules_of([between("x", 0, top), at_least("y", 0)], ["y = x / 2", "x <= y + 1"])
+  expect narrowed(halves) == "x 0..=2; y 0..=1"
+  circle = rules_of([between("x", 1, 20_000), between("y", 1, 20_000)], ["x < y", "y < x"])
+  expect narrowed(circle) == "x empty; y empty"
+}
+
+test "endless narrowing stops at the step limit" {
+  set_time_limit(120s)
+  rules = rules_of([between("a", 1, 1_000_000_000_000), at_least("b", 0)], ["a < b", "b < a"])
+  expect rules.narrow().all((_, set) => not set.is_exact)
+  expect evaluated(rules, "1 + 1", Limits { max_steps: 1000 }) == "2 (approximate)"
+}
+
+test "a long chain of comparisons takes few steps" {
+  quantities = List.filled_by(1000, at => between("x{at}", 0, 999))
+  requirements = List.filled_by(999, at => Requirement.holds("x{at} + 1 <= x{at + 1}"))
+  answers = Rules.of(quantities, requirements).narrow(Limits { max_steps: 100_000 })
+  for at in 0..1000 { expect answers["x{at}"] == RangeSet.between(at, at) }
+}
