@@ -54,6 +54,18 @@ pub fn Network.add_slot(edit self, take set: RangeSet) -> Slot {
   @sets.size - 1
 }
 
+// Whether no slot is an operand twice, which means that no name appears twice.
+pub fn Network.is_tree(self) -> Bool {
+  var is_used = List.filled(@sets.size, false)
+  for step in @steps {
+    if is_used[step.left] or is_used[step.right] or step.left == step.right { return false }
+    is_used[step.left] = true
+    is_used[step.right] = true
+  }
+
+  true
+}
+
 pub fn Network.replace_set(edit self, slot: Slot, take set: RangeSet) { @sets[slot] = set }
 
 pub fn Network.add_number(edit self, n: Int) -> Slot { @add_slot(RangeSet.between(n, n)) }

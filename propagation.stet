@@ -15,35 +15,43 @@ pub data Progress {
   has_emptied: Bool = false,
 }
 
-// Runs rounds until nothing changes or the steps run out. The first always runs.
-pub fn Progress.settle(edit self, effort: Limits) {
+// Runs rounds until nothing changes or the steps run out. The first always runs. Returns true if
+// the sets are known to have only the values of solutions.
+pub fn Progress.settle(edit self, effort: Limits) -> Bool {
+  is_tree = @network.is_tree()
   loop {
-    @run_round(effort)
-    if @has_emptied or not @has_changed or @steps_left == 0 { return }
+    if @run_round(effort) and is_tree { return true }
+    if @has_emptied or not @has_changed or @steps_left == 0 { return false }
     @spend(1)
   }
 }
 
-fn Progress.run_round(edit self, effort: Limits) {
+// Works forward through the steps, and then backward. Returns true if nothing was filled in.
+fn Progress.run_round(edit self, effort: Limits) -> Bool {
   @has_changed = false
+  var is_exact = true
   for at in 0..@network.steps.size {
     step = @network.steps[at]
 
     // With this, a chain such as a < b, b < c, c < d takes one round, and not one for each link.
-    if step.operation.is_comparison() { @undo(step, effort) }
-    @revise(step, :out, effort)
+    if step.operation.is_comparison() { _ = @undo(step, effort) }
+    if not @revise(step, :out, effort) { is_exact = false }
   }
 
-  for at in reverse 0..@required_count { @undo(@network.steps[at], effort) }
+  for at in reverse 0..@required_count {
+    if not @undo(@network.steps[at], effort) { is_exact = false }
+  }
+
+  is_exact
 }
 
-fn Progress.undo(edit self, step: Step, effort: Limits) {
-  @revise(step, :left, effort)
-  @revise(step, :right, effort)
+fn Progress.undo(edit self, step: Step, effort: Limits) -> Bool {
+  is_left_exact = @revise(step, :left, effort)
+  @revise(step, :right, effort) and is_left_exact
 }
 
-// Narrows the set that has this role in the step.
-fn Progress.revise(edit self, step: Step, role: Role, effort: Limits) {
+// Narrows the set that has this role in the step. Returns true if all that's left is supported.
+fn Progress.revise(edit self, step: Step, role: Role, effort: Limits) -> Bool {
   slot = step.slot(role)
   (left, right, out) =
     (@network.sets[step.left], @network.sets[step.right], @network.sets[step.out])
@@ -53,7 +61,9 @@ fn Progress.revise(edit self, step: Step, role: Role, effort: Limits) {
   @spend(2 + found.steps)
   if set.spans != @network.sets[slot].spans { @has_changed = true }
   if set.is_empty() { @has_emptied = true }
+  is_exact = set.is_exact
   @network.replace_set(slot, set)
+  is_exact
 }
 
 fn Progress.spend(edit self, steps: Int) { @steps_left = max(@steps_left - steps, 0) }

@@ -162,3 +162,20 @@ test "a long chain of comparisons takes few steps" {
   answers = Rules.of(quantities, requirements).narrow(Limits { max_steps: 100_000 })
   for at in 0..1000 { expect answers["x{at}"] == RangeSet.between(at, at) }
 }
+
+test "with no name twice, huge sets give exact answers, even with no steps" {
+  quantities = [between("a", 1, 1_000_000_000_000), at_least("b", 0), at_least("c", 7)]
+  rules = rules_of(quantities, ["a + b <= 5000000000"])
+  for limits in [Limits {}, Limits { max_steps: 0 }] {
+    expect narrowed(rules, limits) == "a 1..=5000000000; b 0..=4999999999; c 7.."
+    expect evaluated(rules, "1 - c / 2", limits) == "..=-2"
+    expect evaluated(rules, "b", limits) == "0..=4999999999"
+    expect narrowed(rules_of(quantities, ["a != 5", "b = c"]), limits)
+      == "a 1..=4, 6..=1000000000000; b 7..; c 7.."
+  }
+}
+
+test "with a name twice, huge sets give approximate answers" {
+  expect evaluated(rules_of([between("a", 0, 5_000_000)], []), "a - a")
+    == "-5000000..=5000000 (approximate)"
+}
