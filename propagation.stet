@@ -15,13 +15,14 @@ pub data Progress {
   has_emptied: Bool = false,
 }
 
-// Runs rounds until nothing changes or the steps run out. The first always runs. Returns true if
-// the sets are known to have only the values of solutions.
-pub fn Progress.settle(edit self, effort: Limits) -> Bool {
+// Runs rounds until nothing changes, or only the steps in reserve are left. The first always runs.
+// `effort` limits each operation. Returns true if the sets are known to have only the values of
+// solutions.
+pub fn Progress.settle(edit self, effort: Limits, reserve: Size) -> Bool {
   is_tree = @network.is_tree()
   loop {
     if @run_round(effort) and is_tree { return true }
-    if @has_emptied or not @has_changed or @steps_left == 0 { return false }
+    if @has_emptied or not @has_changed or @steps_left <= reserve { return false }
     @spend(1)
   }
 }

@@ -9,20 +9,48 @@ import ./spans { Span }
 // The values of each slot that was asked for, before any cap.
 pub data Answers { values: List<List<Span>>, is_exact: Bool }
 
+// A search can use up any number of steps for nothing, and is often needless once the sets have
+// shrunk. So narrowing goes in stages, which allow each operation this many, and then all the rest.
+const early_stages: List<Size> = [0, 2_000, 60_000]
+
 // The first required_count steps are those of requirements, and any others are a formula's.
 pub fn solve(network: Network, required_count: Size, wanted: [Slot], limits: Limits) -> Answers {
-  var progress = Progress { network, required_count, steps_left: limits.max_steps }
-  is_solved = progress.settle(limits)
-  if progress.network.sets.any(set => set.is_empty()) {
-    return Answers { values: wanted.map(_ => List<Span>()), is_exact: true }
-  }
-
   are_sets_exact = network.sets.all(set => set.is_exact)
-  if not is_solved
-      and combinations.try_all(progress.network, wanted, limits.max_steps) is some(values) {
-    return Answers { values, is_exact: are_sets_exact }
+  var progress = Progress { network, required_count, steps_left: limits.max_steps }
+  for stage in early_stages + [limits.max_steps] {
+    // An early stage gets an eighth of the steps, and is left out if that's too few to be of use.
+    is_last = stage == limits.max_steps
+    share = if is_last { progress.steps_left } else { progress.steps_left / 8 }
+    if not is_last and share < stage + 64 { continue }
+
+    is_solved = progress.settle(effort(stage, limits), progress.steps_left - share)
+    if progress.network.sets.any(set => set.is_empty()) {
+      return Answers { values: wanted.map(_ => List<Span>()), is_exact: true }
+    }
+
+    if is_solved {
+      return Answers { values: sets_of(progress.network, wanted), is_exact: are_sets_exact }
+    }
+
+    if combinations.try_all(progress.network, wanted, limits.max_steps) is some(values) {
+      return Answers { values, is_exact: are_sets_exact }
+    }
+
+    if is_last or progress.steps_left == 0 { break }
   }
 
-  values = wanted.map(slot => copy progress.network.sets[slot].spans)
-  Answers { values, is_exact: is_solved and are_sets_exact }
+  Answers { values: sets_of(progress.network, wanted), is_exact: false }
+}
+
+// The caller's cap is for the answers. On the way there, a set may have as many pieces as there are
+// steps to pair up, since a gap that's filled early could add many combinations.
+fn effort(max_steps: Size, limits: Limits) -> Limits {
+  Limits {
+    max_pieces: max(max(limits.max_pieces, Limits {}.max_pieces), max_steps.isqrt()),
+    max_steps,
+  }
+}
+
+fn sets_of(network: Network, slots: [Slot]) -> List<List<Span>> {
+  slots.map(slot => copy network.sets[slot].spans)
 }

@@ -179,3 +179,31 @@ test "with a name twice, huge sets give approximate answers" {
   expect evaluated(rules_of([between("a", 0, 5_000_000)], []), "a - a")
     == "-5000000..=5000000 (approximate)"
 }
+
+test "a search that can't finish doesn't starve the other requirements" {
+  quantities = [at_least("p", 1000), at_least("q", 1000), between("x", 0, top), at_least("y", 0)]
+  hard = "p * q = 1000000016000000063"
+  for texts in [[hard, "y = x / 2", "x <= y + 1"], ["y = x / 2", "x <= y + 1", hard]] {
+    answers = rules_of(quantities, texts).narrow(Limits { max_steps: 100_000 })
+    expect "{answers["x"]}; {answers["y"]}" == "0..=2 (approximate); 0..=1 (approximate)"
+    expect answers["p"].has(1_000_000_007) and answers["p"].has(1_000_000_009)
+  }
+}
+
+test "a product is searched when that leaves few enough combinations" {
+  rules = rules_of([at_least("x", 2), at_least("y", 2)], ["x * y = 100160063", "x < y"])
+  expect narrowed(rules) == "x 10007; y 10009"
+}
+
+test "a low cap doesn't blur the steps on the way to an answer" {
+  quantities = [at_least("count", 0), at_least("cents", 0)]
+  rules = rules_of(quantities, ["count * 1000 = cents", "cents <= 100000"])
+  expect narrowed(rules, Limits { max_pieces: 1 })
+    == "count 0..=100; cents 0..=100000 (approximate)"
+}
+
+test "an unbounded formula keeps its widest gaps" {
+  rules = rules_of([at_least("bays", 13), Quantity("width", RangeSet.of_values([60, 80]))], [])
+  expect evaluated(rules, "bays * width", Limits { max_pieces: 4 })
+    == "780, 840, 900, 960.. (approximate)"
+}
