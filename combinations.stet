@@ -1,6 +1,6 @@
 // Finds a network's solutions by trying every combination of its quantities' values.
 
-import ./network { Network, Slot, Value }
+import ./network { Network, Slot, Value, is_single }
 import ./rangeset { RangeSet }
 import ./spans { Span }
 
@@ -59,8 +59,6 @@ fn find_uses(network: Network) -> List<Use> {
 fn varies(set: RangeSet, use: Use) -> Bool {
   use is :computed or use is :input and not is_single(set)
 }
-
-fn is_single(set: RangeSet) -> Bool { set.spans is [span] and span.low == span.high }
 
 fn any_value(set: RangeSet) -> Value {
   span = set.spans[0]

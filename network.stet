@@ -45,6 +45,8 @@ pub fn Step.slot(self, role: Role) -> Slot {
   }
 }
 
+pub fn is_single(set: RangeSet) -> Bool { set.spans is [span] and span.low == span.high }
+
 pub type Network { pub readonly sets: List<RangeSet>, pub readonly steps: List<Step> }
 
 pub fn Network.new() -> Network { Network { sets: [], steps: [] } }

@@ -1,8 +1,8 @@
 // Narrows a network's sets through each of its steps, round after round.
 
-import ./network { Network, Role, Step }
+import ./network { Network, Role, Step, is_single }
 import ./rangeset { Limits }
-import ./supports
+import ./supports { Supported }
 
 pub data Progress {
   network: Network,
@@ -46,20 +46,26 @@ fn Progress.run_round(edit self, effort: Limits) -> Bool {
   is_exact
 }
 
+// An operand with one value is left alone. If it doesn't fit, working forward empties the result.
 fn Progress.undo(edit self, step: Step, effort: Limits) -> Bool {
-  is_left_exact = @revise(step, :left, effort)
-  @revise(step, :right, effort) and is_left_exact
+  is_left_exact = is_single(@network.sets[step.left]) or @revise(step, :left, effort)
+  is_right_exact = is_single(@network.sets[step.right]) or @revise(step, :right, effort)
+  is_left_exact and is_right_exact
 }
 
 // Narrows the set that has this role in the step. Returns true if all that's left is supported.
 fn Progress.revise(edit self, step: Step, role: Role, effort: Limits) -> Bool {
+  left = @network.sets[step.left]
+  right = @network.sets[step.right]
+  out = @network.sets[step.out]
+  if @steps_left == 0 and left.spans.size + right.spans.size + out.spans.size > supports.few_pairs {
+    return false
+  }
+
+  limits = Limits { ..effort, max_steps: min(effort.max_steps, @steps_left) }
+  Supported { set, steps } = supports.narrow(step.operation, role, left, right, out, limits)
+  @spend(steps)
   slot = step.slot(role)
-  (left, right, out) =
-    (@network.sets[step.left], @network.sets[step.right], @network.sets[step.out])
-  limits = Limits { max_pieces: effort.max_pieces, max_steps: min(effort.max_steps, @steps_left) }
-  found = supports.find(step.operation, role, left.spans, right.spans, out.spans, limits)
-  set = rangeset.finish(found.spans, found.is_exact, limits, @network.sets[slot].spans)
-  @spend(2 + found.steps)
   if set.spans != @network.sets[slot].spans { @has_changed = true }
   if set.is_empty() { @has_emptied = true }
   is_exact = set.is_exact

@@ -4,14 +4,84 @@
 import ./comparisons { partners }
 import ./kinds { Kind }
 import ./network { Operation, Role }
-import ./rangeset { Limits }
+import ./rangeset { Limits, RangeSet }
 import ./search { Found }
 import ./spans { Span, intersect }
 import ./sums { Operator }
 
+// This many pairs of pieces are worked out even with no steps left, so that sets within the default
+// cap always get a first round in full.
+pub const few_pairs = 64 * 64
+
+// Copying this many pieces takes about as long as a step of a search.
+const pieces_per_step = 16
+
+// The set is marked exact if it has only supported values. Finding it took this many steps.
+pub data Supported { set: RangeSet, steps: Int }
+
+pub fn narrow(
+  operation: Operation,
+  role: Role,
+  left: RangeSet,
+  right: RangeSet,
+  out: RangeSet,
+  limits: Limits,
+) -> Supported {
+  own = match role {
+    :left => left
+    :right => right
+    :out => out
+  }
+
+  (a, b) = match role {
+    :left => (right.spans.size, out.spans.size)
+    :right => (left.spans.size, out.spans.size)
+    :out => (left.spans.size, right.spans.size)
+  }
+
+  pairs = if operation.is_comparison() { 1 } else { a.saturating_mul(b) }
+  is_affordable = pairs <= max(limits.max_steps, few_pairs)
+  found = if is_affordable {
+    find(operation, role, left.spans, right.spans, out.spans, limits)
+  } else {
+    find_by_bounds(operation, role, left.spans, right.spans, out.spans, limits)
+  }
+
+  // A step such as `a + 1` keeps all of its operand's pieces, even over the cap.
+  cap = Limits { max_pieces: max(limits.max_pieces, max(a, b)) }
+  copying = (own.spans.size + a + b) / pieces_per_step
+  Supported {
+    set: rangeset.finish(found.spans, found.is_exact, cap, own.spans),
+    steps: 1 + copying + (if is_affordable { pairs } else { 1 }) + found.steps,
+  }
+}
+
+// This is `find`, with the gaps in the other two sets filled in.
+fn find_by_bounds(
+  operation: Operation,
+  role: Role,
+  left: [Span],
+  right: [Span],
+  out: [Span],
+  limits: Limits,
+) -> Found {
+  found = match role {
+    :left => find(operation, role, left, hull(right), hull(out), limits)
+    :right => find(operation, role, hull(left), right, hull(out), limits)
+    :out => find(operation, role, hull(left), hull(right), out, limits)
+  }
+
+  Found { ..found, is_exact: false }
+}
+
+fn hull(spans: [Span]) -> List<Span> {
+  [first, ..] = spans else return []
+  [Span { low: first.low, high: spans[spans.size - 1].high }]
+}
+
 // Returns the supported values of the set that has this role. The search may stop early, so there
 // are others among them unless the result is exact.
-pub fn find(
+fn find(
   operation: Operation,
   role: Role,
   left: [Span],

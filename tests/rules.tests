@@ -207,3 +207,27 @@ test "an unbounded formula keeps its widest gaps" {
   expect evaluated(rules, "bays * width", Limits { max_pieces: 4 })
     == "780, 840, 900, 960.. (approximate)"
 }
+
+// The gaps between its values grow, so that few of their sums coincide.
+fn scattered(name: Str, count: Size) -> Quantity {
+  Quantity(name, RangeSet.of_values(List.filled_by(count, at => at * at * at)))
+}
+
+test "sets with too many pieces to pair up are narrowed by their bounds first" {
+  rules = rules_of([scattered("a", 20_000), scattered("b", 20_000)], ["a + b = 1729"])
+  expect narrowed(rules) == "a 1, 729, 1000, 1728; b 1, 729, 1000, 1728"
+  expect rules_of([scattered("a", 20_000), scattered("b", 20_000)], []).evaluate("a * b").has(216)
+}
+
+test "the step limit holds when there's no cap" {
+  names = ["a", "b", "c", "d", "e", "f"]
+  rules = rules_of(names.map(name => scattered(name, 200)), [])
+  limits = Limits { max_pieces: top, max_steps: 100_000 }
+  expect rules.evaluate("a * 1000000007 + b * 1000003 + c * 1009 + d * e - f", limits).has(1009)
+}
+
+test "a quantity keeps its own gaps through a step, however many" {
+  (a, b) = (scattered("a", 5000), at_least("b", 0))
+  answers = rules_of([a, b], ["a + 1 <= b"]).narrow()
+  expect answers["a"] == a.set and answers["b"] == RangeSet.at_least(1)
+}
