@@ -73,4 +73,4 @@ fn Progress.revise(edit self, step: Step, role: Role, effort: Limits) -> Bool {
   is_exact
 }
 
-fn Progress.spend(edit self, steps: Int) { @steps_left = max(@steps_left - steps, 0) }
+fn Progress.spend(edit self, steps: i128) { @steps_left = Size(max(@steps_left - steps, 0)) }

@@ -21,7 +21,7 @@ pub data Found {
   is_exact: Bool,
   ran_out_of_steps: Bool = false,
   // How much of max_steps the search used.
-  steps: Size = 0,
+  steps: u64 = 0,
 }
 
 // What's known before any search.
@@ -88,7 +88,7 @@ pub fn find_values(
 
   var steps_left: i128 = max_steps
   stretches = explore(patches, open, widest, edit steps_left)
-  steps = max_steps - Size(steps_left.clamp(0, max_steps))
+  steps = u64(max_steps - steps_left.clamp(0, max_steps))
   Found { ..conclude(outer, inner, stretches), ran_out_of_steps: steps_left <= 0, steps }
 }
 

@@ -4,6 +4,7 @@
 import ./comparisons { partners }
 import ./kinds { Kind }
 import ./network { Operation, Role }
+import ./pairs
 import ./rangeset { Limits, RangeSet }
 import ./search { Found }
 import ./spans { Span, intersect }
@@ -17,7 +18,7 @@ pub const few_pairs = 64 * 64
 const pieces_per_step = 16
 
 // The set is marked exact if it has only supported values. Finding it took this many steps.
-pub data Supported { set: RangeSet, steps: Int }
+pub data Supported { set: RangeSet, steps: i128 }
 
 pub fn narrow(
   operation: Operation,
@@ -39,10 +40,10 @@ pub fn narrow(
     :out => (left.spans.size, right.spans.size)
   }
 
-  pairs = if operation.is_comparison() { 1 } else { a.saturating_mul(b) }
-  is_affordable = pairs <= max(limits.max_steps, few_pairs)
+  piece_pairs = if operation.is_comparison() { 1 } else { i128(a) * b }
+  is_affordable = piece_pairs <= max(limits.max_steps, few_pairs)
   found = if is_affordable {
-    find(operation, role, left.spans, right.spans, out.spans, limits)
+    find_or_list(operation, role, left.spans, right.spans, out.spans, limits)
   } else {
     find_by_bounds(operation, role, left.spans, right.spans, out.spans, limits)
   }
@@ -52,8 +53,29 @@ pub fn narrow(
   copying = (own.spans.size + a + b) / pieces_per_step
   Supported {
     set: rangeset.finish(found.spans, found.is_exact, cap, own.spans),
-    steps: 1 + copying + (if is_affordable { pairs } else { 1 }) + found.steps,
+    steps: 1 + copying + (if is_affordable { piece_pairs } else { 1 }) + found.steps,
   }
+}
+
+// A search is nearly always quicker than trying every pair of values. It gives way to that once it
+// has taken as many steps.
+fn find_or_list(
+  operation: Operation,
+  role: Role,
+  left: [Span],
+  right: [Span],
+  out: [Span],
+  limits: Limits,
+) -> Found {
+  count = pairs.count(left, right, limits.max_steps)
+    else return find(operation, role, left, right, out, limits)
+  found = find(operation, role, left, right, out, Limits { ..limits, max_steps: count })
+  if found.ran_out_of_steps
+      and pairs.try_all(operation, role, left, right, out, count) is some(all) {
+    return Found { spans: all, is_exact: true, steps: u64(2 * count) }
+  }
+
+  found
 }
 
 // This is `find`, with the gaps in the other two sets filled in.

@@ -231,3 +231,15 @@ test "a quantity keeps its own gaps through a step, however many" {
   answers = rules_of([a, b], ["a + 1 <= b"]).narrow()
   expect answers["a"] == a.set and answers["b"] == RangeSet.at_least(1)
 }
+
+test "a product that's quicker to list than to search is still exact" {
+  offsets = RangeSet.of([Range(0, 0), Range(1_000_000, none)])
+  quantities = [between("a", 2, 250), between("b", 2, 250), Quantity("c", offsets)]
+  limits = Limits { max_pieces: 100_000 }
+  products = quantities[0].set.mul(quantities[1].set, limits)
+  expect products.is_exact
+  expect rules_of(quantities, []).evaluate("a * b + c", limits) == products.add(offsets, limits)
+
+  rules = rules_of(quantities, ["a * b + c <= 2000000"]).choose("c", RangeSet.at_least(0))
+  expect narrowed(rules, limits) == "a 2..=250; b 2..=250; c 0..=1999996"
+}

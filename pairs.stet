@@ -1,0 +1,51 @@
+// Finds a step's supported values by trying every pair of its operands' values. That's sure to find
+// every gap, and can be quicker than a search when there are many.
+
+import ./network { Operation, Role, Value }
+import ./spans { Span }
+
+// Returns how many pairs there are, or none if there are more than max_count.
+pub fn count(left: [Span], right: [Span], max_count: Size) -> Size? {
+  pairs = try (try count_values(left)).checked_mul(try count_values(right))
+  if 0 <= pairs <= max_count { pairs } else { none }
+}
+
+fn count_values(spans: [Span]) -> Int? {
+  var total = 0
+  for span in spans {
+    size = try Int.of(i128(try Int.of(span.high)) - (try Int.of(span.low)) + 1)
+    total = try total.checked_add(size)
+  }
+
+  total
+}
+
+// Returns none if an operand has more than max_count values.
+pub fn try_all(
+  operation: Operation,
+  role: Role,
+  left: [Span],
+  right: [Span],
+  out: [Span],
+  max_count: Size,
+) -> List<Span>? {
+  (xs, ys) = (try spans.one_by_one(left, max_count), try spans.one_by_one(right, max_count))
+  var found = List<Span>()
+  for x in xs {
+    for y in ys {
+      match operation.apply(Value(x.low), Value(y.low)) {
+        :value(z) => if spans.find(out, z) is not none {
+          found.push(match role {
+            :left => x
+            :right => y
+            :out => Span { low: z, high: z }
+          })
+        }
+        :nothing => {}
+        :overflow => return none
+      }
+    }
+  }
+
+  spans.normalize(found)
+}
