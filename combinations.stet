@@ -22,10 +22,17 @@ pub fn try_all(network: Network, wanted: [Slot], max_count: Size) -> List<List<S
 
   // Any other slot has its whole set, so long as there's a solution.
   varying = wanted.filter(slot => varies(network.sets[slot], uses_of[slot]))
+  are_inputs = varying.all(slot => uses_of[slot] is :input)
   var values = network.sets.map(set => any_value(set)), has_solution = false
   var seen = List.filled(network.sets.size, Set<Value>())
   for number in 0..odometer.count {
     odometer.turn_to(number, edit values)
+
+    // Most combinations have no value that's new, and long rules take a while to run.
+    if has_solution and are_inputs and varying.all(slot => seen[slot].has(values[slot])) {
+      continue
+    }
+
     match run(network, edit values) {
       :solution => {
         has_solution = true

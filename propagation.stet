@@ -4,8 +4,12 @@ import ./network { Network, Role, Step, is_single }
 import ./rangeset { Limits }
 import ./supports { Supported }
 
+// Two sets within the default cap make no more pairs of pieces than this.
+const few_pairs = 64 * 64
+
 pub data Progress {
   network: Network,
+  is_tree: Bool,
   // The steps after this many are those of a formula to evaluate. They rule nothing out, so they're
   // only worked forward.
   required_count: Size,
@@ -19,9 +23,8 @@ pub data Progress {
 // `effort` limits each operation. Returns true if the sets are known to have only the values of
 // solutions.
 pub fn Progress.settle(edit self, effort: Limits, reserve: Size) -> Bool {
-  is_tree = @network.is_tree()
   loop {
-    if @run_round(effort) and is_tree { return true }
+    if @run_round(effort) and @is_tree { return true }
     if @has_emptied or not @has_changed or @steps_left <= reserve { return false }
     @spend(1)
   }
@@ -58,12 +61,17 @@ fn Progress.revise(edit self, step: Step, role: Role, effort: Limits) -> Bool {
   left = @network.sets[step.left]
   right = @network.sets[step.right]
   out = @network.sets[step.out]
-  if @steps_left == 0 and left.spans.size + right.spans.size + out.spans.size > supports.few_pairs {
+  if @steps_left == 0 and left.spans.size + right.spans.size + out.spans.size > few_pairs {
     return false
   }
 
   limits = Limits { ..effort, max_steps: min(effort.max_steps, @steps_left) }
-  Supported { set, steps } = supports.narrow(step.operation, role, left, right, out, limits)
+
+  // When the steps run out, the round is still finished. That only needs bounds, except in a tree,
+  // where one round can give an exact answer.
+  max_pairs = if @steps_left > 0 or @is_tree { max(limits.max_steps, few_pairs) } else { 1 }
+  Supported { set, steps } =
+    supports.narrow(step.operation, role, left, right, out, limits, max_pairs)
   @spend(steps)
   slot = step.slot(role)
   if set.spans != @network.sets[slot].spans { @has_changed = true }

@@ -16,7 +16,13 @@ const early_stages: List<Size> = [0, 2_000, 60_000]
 // The first required_count steps are those of requirements, and any others are a formula's.
 pub fn solve(network: Network, required_count: Size, wanted: [Slot], limits: Limits) -> Answers {
   are_sets_exact = network.sets.all(set => set.is_exact)
-  var progress = Progress { network, required_count, steps_left: limits.max_steps }
+  var progress = Progress {
+    network,
+    is_tree: network.is_tree(),
+    required_count,
+    steps_left: limits.max_steps,
+  }
+
   for stage in early_stages + [limits.max_steps] {
     // An early stage gets an eighth of the steps, and is left out if that's too few to be of use.
     is_last = stage == limits.max_steps

@@ -10,16 +10,13 @@ import ./search { Found }
 import ./spans { Span, intersect }
 import ./sums { Operator }
 
-// This many pairs of pieces are worked out even with no steps left, so that sets within the default
-// cap always get a first round in full.
-pub const few_pairs = 64 * 64
-
 // Copying this many pieces takes about as long as a step of a search.
 const pieces_per_step = 16
 
 // The set is marked exact if it has only supported values. Finding it took this many steps.
 pub data Supported { set: RangeSet, steps: i128 }
 
+// If the other two sets make more than max_pairs pairs of pieces, it goes by their bounds.
 pub fn narrow(
   operation: Operation,
   role: Role,
@@ -27,6 +24,7 @@ pub fn narrow(
   right: RangeSet,
   out: RangeSet,
   limits: Limits,
+  max_pairs: Size,
 ) -> Supported {
   own = match role {
     :left => left
@@ -41,7 +39,7 @@ pub fn narrow(
   }
 
   piece_pairs = if operation.is_comparison() { 1 } else { i128(a) * b }
-  is_affordable = piece_pairs <= max(limits.max_steps, few_pairs)
+  is_affordable = piece_pairs <= max_pairs
   found = if is_affordable {
     find_or_list(operation, role, left.spans, right.spans, out.spans, limits)
   } else {
