@@ -24,7 +24,8 @@ fn main() {
 }
 ```
 
-demo/main.stet is a small configurator that narrows through a formula of two steps.
+To state a product's rules once and ask what's still possible, see [Named quantities](#named-quantities).
+demo/main.stet is a small configurator that narrows a formula both ways: by hand, and by name.
 
 ## Calls
 | To | Call |
@@ -39,6 +40,7 @@ demo/main.stet is a small configurator that narrows through a formula of two ste
 - A `Range` includes both ends, and an end that's `none` has no bound, as in `Range(10, none)`.
 - Division rounds toward zero, and a divisor of 0 gives no value.
 - Operands are independent, so `a.sub(a)` is every difference of two values of `a`, and not just 0.
+  For that, give `a` a name.
 - Nothing overflows. An end that doesn't fit in an Int moves outward, and the result is approximate.
 - What comes from an approximate set is approximate, unless it's empty. `difference` and `complement`
   rule out none of an approximate set's values, since any of them may only have been filled in. To
@@ -62,6 +64,72 @@ With the defaults, arithmetic on sets of up to 64 pieces usually takes a few mil
 and a hard case, such as factoring 10^18, about half a second. Its time and memory also grow with
 the number of pairs of pieces, so cap a set that has thousands first. They grow with `max_steps`
 too, and a hard case can take 100 bytes for each step.
+
+## Named quantities
+```stet
+import local/rangeset { Range, RangeSet }
+import local/rangeset/rules { Quantity, Rules }
+
+fn main() {
+  shelving = Rules.of(
+    [
+      Quantity("bays", RangeSet.of([Range(2, 5), Range(10, 12)])),
+      Quantity("width", RangeSet.of_values([60, 80])),
+      Quantity("trim", RangeSet.between(0, 10)),
+    ],
+    [:lies_in("bays * width + trim", RangeSet.between(650, 800)), :holds("trim < bays")],
+  )
+
+  Console.print("{shelving.narrow()["bays"]}")  // 10..=12
+  Console.print("{shelving.evaluate("bays * width + trim")}")  // 660..=670, 720..=730, 800
+
+  wide = shelving.choose("width", RangeSet.of_values([80]))
+  Console.print("{wide.narrow()["bays"]}")  // 10
+  Console.print("{shelving.narrow()["bays"]}")  // still 10..=12
+
+  _ = shelving.evaluate("bays * depth") catch error {
+    Console.print("{error}")  // the formula, column 8: no quantity is named 'depth'
+  }
+}
+```
+
+A solution gives each name one value from its set, the same wherever it appears, and meets every
+requirement. Arithmetic is on true integers, and a combination that divides by 0 in a requirement is
+no solution.
+
+| To | Call |
+|-|-|
+| State the rules | `Rules.of(quantities, requirements)` |
+| Find the values that each quantity has in some solution | `narrow()`, which returns a Map from names to sets |
+| Find the values that a formula takes over the solutions | `evaluate(formula)` |
+| Replace a quantity's set | `choose(name, set)`, which returns new rules and leaves the old ones for undo |
+
+- A name has ASCII letters, digits and underscores, and doesn't begin with a digit.
+- A formula has names, whole numbers, `+`, `-`, `*`, `/`, leading minus and brackets. Minus in front
+  binds first, then `*` and `/`, then `+` and `-`, each from left to right.
+- A requirement is `:lies_in(formula, set)`, or `:holds(text)`, where the text joins two formulas by
+  `=`, `!=`, `<`, `<=`, `>` or `>=`.
+- `of`, `evaluate` and `choose` fail with a `RuleError`. It has the `problem`, the `source` (such as
+  `:requirement(0)`) and the `offset` in that text. Those count from 0, and its message from 1.
+- Once it's found that there's no solution, every answer is empty.
+
+**Precision.** `narrow` and `evaluate` take a `Limits`. The cap treats a quantity as a narrowed
+operand, and a formula as any other result. Quantities are narrowed through every step of every
+requirement, until nothing changes or the steps run out. Then:
+- If the names in the requirements and the evaluated formula make no more combinations than
+  `max_steps`, each is tried. The answer has just the possible values, apart from what the cap fills in.
+- If no name appears twice in those texts, and no step had to fill anything in, the answer is exact,
+  however large the sets.
+- Otherwise it may have extra values, and is approximate. So is a quantity that no requirement
+  mentions, since there may be no solution at all.
+- A step that overflows loses no value, but may make any answer looser and approximate.
+- If any given set is approximate, so is every answer that isn't empty.
+
+**Time.** All of a call's operations share `max_steps`, and one that's short of steps fills gaps in.
+With the defaults, endless narrowing such as `a < b`, `b < a` stops in under half a second. Two
+things also grow with the length of the rules. Each operation is worked out at least once, which
+takes up to 2 ms on sets of 64 pieces. And trying a million combinations takes up to about 12 ms for
+each operator, so 6 seconds for 200 short requirements.
 
 ## What's proved
 These hold for all sets and limits, and for integers of any size, including those beyond an Int that

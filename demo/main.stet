@@ -1,6 +1,7 @@
 // A configurator for a run of shelving, whose length is bays * width + trim.
 
 import rangeset { Limits, Range, RangeSet }
+import rangeset/rules { Quantity, Rules }
 
 fn main() {
   bays = RangeSet.of([Range(2, 5), Range(10, 12)])
@@ -22,4 +23,18 @@ fn main() {
   // A set needn't be bounded, and any operation can be given its own cap.
   longer = RangeSet.at_least(13).mul(width, Limits { max_pieces: 4 })
   Console.print("With 13 bays or more: {longer}")
+
+  // With names, the rules are stated once, and the package works through the steps.
+  quantities = [Quantity("bays", bays), Quantity("width", width), Quantity("trim", trim)]
+  shelving = Rules.of(quantities, [:lies_in("bays * width + trim", wall)])
+  show("By the rules", shelving)
+  Console.print("Lengths that fit: {shelving.evaluate("bays * width + trim")}")
+
+  // A choice makes new rules, so undoing it is just going back to the old ones.
+  show("With a width of 80", shelving.choose("width", RangeSet.of_values([80])))
+  show("Undone", shelving)
+}
+
+fn show(title: Str, rules: Rules) {
+  Console.print("{title}: {rules.narrow().map((name, set) => "{name} {set}").join("; ")}")
 }
