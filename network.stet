@@ -4,10 +4,24 @@
 // name has the same slot wherever it appears.
 
 import ./rangeset { RangeSet }
-import ./spans { far }
+import ./spans { Integer, Span, far, holds, is_inside }
 
 // A comparison gives 0 if it holds. Otherwise it gives no value, just as dividing by 0 doesn't.
 pub type Operation = plus | minus | times | over | equal | unequal | less | at_most
+
+// Whether the operation gives z for x and y, in true integers.
+pub spec fn Operation.gives(self, x: Int, y: Int, z: Int) -> Bool {
+  match self {
+    :plus => x + y == z
+    :minus => x - y == z
+    :times => x * y == z
+    :over => y != 0 and x / y == z
+    :equal => x == y and z == 0
+    :unequal => x != y and z == 0
+    :less => x < y and z == 0
+    :at_most => x <= y and z == 0
+  }
+}
 
 pub fn Operation.is_comparison(self) -> Bool { self is :equal | :unequal | :less | :at_most }
 
@@ -17,6 +31,11 @@ pub type Value = i128 where -far < it < far
 pub type Outcome = value(Value) | nothing | overflow
 
 pub fn Operation.apply(self, x: Value, y: Value) -> Outcome {
+  claim if result is :value(z) { @gives(x, y, z) }
+  claim every z: Integer {
+    if @gives(x, y, z.value) { result is :overflow or result is :value(n) and n == z.value }
+  }
+
   wide: i128? = match self {
     :plus => i128(x).checked_add(y)
     :minus => i128(x).checked_sub(y)
@@ -37,6 +56,42 @@ pub data Step { operation: Operation, left: Slot, right: Slot, out: Slot }
 
 pub type Role = left | right | out
 
+// Whether n is in the set that has this role, and fits some values of the other two.
+pub spec fn is_supported(
+  operation: Operation,
+  role: Role,
+  left: [Span],
+  right: [Span],
+  out: [Span],
+  n: Int,
+) -> Bool {
+  match role {
+    :left => holds(left, n) and any y: Integer {
+      any z: Integer {
+        holds(right, y.value) and holds(out, z.value) and operation.gives(n, y.value, z.value)
+      }
+    }
+    :right => holds(right, n) and any x: Integer {
+      any z: Integer {
+        holds(left, x.value) and holds(out, z.value) and operation.gives(x.value, n, z.value)
+      }
+    }
+    :out => holds(out, n) and any x: Integer {
+      any y: Integer {
+        holds(left, x.value) and holds(right, y.value) and operation.gives(x.value, y.value, n)
+      }
+    }
+  }
+}
+
+pub spec fn Role.pick(self, left: [Span], right: [Span], out: [Span]) -> [Span] {
+  match self {
+    :left => left
+    :right => right
+    :out => out
+  }
+}
+
 pub fn Step.slot(self, role: Role) -> Slot {
   match role {
     :left => @left
@@ -48,6 +103,63 @@ pub fn Step.slot(self, role: Role) -> Slot {
 pub fn is_single(set: RangeSet) -> Bool { set.spans is [span] and span.low == span.high }
 
 pub type Network { pub readonly sets: List<RangeSet>, pub readonly steps: List<Step> }
+  // A step's result has a new slot, which comes after those of its operands.
+  claim every step in @steps {
+    step.left < step.out and step.right < step.out and step.out < @sets.size
+  }
+  claim every j in 0..@steps.size {
+    every i in 0..j { @steps[i].out < @steps[j].out }
+  }
+
+// A value for each slot, of any size.
+pub spec data Assignment { values: List<Int> }
+
+pub spec fn Network.allows(self, values: [Int]) -> Bool {
+  values.size == @sets.size and every slot in 0..values.size { @sets[slot].includes(values[slot]) }
+}
+
+pub spec fn Step.is_met(self, values: [Int]) -> Bool {
+  max(max(@left, @right), @out) < values.size
+    and @operation.gives(values[@left], values[@right], values[@out])
+}
+
+pub spec fn Network.is_solution(self, values: [Int]) -> Bool {
+  @allows(values) and every step in @steps { step.is_met(values) }
+}
+
+// Whether the slot has this value in some solution.
+pub spec fn Network.can_be(self, slot: Int, n: Int) -> Bool {
+  0 <= slot < @sets.size
+    and any each: Assignment { @is_solution(each.values) and each.values[slot] == n }
+}
+
+// The sets have gained no value, and lost none that a solution has.
+pub spec fn Network.is_narrowing_of(self, before: Network) -> Bool {
+  @steps == before.steps
+    and @sets.size == before.sets.size
+    and (every slot in 0..@sets.size { is_inside(@sets[slot].spans, before.sets[slot].spans) })
+    and every each: Assignment {
+      if before.is_solution(each.values) { @allows(each.values) }
+    }
+}
+
+pub spec fn Network.is_exact(self) -> Bool {
+  every set in @sets { set.is_exact }
+}
+
+pub spec fn Network.has_no_empty_set(self) -> Bool {
+  every set in @sets { set.spans.size > 0 }
+}
+
+pub spec fn Step.takes(self, slot: Int) -> Bool { slot == @left or slot == @right }
+
+pub spec fn share_no_operand(steps: [Step]) -> Bool {
+  every j in 0..steps.size {
+    steps[j].left != steps[j].right and every i in 0..j {
+      not steps[i].takes(steps[j].left) and not steps[i].takes(steps[j].right)
+    }
+  }
+}
 
 pub fn Network.new() -> Network { Network { sets: [], steps: [] } }
 
@@ -58,8 +170,15 @@ pub fn Network.add_slot(edit self, take set: RangeSet) -> Slot {
 
 // Whether no slot is an operand twice, which means that no name appears twice.
 pub fn Network.is_tree(self) -> Bool {
+  claim result == share_no_operand(@steps)
+
   var is_used = List.filled(@sets.size, false)
-  for step in @steps {
+  for at, step in @steps {
+    invariant share_no_operand(@steps[..at]) and is_used.size == @sets.size
+    invariant every slot in 0..is_used.size {
+      is_used[slot] == any done in @steps[..at] { done.takes(slot) }
+    }
+
     if is_used[step.left] or is_used[step.right] or step.left == step.right { return false }
     is_used[step.left] = true
     is_used[step.right] = true
@@ -68,7 +187,11 @@ pub fn Network.is_tree(self) -> Bool {
   true
 }
 
-pub fn Network.replace_set(edit self, slot: Slot, take set: RangeSet) { @sets[slot] = set }
+pub fn Network.replace_set(edit self, slot: Slot, take set: RangeSet) {
+  proved require slot < @sets.size
+
+  @sets[slot] = set
+}
 
 pub fn Network.add_number(edit self, n: Int) -> Slot { @add_slot(RangeSet.between(n, n)) }
 
@@ -80,6 +203,8 @@ pub fn Network.add_step(
   right: Slot,
   take allowed: RangeSet = RangeSet.all(),
 ) -> Slot {
+  proved require left < @sets.size and right < @sets.size
+
   out = @add_slot(allowed)
   @steps.push(Step { operation, left, right, out })
   out

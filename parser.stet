@@ -30,6 +30,20 @@ const comparisons: List<Comparison> = [
   Comparison { symbol: ">", operation: :less, is_reversed: true },
 ]
 
+pub spec fn are_in(names: Names, network: Network) -> Bool {
+  every _, slot in names { slot < network.sets.size }
+}
+
+spec fn are_waiting_in(pending: [Pending], network: Network) -> Bool {
+  every each in pending {
+    if each is :operator(slot, _, _) { slot < network.sets.size }
+  }
+}
+
+spec fn has_operator(pending: [Pending]) -> Bool {
+  any each in pending { each is not :bracket }
+}
+
 type Reader { input: Scanner, source: Source }
 
 // Returns the offset at which the text stops being a name, or none if it is one.
@@ -41,6 +55,14 @@ pub fn find_flaw(name: Str) -> Size? {
 
 // Returns the slot of the formula's value.
 pub fn add_formula(edit network: Network, names: Names, text: Str, source: Source) -> Slot {
+  proved require are_in(names, network)
+  claim network.sets.size >= old network.sets.size
+  claim if succeeds { result < network.sets.size }
+  claim network.steps.size >= old network.steps.size
+  claim if succeeds {
+    network.steps.size == old network.steps.size or result == network.sets.size - 1
+  }
+
   var reader = Reader { input: scan.new(text), source }
   value = reader.read_formula(edit network, names)
   reader.expect_end()
@@ -48,6 +70,9 @@ pub fn add_formula(edit network: Network, names: Names, text: Str, source: Sourc
 }
 
 pub fn add_comparison(edit network: Network, names: Names, text: Str, source: Source) {
+  proved require are_in(names, network)
+  claim network.sets.size >= old network.sets.size
+
   var reader = Reader { input: scan.new(text), source }
   first = reader.read_formula(edit network, names)
   comparison = reader.read_comparison() else {
@@ -62,8 +87,21 @@ pub fn add_comparison(edit network: Network, names: Names, text: Str, source: So
 }
 
 fn Reader.read_formula(edit self, edit network: Network, names: Names) -> Slot {
+  proved require are_in(names, network)
+  claim network.sets.size >= old network.sets.size
+  claim if succeeds { result < network.sets.size }
+  claim network.steps.size >= old network.steps.size
+  claim if succeeds {
+    network.steps.size == old network.steps.size or result == network.sets.size - 1
+  }
+
   var pending = List<Pending>()
   loop {
+    invariant network.sets.size >= old network.sets.size and are_waiting_in(pending, network)
+    invariant network.steps.size >= old network.steps.size
+    invariant network.steps.size == old network.steps.size or has_operator(pending)
+    decreases @input.remaining()
+
     if @input.eat_token("(") {
       pending.push(:bracket)
       continue
@@ -83,6 +121,10 @@ fn Reader.read_formula(edit self, edit network: Network, names: Names) -> Slot {
     }
 
     while @input.skip_to_token() == ')' {
+      invariant network.steps.size == old network.steps.size
+        or has_operator(pending)
+        or value == network.sets.size - 1
+
       value = complete(edit network, edit pending, value, :sum)
       if pending.pop() is none { fail @error(:unopened_bracket) }
       _ = @input.eat(")")
@@ -107,6 +149,13 @@ fn complete(
   right: Slot,
   loosest: Binding,
 ) -> Slot {
+  proved require right < network.sets.size and are_waiting_in(pending, network)
+  claim result < network.sets.size and are_waiting_in(pending, network)
+  claim network.sets.size >= old network.sets.size and network.steps.size >= old network.steps.size
+  claim result == network.sets.size - 1
+    or (result == right and network == old network and pending == old pending)
+  claim if loosest == :sum { pending.last() is none | some(:bracket) }
+
   var value = right
   while pending.last() is some(:operator(left, operation, binding))
       and Int(binding) >= Int(loosest) {

@@ -1,29 +1,53 @@
 // Narrows a network's sets through each of its steps, round after round.
 
-import ./network { Network, Role, Step, is_single }
+import ./network { Assignment, Network, Role, Step, is_single, share_no_operand }
 import ./rangeset { Limits }
+import ./spans { Integer, is_inside }
 import ./supports { Supported }
+import ./trees { has_support, is_settled, is_undone }
 
 // Two sets within the default cap make no more pairs of pieces than this.
 const few_pairs = 64 * 64
 
-pub data Progress {
-  network: Network,
+pub type Progress {
+  pub readonly network: Network,
   is_tree: Bool,
   // The steps after this many are those of a formula to evaluate. They rule nothing out, so they're
   // only worked forward.
-  required_count: Size,
-  steps_left: Size,
+  pub readonly required_count: Size,
+  pub readonly steps_left: Size,
   // Whether the last round changed a set, and whether any round has left one empty.
   has_changed: Bool = false,
   has_emptied: Bool = false,
+}
+  claim @required_count <= @network.steps.size
+  claim if @is_tree { share_no_operand(@network.steps) }
+
+pub fn Progress.new(take network: Network, required_count: Size, max_steps: Size) -> Progress {
+  proved require required_count <= network.steps.size
+
+  Progress { is_tree: network.is_tree(), network, required_count, steps_left: max_steps }
+}
+
+spec fn Progress.follows(self, before: Progress) -> Bool {
+  @network.is_narrowing_of(before.network)
+    and @is_tree == before.is_tree
+    and @required_count == before.required_count
+    and @steps_left <= before.steps_left
 }
 
 // Runs rounds until nothing changes, or only the steps in reserve are left. The first always runs.
 // `effort` limits each operation. Returns true if the sets are known to have only the values of
 // solutions.
 pub fn Progress.settle(edit self, effort: Limits, reserve: Size) -> Bool {
+  claim terminates
+  claim @network.is_narrowing_of(old @network) and @required_count == old @required_count
+  claim if result { is_settled(@network, @required_count) }
+
   loop {
+    invariant @follows(old self)
+    decreases @steps_left
+
     if @run_round(effort) and @is_tree { return true }
     if @has_emptied or not @has_changed or @steps_left <= reserve { return false }
     @spend(1)
@@ -32,32 +56,67 @@ pub fn Progress.settle(edit self, effort: Limits, reserve: Size) -> Bool {
 
 // Works forward through the steps, and then backward. Returns true if nothing was filled in.
 fn Progress.run_round(edit self, effort: Limits) -> Bool {
+  claim @follows(old self)
+  claim if result and @is_tree { is_settled(@network, @required_count) }
+
   @has_changed = false
   var is_exact = true
   for at in 0..@network.steps.size {
-    step = @network.steps[at]
+    invariant @follows(old self)
+    invariant if is_exact and @is_tree {
+      every i in 0..at { has_support(@network, i, :out) }
+    }
 
     // With this, a chain such as a < b, b < c, c < d takes one round, and not one for each link.
-    if step.operation.is_comparison() { _ = @undo(step, effort) }
-    if not @revise(step, :out, effort) { is_exact = false }
+    if @network.steps[at].operation.is_comparison() { _ = @undo(at, effort) }
+    spec before = @network
+    if not @revise(at, :out, effort) { is_exact = false }
+    proof if @is_tree { trees.support_is_kept(before, @network, at, :out) }
   }
 
   for at in reverse 0..@required_count {
-    if not @undo(@network.steps[at], effort) { is_exact = false }
+    invariant @follows(old self)
+    invariant if is_exact and @is_tree {
+      (every i in 0..@network.steps.size { has_support(@network, i, :out) })
+        and every i in at..@required_count { is_undone(@network, i) }
+    }
+
+    if not @undo(at, effort) { is_exact = false }
   }
 
   is_exact
 }
 
 // An operand with one value is left alone. If it doesn't fit, working forward empties the result.
-fn Progress.undo(edit self, step: Step, effort: Limits) -> Bool {
-  is_left_exact = is_single(@network.sets[step.left]) or @revise(step, :left, effort)
-  is_right_exact = is_single(@network.sets[step.right]) or @revise(step, :right, effort)
+fn Progress.undo(edit self, at: Size, effort: Limits) -> Bool {
+  proved require at < @network.steps.size
+  claim @follows(old self)
+  claim if @is_tree and result { is_undone(@network, at) }
+  claim every i in 0..@network.steps.size {
+    if @is_tree and has_support(old @network, i, :out) { has_support(@network, i, :out) }
+  }
+
+  claim every i in at + 1..@network.steps.size {
+    if @is_tree and is_undone(old @network, i) { is_undone(@network, i) }
+  }
+
+  step = @network.steps[at]
+  is_left_exact = is_single(@network.sets[step.left]) or @revise(at, :left, effort)
+  proof if @is_tree { trees.support_is_kept(old @network, @network, at, :left) }
+  spec between = @network
+  is_right_exact = is_single(@network.sets[step.right]) or @revise(at, :right, effort)
+  proof if @is_tree { trees.support_is_kept(between, @network, at, :right) }
   is_left_exact and is_right_exact
 }
 
 // Narrows the set that has this role in the step. Returns true if all that's left is supported.
-fn Progress.revise(edit self, step: Step, role: Role, effort: Limits) -> Bool {
+fn Progress.revise(edit self, at: Size, role: Role, effort: Limits) -> Bool {
+  proved require at < @network.steps.size
+  claim @follows(old self)
+  claim trees.shrinks(old @network, @network, at, role)
+  claim if @is_tree and result { has_support(@network, at, role) }
+
+  step = @network.steps[at]
   left = @network.sets[step.left]
   right = @network.sets[step.right]
   out = @network.sets[step.out]
@@ -78,7 +137,12 @@ fn Progress.revise(edit self, step: Step, role: Role, effort: Limits) -> Bool {
   if set.is_empty() { @has_emptied = true }
   is_exact = set.is_exact
   @network.replace_set(slot, set)
+  proof trees.solutions_are_kept(old @network, @network, at, role)
   is_exact
 }
 
-fn Progress.spend(edit self, steps: i128) { @steps_left = Size(max(@steps_left - steps, 0)) }
+fn Progress.spend(edit self, steps: i128) {
+  proved require steps >= 0
+
+  @steps_left = Size(max(@steps_left - steps, 0))
+}

@@ -27,9 +27,13 @@ pub type Requirement =
 
 // A solution gives each name one value from its set, and meets every requirement.
 pub type Rules { names: Names, network: Network }
+  claim @names.size <= @network.sets.size
+  claim every _, slot in @names { slot < @names.size }
 
 // Fails at the first name or text that's wrong.
 pub fn Rules.of(quantities: [Quantity], requirements: [Requirement]) -> Rules fails RuleError {
+  claim terminates
+
   var names = Names(), network = Network.new()
   for index, quantity in quantities {
     Quantity { name, set } = quantity
@@ -62,6 +66,8 @@ pub fn Rules.of(quantities: [Quantity], requirements: [Requirement]) -> Rules fa
 
 // Returns the same rules, with another set in place of the one that a quantity was given.
 pub fn Rules.choose(self, name: Str, take set: RangeSet) -> Rules fails RuleError {
+  claim terminates
+
   slot = @names.get(name)
     else fail RuleError { source: :choice, offset: 0, problem: :unknown_name(name) }
   var network = copy @network
@@ -72,6 +78,8 @@ pub fn Rules.choose(self, name: Str, take set: RangeSet) -> Rules fails RuleErro
 // Returns the values that each quantity has in some solution, by name and in the order given. As
 // with a narrowed operand, the cap never closes a gap that a quantity was given.
 pub fn Rules.narrow(self, limits: Limits = Limits {}) -> Map<Text, RangeSet> {
+  claim terminates
+
   slots = List.filled_by(@names.size, at => Slot(at))
   found = solver.solve(@network, @network.steps.size, slots, limits)
   var answers = Map<Text, RangeSet>()
@@ -85,6 +93,8 @@ pub fn Rules.narrow(self, limits: Limits = Limits {}) -> Map<Text, RangeSet> {
 
 // Returns the values that a formula takes over the solutions. Where it divides by 0, it gives none.
 pub fn Rules.evaluate(self, formula: Str, limits: Limits = Limits {}) -> RangeSet fails RuleError {
+  claim terminates
+
   var network = copy @network
   slot = parser.add_formula(edit network, @names, formula, :formula)
   found = solver.solve(network, @network.steps.size, [slot], limits)

@@ -4,7 +4,8 @@ import ./combinations
 import ./network { Network, Slot }
 import ./propagation { Progress }
 import ./rangeset { Limits }
-import ./spans { Span }
+import ./spans { Integer, Span, holds, is_inside }
+import ./trees
 
 // The values of each slot that was asked for, before any cap.
 pub data Answers { values: List<List<Span>>, is_exact: Bool }
@@ -15,26 +16,44 @@ const early_stages: List<Size> = [0, 2_000, 60_000]
 
 // The first required_count steps are those of requirements, and any others are a formula's.
 pub fn solve(network: Network, required_count: Size, wanted: [Slot], limits: Limits) -> Answers {
-  are_sets_exact = network.sets.all(set => set.is_exact)
-  var progress = Progress {
-    network,
-    is_tree: network.is_tree(),
-    required_count,
-    steps_left: limits.max_steps,
+  proved require required_count <= network.steps.size
+    and every slot in wanted { slot < network.sets.size }
+  proved require required_count == network.steps.size
+    or every slot in wanted { slot == network.sets.size - 1 }
+  claim terminates
+  claim result.values.size == wanted.size
+  claim every at in 0..wanted.size {
+    is_answer(result.values[at], result.is_exact, network, wanted[at])
   }
 
+  are_sets_exact = network.sets.all(set => set.is_exact)
+  var progress = Progress(network, required_count, limits.max_steps)
   for stage in early_stages + [limits.max_steps] {
+    invariant progress.network.is_narrowing_of(network)
+      and progress.required_count == required_count
+
     // An early stage gets an eighth of the steps, and is left out if that's too few to be of use.
     is_last = stage == limits.max_steps
     share = if is_last { progress.steps_left } else { progress.steps_left / 8 }
     if not is_last and share < stage + 64 { continue }
 
     is_solved = progress.settle(effort(stage, limits), progress.steps_left - share)
+    proof trees.same_solutions(network, progress.network)
     if progress.network.sets.any(set => set.is_empty()) {
       return Answers { values: wanted.map(_ => List<Span>()), is_exact: true }
     }
 
     if is_solved {
+      prove every slot in wanted {
+        every n: Integer {
+          if progress.network.sets[slot].includes(n.value) {
+            progress.network.can_be(slot, n.value)
+          }
+        }
+      } by {
+        trees.settled_is_exact(progress.network, required_count, slot)
+      }
+
       return Answers { values: sets_of(progress.network, wanted), is_exact: are_sets_exact }
     }
 
@@ -45,6 +64,7 @@ pub fn solve(network: Network, required_count: Size, wanted: [Slot], limits: Lim
     if is_last or progress.steps_left == 0 { break }
   }
 
+  proof trees.same_solutions(network, progress.network)
   Answers { values: sets_of(progress.network, wanted), is_exact: false }
 }
 
@@ -58,5 +78,19 @@ fn effort(max_steps: Size, limits: Limits) -> Limits {
 }
 
 fn sets_of(network: Network, slots: [Slot]) -> List<List<Span>> {
+  proved require every slot in slots { slot < network.sets.size }
+
   slots.map(slot => copy network.sets[slot].spans)
+}
+
+// The spans are a part of the slot's set, with every value that it has in a solution. If they're
+// called exact, they have no others, and they're empty unless every set was exact.
+pub spec fn is_answer(found: [Span], is_exact: Bool, network: Network, slot: Int) -> Bool {
+  0 <= slot < network.sets.size
+    and is_inside(found, network.sets[slot].spans)
+    and (if is_exact { found.size == 0 or network.is_exact() })
+    and every n: Integer {
+      (if network.can_be(slot, n.value) { holds(found, n.value) })
+        and (if is_exact and holds(found, n.value) { network.can_be(slot, n.value) })
+    }
 }

@@ -217,7 +217,8 @@ fn Span.widened(self) -> Span {
 // Returns a span for each value, or none if there are more than max_count.
 pub fn one_by_one(spans: [Span], max_count: Size) -> List<Span>? {
   claim if result is some(singles) {
-    are_singles(singles)
+    singles.size <= max_count
+      and are_singles(singles)
       and has_int_ends(singles)
       and every n: Integer { holds(singles, n.value) == holds(spans, n.value) }
   }
@@ -235,7 +236,7 @@ pub fn one_by_one(spans: [Span], max_count: Size) -> List<Span>? {
 
 fn singles_from(low: Int, count: Size) -> List<Span> {
   proved require low + count - 1 <= Int.max_value()
-  claim are_singles(result) and has_int_ends(result)
+  claim result.size == count and are_singles(result) and has_int_ends(result)
   claim every n: Integer { holds(result, n.value) == (low <= n.value < low + count) }
 
   var singles = List<Span>()

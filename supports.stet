@@ -2,12 +2,12 @@
 // other two.
 
 import ./comparisons { partners }
-import ./kinds { Kind }
-import ./network { Operation, Role }
+import ./kinds { Kind, can_give }
+import ./network { Operation, Role, is_supported }
 import ./pairs
 import ./rangeset { Limits, RangeSet }
 import ./search { Found }
-import ./spans { Span, intersect }
+import ./spans { Integer, Span, has_int_ends, holds, intersect, is_inside, is_normal }
 import ./sums { Operator }
 
 // Copying this many pieces takes about as long as a step of a search.
@@ -26,6 +26,20 @@ pub fn narrow(
   limits: Limits,
   max_pairs: Size,
 ) -> Supported {
+  claim result.steps >= 0
+  claim is_inside(result.set.spans, role.pick(left.spans, right.spans, out.spans))
+  claim every n: Integer {
+    if is_supported(operation, role, left.spans, right.spans, out.spans, n.value) {
+      result.set.includes(n.value)
+    }
+  }
+
+  claim every n: Integer {
+    if result.set.is_exact and result.set.includes(n.value) {
+      is_supported(operation, role, left.spans, right.spans, out.spans, n.value)
+    }
+  }
+
   own = match role {
     :left => left
     :right => right
@@ -65,6 +79,13 @@ fn find_or_list(
   out: [Span],
   limits: Limits,
 ) -> Found {
+  proved require is_set(left) and is_set(right) and is_set(out)
+  claim is_right(
+    result,
+    role.pick(left, right, out),
+    n => is_supported(operation, role, left, right, out, n),
+  )
+
   count = pairs.count(left, right, limits.max_steps)
     else return find(operation, role, left, right, out, limits)
   found = find(operation, role, left, right, out, Limits { ..limits, max_steps: count })
@@ -85,6 +106,13 @@ fn find_by_bounds(
   out: [Span],
   limits: Limits,
 ) -> Found {
+  proved require is_set(left) and is_set(right) and is_set(out)
+  claim is_right(
+    result,
+    role.pick(left, right, out),
+    n => is_supported(operation, role, left, right, out, n),
+  )
+
   found = match role {
     :left => find(operation, role, left, hull(right), hull(out), limits)
     :right => find(operation, role, hull(left), right, hull(out), limits)
@@ -95,6 +123,9 @@ fn find_by_bounds(
 }
 
 fn hull(spans: [Span]) -> List<Span> {
+  proved require is_set(spans)
+  claim is_set(result) and is_inside(spans, result)
+
   [first, ..] = spans else return []
   [Span { low: first.low, high: spans[spans.size - 1].high }]
 }
@@ -109,6 +140,13 @@ fn find(
   out: [Span],
   limits: Limits,
 ) -> Found {
+  proved require is_set(left) and is_set(right) and is_set(out)
+  claim is_right(
+    result,
+    role.pick(left, right, out),
+    n => is_supported(operation, role, left, right, out, n),
+  )
+
   match (operation, role) {
     (:plus, :out) => by_sum(out, left, :plus, right)
     (:plus, :left) => by_sum(left, out, :minus, right)
@@ -127,10 +165,16 @@ fn find(
 }
 
 fn by_sum(own: [Span], a: [Span], operator: Operator, b: [Span]) -> Found {
+  proved require is_set(own) and is_set(a) and is_set(b)
+  claim is_right(result, own, n => holds(own, n) and sums.can_give(a, operator, b, n))
+
   Found { spans: intersect(own, sums.combine(a, operator, b)), is_exact: true }
 }
 
 fn by_search(own: [Span], kind: Kind, a: [Span], b: [Span], limits: Limits) -> Found {
+  proved require is_set(own) and is_set(a) and is_set(b)
+  claim is_right(result, own, n => holds(own, n) and can_give(kind, a, b, n))
+
   // Going forward, the search may stop once it has more gaps than the cap would leave. It also
   // counts those at the ends of each piece that the set has already. Going backward it mustn't
   // stop, since gaps that look narrow may join up.
@@ -150,8 +194,26 @@ fn by_comparison(
   right: [Span],
   out: [Span],
 ) -> List<Span> {
+  proved require operation.is_comparison() and is_set(left) and is_set(right) and is_set(out)
+  claim is_normal(result)
+  claim every n: Integer {
+    holds(result, n.value) == is_supported(operation, role, left, right, out, n.value)
+  }
+
   if spans.find(out, 0) is none { return [] }
+  proof spans.is_held(out, 0)
   if role is :right { return intersect(right, partners(operation, false, left)) }
   lefts = intersect(left, partners(operation, true, right))
+  proof spans.ends_are_held(lefts)
   if role is :left or lefts.is_empty() { lefts } else { [Span { low: 0, high: 0 }] }
+}
+
+spec fn is_set(spans: [Span]) -> Bool { is_normal(spans) and has_int_ends(spans) }
+
+// What was found is a part of `own` with every value that's wanted, and no others if it's exact.
+spec fn is_right(found: Found, own: [Span], is_wanted: fn(Int) -> Bool) -> Bool {
+  is_normal(found.spans) and is_inside(found.spans, own) and every n: Integer {
+    (if is_wanted(n.value) { holds(found.spans, n.value) })
+      and (if found.is_exact and holds(found.spans, n.value) { is_wanted(n.value) })
+  }
 }

@@ -1,0 +1,171 @@
+part of trees
+
+proof fn values_fit(network: Network, at: Int, x: Int, y: Int, z: Int) {
+  require 0 <= at < network.steps.size, is_triple(network, at, x, y, z)
+  claim fits(network, at, :left, x) and fits(network, at, :right, y) and fits(network, at, :out, z)
+}
+
+// The step's three sets have these values, and they meet it.
+spec fn is_triple(network: Network, at: Int, x: Int, y: Int, z: Int) -> Bool {
+  step = network.steps.get(at) else return false
+  network.sets[step.left].includes(x)
+    and network.sets[step.right].includes(y)
+    and network.sets[step.out].includes(z)
+    and step.operation.gives(x, y, z)
+}
+
+proof fn one_support_is_kept(
+  before: Network,
+  after: Network,
+  at: Int,
+  role: Role,
+  i: Int,
+  kept: Role,
+) {
+  require share_no_operand(before.steps), before == after or shrinks(before, after, at, role)
+  require 0 <= i < before.steps.size
+  claim if has_support(before, i, kept)
+      and (i == at or (if i < at { kept == :out } else { role != :out })) {
+    has_support(after, i, kept)
+  }
+
+  if before != after and has_support(before, i, kept) and i == at {
+    prove every x: Integer {
+      every y: Integer {
+        every z: Integer {
+          if is_triple(before, at, x.value, y.value, z.value) {
+            is_triple(after, at, x.value, y.value, z.value)
+          }
+        }
+      }
+    } by {
+      values_fit(before, at, x.value, y.value, z.value)
+    }
+  }
+}
+
+spec fn meets_from(network: Network, at: Int, values: [Int]) -> Bool {
+  network.allows(values)
+    and every i in 0..network.steps.size { i < at or network.steps[i].is_met(values) }
+}
+
+// Some values meet the steps from this one on, and give the slot the value n.
+spec fn extends(network: Network, at: Int, slot: Int, n: Int) -> Bool {
+  0 <= slot < network.sets.size and any each: Assignment {
+    meets_from(network, at, each.values) and each.values[slot] == n
+  }
+}
+
+proof fn is_extension(network: Network, at: Int, values: [Int], slot: Int) {
+  require meets_from(network, at, values), 0 <= slot < values.size
+  claim extends(network, at, slot, values[slot])
+}
+
+proof fn extend(network: Network, required_count: Int, at: Int, slot: Int, n: Int) {
+  require is_settled(network, required_count),
+    network.has_no_empty_set(),
+    0 <= slot < network.sets.size
+  require required_count == network.steps.size or slot == network.sets.size - 1
+  require 0 <= at <= network.steps.size, network.sets[slot].includes(n)
+  claim extends(network, at, slot, n)
+  decreases network.steps.size - at
+
+  if at == network.steps.size {
+    lows = network.sets.map(set => lowest(set.spans))
+    is_extension(network, at, lows.with_item_at(slot, n), slot)
+    return
+  }
+
+  step = network.steps[at]
+  if slot == step.left and not is_single(network.sets[slot]) {
+    prove fits(network, at, :left, n)
+    prove every y: Integer {
+      every z: Integer {
+        if is_triple(network, at, n, y.value, z.value) { extends(network, at, slot, n) }
+      }
+    } by {
+      extend(network, required_count, at + 1, step.out, z.value)
+      extend_to_operands(network, at, n, y.value, z.value)
+    }
+  } else if slot == step.right and not is_single(network.sets[slot]) {
+    prove fits(network, at, :right, n)
+    prove every x: Integer {
+      every z: Integer {
+        if is_triple(network, at, x.value, n, z.value) { extends(network, at, slot, n) }
+      }
+    } by {
+      extend(network, required_count, at + 1, step.out, z.value)
+      extend_to_operands(network, at, x.value, n, z.value)
+    }
+  } else {
+    extend(network, required_count, at + 1, slot, n)
+    prove every each: Assignment {
+      if meets_from(network, at + 1, each.values) and each.values[slot] == n {
+        extends(network, at, slot, n)
+      }
+    } by {
+      extend_past(network, at, each.values, slot)
+    }
+  }
+}
+
+spec fn lowest(spans: [spans.Span]) -> Int {
+  if spans.size > 0 { spans[0].low } else { 0 }
+}
+
+proof fn extend_to_operands(network: Network, at: Int, x: Int, y: Int, z: Int) {
+  require share_no_operand(network.steps),
+    0 <= at < network.steps.size,
+    is_triple(network, at, x, y, z)
+  require extends(network, at + 1, network.steps[at].out, z)
+
+  spec step = network.steps[at]
+  claim extends(network, at, step.left, x) and extends(network, at, step.right, y)
+
+  prove every each: Assignment {
+    if meets_from(network, at + 1, each.values) and each.values[step.out] == z {
+      extends(network, at, step.left, x) and extends(network, at, step.right, y)
+    }
+  } by {
+    put_operands(network, at, each.values, x, y, step.left)
+    put_operands(network, at, each.values, x, y, step.right)
+  }
+}
+
+// Whatever value the step's result has, its operands can give it.
+proof fn extend_past(network: Network, at: Int, values: [Int], slot: Int) {
+  require share_no_operand(network.steps),
+    0 <= at < network.steps.size,
+    has_support(network, at, :out)
+  require meets_from(network, at + 1, values), 0 <= slot < values.size
+  require not network.steps[at].takes(slot) or is_single(network.sets[slot])
+  claim extends(network, at, slot, values[slot])
+
+  z = values[network.steps[at].out]
+  spans.is_held(network.sets[network.steps[at].out].spans, z)
+  prove fits(network, at, :out, z)
+  prove every x: Integer {
+    every y: Integer {
+      if is_triple(network, at, x.value, y.value, z) { extends(network, at, slot, values[slot]) }
+    }
+  } by {
+    put_operands(network, at, values, x.value, y.value, slot)
+  }
+}
+
+// No later step takes these operands, so they can be given any values that fit.
+proof fn put_operands(network: Network, at: Int, values: [Int], x: Int, y: Int, slot: Int) {
+  require share_no_operand(network.steps), 0 <= at < network.steps.size
+  require meets_from(network, at + 1, values), 0 <= slot < values.size
+  require is_triple(network, at, x, y, values[network.steps[at].out])
+
+  spec step = network.steps[at]
+  claim extends(
+    network,
+    at,
+    slot,
+    if slot == step.left { x } else if slot == step.right { y } else { values[slot] },
+  )
+
+  is_extension(network, at, values.with_item_at(step.left, x).with_item_at(step.right, y), slot)
+}
