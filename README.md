@@ -168,6 +168,18 @@ range of the result ends within those bounds. A gap between them is filled only 
 only if no narrower gap could close instead. The proofs don't say that the search finds any gap
 inside the bounds, or that its result is ever marked exact.
 
+**Named quantities.** These start from the steps that the texts were read into. Reading the texts
+correctly is only tested.
+- `narrow` and `evaluate` lose no value that some solution has, and an answer that's marked exact
+  has no others, however often a name is used, and whatever overflows.
+- If any of the rules' sets is approximate, so is every answer that isn't empty.
+- `narrow` answers for every quantity, and adds no value to the set that it was given. It's over the
+  cap only as a narrowed operand may be. `evaluate` leaves at most `max_pieces` ranges.
+- `choose` replaces that quantity's set and nothing else, and fails only for an unknown name.
+- Every call ends, and no text makes one panic.
+
+The proofs don't say that an answer is ever narrower than its given set, or ever marked exact.
+
 ## What's only tested
 These are compared with a model that lists every value, on small sets, on ranges of thousands of
 values and at the edges of an Int. For sets that can't be listed there are only examples.
@@ -177,5 +189,13 @@ values and at the edges of an Int. For sets that can't be listed there are only 
 - that `max_steps` is enough for `mul` and `div` when it's at least the number of pairs of values
 - which of two equally narrow gaps closes first
 
-A set's text, and how the search counts its steps, have only examples. The times under Limits were
+For named quantities, random rules are compared with a model that lists every solution, and on huge
+sets with the same steps taken by hand. That tests:
+- that a text means what it says
+- that the answer is the best one if there are few enough combinations, and exact if no name appears
+  twice and nothing is filled in
+
+That narrowing goes on until nothing changes, and what an error says and where, have only examples.
+
+A set's text, and how the search counts its steps, have only examples. All times were
 measured by hand.

@@ -133,6 +133,11 @@ pub spec fn Network.can_be(self, slot: Int, n: Int) -> Bool {
     and any each: Assignment { @is_solution(each.values) and each.values[slot] == n }
 }
 
+// Slots and steps have only been added.
+pub spec fn Network.extends(self, before: Network) -> Bool {
+  before.sets.is_prefix_of(@sets) and before.steps.is_prefix_of(@steps)
+}
+
 // The sets have gained no value, and lost none that a solution has.
 pub spec fn Network.is_narrowing_of(self, before: Network) -> Bool {
   @steps == before.steps

@@ -56,9 +56,8 @@ pub fn find_flaw(name: Str) -> Size? {
 // Returns the slot of the formula's value.
 pub fn add_formula(edit network: Network, names: Names, text: Str, source: Source) -> Slot {
   proved require are_in(names, network)
-  claim network.sets.size >= old network.sets.size
+  claim network.extends(old network)
   claim if succeeds { result < network.sets.size }
-  claim network.steps.size >= old network.steps.size
   claim if succeeds {
     network.steps.size == old network.steps.size or result == network.sets.size - 1
   }
@@ -71,7 +70,7 @@ pub fn add_formula(edit network: Network, names: Names, text: Str, source: Sourc
 
 pub fn add_comparison(edit network: Network, names: Names, text: Str, source: Source) {
   proved require are_in(names, network)
-  claim network.sets.size >= old network.sets.size
+  claim network.extends(old network)
 
   var reader = Reader { input: scan.new(text), source }
   first = reader.read_formula(edit network, names)
@@ -88,17 +87,15 @@ pub fn add_comparison(edit network: Network, names: Names, text: Str, source: So
 
 fn Reader.read_formula(edit self, edit network: Network, names: Names) -> Slot {
   proved require are_in(names, network)
-  claim network.sets.size >= old network.sets.size
+  claim network.extends(old network)
   claim if succeeds { result < network.sets.size }
-  claim network.steps.size >= old network.steps.size
   claim if succeeds {
     network.steps.size == old network.steps.size or result == network.sets.size - 1
   }
 
   var pending = List<Pending>()
   loop {
-    invariant network.sets.size >= old network.sets.size and are_waiting_in(pending, network)
-    invariant network.steps.size >= old network.steps.size
+    invariant network.extends(old network) and are_waiting_in(pending, network)
     invariant network.steps.size == old network.steps.size or has_operator(pending)
     decreases @input.remaining()
 
@@ -151,7 +148,7 @@ fn complete(
 ) -> Slot {
   proved require right < network.sets.size and are_waiting_in(pending, network)
   claim result < network.sets.size and are_waiting_in(pending, network)
-  claim network.sets.size >= old network.sets.size and network.steps.size >= old network.steps.size
+  claim network.extends(old network)
   claim result == network.sets.size - 1
     or (result == right and network == old network and pending == old pending)
   claim if loosest == :sum { pending.last() is none | some(:bracket) }

@@ -5,10 +5,12 @@ pub module
 must not panic
 
 import ./errors
+import ./gaps
 import ./network { Network, Slot }
 import ./parser { Names }
 import ./rangeset { Limits, RangeSet }
 import ./solver
+import ./spans { Integer }
 
 pub type RuleError = errors.RuleError
 pub type Source = errors.Source
@@ -33,9 +35,16 @@ pub type Rules { names: Names, network: Network }
 // Fails at the first name or text that's wrong.
 pub fn Rules.of(quantities: [Quantity], requirements: [Requirement]) -> Rules fails RuleError {
   claim terminates
+  claim if succeeds {
+    every quantity in quantities { result.given(quantity.name) == quantity.set }
+  }
 
   var names = Names(), network = Network.new()
   for index, quantity in quantities {
+    invariant every done in quantities[..index] {
+      names.get(done.name) is some(slot) and network.sets.get(slot) == done.set
+    }
+
     Quantity { name, set } = quantity
     source: Source = :quantity(index)
     if parser.find_flaw(name) is some(offset) {
@@ -49,7 +58,10 @@ pub fn Rules.of(quantities: [Quantity], requirements: [Requirement]) -> Rules fa
     names[name] = network.add_slot(set)
   }
 
+  spec given = network.sets
   for index, requirement in requirements {
+    invariant given.is_prefix_of(network.sets)
+
     match requirement {
       :holds(text) => parser.add_comparison(edit network, names, text, :requirement(index))
       :lies_in(text, set) => {
@@ -67,6 +79,13 @@ pub fn Rules.of(quantities: [Quantity], requirements: [Requirement]) -> Rules fa
 // Returns the same rules, with another set in place of the one that a quantity was given.
 pub fn Rules.choose(self, name: Str, take set: RangeSet) -> Rules fails RuleError {
   claim terminates
+  claim fails == (@given(name) is none)
+  claim if succeeds {
+    @names.get(name) is some(slot)
+      and identical(result.names, @names)
+      and result.network.steps == @network.steps
+      and result.network.sets == @network.sets.with_item_at(slot, old set)
+  }
 
   slot = @names.get(name)
     else fail RuleError { source: :choice, offset: 0, problem: :unknown_name(name) }
@@ -79,13 +98,23 @@ pub fn Rules.choose(self, name: Str, take set: RangeSet) -> Rules fails RuleErro
 // with a narrowed operand, the cap never closes a gap that a quantity was given.
 pub fn Rules.narrow(self, limits: Limits = Limits {}) -> Map<Text, RangeSet> {
   claim terminates
+  claim every name, slot in @names {
+    result.get(name) is some(set) and is_narrowed(set, @network, slot, limits)
+  }
 
   slots = List.filled_by(@names.size, at => Slot(at))
   found = solver.solve(@network, @network.steps.size, slots, limits)
   var answers = Map<Text, RangeSet>()
   for name, slot in @names {
+    invariant every done, at in @names {
+      _rest.has(done) or answers.get(done) is some(set) and is_narrowed(set, @network, at, limits)
+    }
+
     given = @network.sets[slot].spans
-    answers[name] = rangeset.finish(found.values[slot], found.is_exact, limits, given)
+    answer = rangeset.finish(found.values[slot], found.is_exact, limits, given)
+    proof gaps.no_more_pieces_than(answer.spans, limits.max_pieces, given)
+    prove is_narrowed(answer, @network, slot, limits)
+    answers[name] = answer
   }
 
   answers
@@ -94,9 +123,40 @@ pub fn Rules.narrow(self, limits: Limits = Limits {}) -> Map<Text, RangeSet> {
 // Returns the values that a formula takes over the solutions. Where it divides by 0, it gives none.
 pub fn Rules.evaluate(self, formula: Str, limits: Limits = Limits {}) -> RangeSet fails RuleError {
   claim terminates
+  claim if succeeds and @with_formula(formula) returns extended {
+    is_true_of(result, extended.network, extended.slot) and result.spans.size <= limits.max_pieces
+  }
 
-  var network = copy @network
-  slot = parser.add_formula(edit network, @names, formula, :formula)
+  Extended { network, slot } = @with_formula(formula)
   found = solver.solve(network, @network.steps.size, [slot], limits)
   rangeset.finish(found.values[0], found.is_exact, limits)
+}
+
+// The rules' network with a formula's steps added, and the slot of that formula's value.
+data Extended { network: Network, slot: Slot }
+
+fn Rules.with_formula(self, formula: Str) -> Extended fails RuleError {
+  var network = copy @network
+  slot = parser.add_formula(edit network, @names, formula, :formula)
+  Extended { network, slot }
+}
+
+// The set that a quantity was given, or none if there's no such quantity.
+pub spec fn Rules.given(self, name: Str) -> RangeSet? { @network.sets.get(try @names.get(name)) }
+
+// The answer has every value that the slot has in a solution. If it's marked exact, it has no
+// others, and it's empty unless every given set was exact.
+spec fn is_true_of(answer: RangeSet, network: Network, slot: Int) -> Bool {
+  (if answer.is_exact { answer.spans.size == 0 or network.is_exact() }) and every n: Integer {
+    (if network.can_be(slot, n.value) { answer.includes(n.value) })
+      and (if answer.is_exact and answer.includes(n.value) { network.can_be(slot, n.value) })
+  }
+}
+
+// The answer is true, has no value that the quantity wasn't given, and is capped as an operand is.
+spec fn is_narrowed(answer: RangeSet, network: Network, slot: Int, limits: Limits) -> Bool {
+  given = network.sets.get(slot) else return false
+  is_true_of(answer, network, slot)
+    and spans.is_inside(answer.spans, given.spans)
+    and answer.keeps_to_cap(given, limits)
 }
