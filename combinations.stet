@@ -3,6 +3,7 @@
 part proofs/combinations
 
 import ./network { Assignment, Network, Slot, Step, Value, is_single }
+import ./pairs
 import ./rangeset { RangeSet }
 import ./spans { Integer, Span, holds, is_normal }
 import ./trees
@@ -34,6 +35,9 @@ pub fn try_all(network: Network, wanted: [Slot], max_count: Size) -> List<List<S
   }
 
   uses_of = find_uses(network)
+
+  // Counting first saves listing one input's values, only to find that the next has too many.
+  if (try count_combinations(network, uses_of)) > max_count { return none }
   odometer = try Odometer.of(network, uses_of, max_count)
   var varying = List<Slot>()
   for at, slot in wanted {
@@ -152,6 +156,20 @@ fn find_uses(network: Network) -> List<Use> {
   }
 
   found
+}
+
+// Returns none if there are too many for an Int.
+fn count_combinations(network: Network, uses_of: [Use]) -> Int? {
+  proved require uses_of.size == network.sets.size
+
+  var count = 1
+  for slot, set in network.sets {
+    if uses_of[slot] is :input {
+      count = try count.checked_mul(try pairs.count_values(set.spans))
+    }
+  }
+
+  count
 }
 
 fn varies(set: RangeSet, use: Use) -> Bool {

@@ -10,7 +10,8 @@ pub fn count(left: [Span], right: [Span], max_count: Size) -> Size? {
   if 0 <= pairs <= max_count { pairs } else { none }
 }
 
-fn count_values(spans: [Span]) -> Int? {
+// Returns none if there are too many for an Int.
+pub fn count_values(spans: [Span]) -> Int? {
   var total = 0
   for span in spans {
     size = try Int.of(i128(try Int.of(span.high)) - (try Int.of(span.low)) + 1)

@@ -243,3 +243,9 @@ test "a product that's quicker to list than to search is still exact" {
   rules = rules_of(quantities, ["a * b + c <= 2000000"]).choose("c", RangeSet.at_least(0))
   expect narrowed(rules, limits) == "a 2..=250; b 2..=250; c 0..=1999996"
 }
+
+test "a high step limit costs nothing when there are still too many combinations" {
+  rules = rules_of([between("a", 0, 50_000_000_000), at_least("b", 0)], ["a <= b", "a <= b + 1"])
+  expect narrowed(rules, Limits { max_steps: 100_000_000_000 })
+    == "a 0..=50000000000 (approximate); b 0.. (approximate)"
+}
