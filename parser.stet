@@ -117,16 +117,7 @@ fn Reader.read_formula(edit self, edit network: Network, names: Names) -> Slot {
       @read_name(names)
     }
 
-    while @input.skip_to_token() == ')' {
-      invariant network.steps.size == old network.steps.size
-        or has_operator(pending)
-        or value == network.sets.size - 1
-
-      value = complete(edit network, edit pending, value, :sum)
-      if pending.pop() is none { fail @error(:unopened_bracket) }
-      _ = @input.eat(")")
-    }
-
+    value = @close_brackets(edit network, edit pending, value)
     (operation, binding) = @read_operator() else {
       value = complete(edit network, edit pending, value, :sum)
       if not pending.is_empty() { fail @error(:expected_closing_bracket) }
@@ -136,6 +127,38 @@ fn Reader.read_formula(edit self, edit network: Network, names: Names) -> Slot {
     value = complete(edit network, edit pending, value, binding)
     pending.push(:operator(value, operation, binding))
   }
+}
+
+// Reads any closing brackets that come after a value, and returns the value of what they enclose.
+fn Reader.close_brackets(
+  edit self,
+  edit network: Network,
+  edit pending: List<Pending>,
+  last: Slot,
+) -> Slot {
+  proved require last < network.sets.size and are_waiting_in(pending, network)
+  claim network.extends(old network) and @input.remaining() <= old @input.remaining()
+  claim if succeeds {
+    result < network.sets.size and are_waiting_in(pending, network)
+  }
+
+  claim if succeeds {
+    result == network.sets.size - 1
+      or network == old network and has_operator(pending) == has_operator(old pending)
+  }
+
+  var value = last
+  while @input.skip_to_token() == ')' {
+    invariant value == network.sets.size - 1
+      or network == old network and has_operator(pending) == has_operator(old pending)
+    decreases pending.size
+
+    value = complete(edit network, edit pending, value, :sum)
+    if pending.pop() is none { fail @error(:unopened_bracket) }
+    _ = @input.eat(")")
+  }
+
+  value
 }
 
 // Applies the pending operators to the value on their right, back to a bracket or to one that's
@@ -148,7 +171,7 @@ fn complete(
 ) -> Slot {
   proved require right < network.sets.size and are_waiting_in(pending, network)
   claim result < network.sets.size and are_waiting_in(pending, network)
-  claim network.extends(old network)
+  claim network.extends(old network) and pending.size <= old pending.size
   claim result == network.sets.size - 1
     or (result == right and network == old network and pending == old pending)
   claim if loosest == :sum { pending.last() is none | some(:bracket) }
@@ -182,6 +205,8 @@ fn Reader.read_name(edit self, names: Names) -> Slot {
 }
 
 fn Reader.read_operator(edit self) -> (Operation, Binding)? {
+  claim if result is not none { @input.remaining() < old @input.remaining() }
+
   if @input.eat_token("+") { return (:plus, :sum) }
   if @input.eat_token("-") { return (:minus, :sum) }
   if @input.eat_token("*") { return (:times, :product) }
