@@ -146,10 +146,7 @@ fn find_uses(network: Network) -> List<Use> {
   claim are_uses(result, network)
 
   var found = List.filled(network.sets.size, Use.unused)
-  for at, step in network.steps {
-    invariant found.size == network.sets.size
-    invariant every slot in 0..found.size { found[slot] == use_of(network.steps[..at], slot) }
-
+  for step in network.steps {
     if found[step.left] is :unused { found[step.left] = :input }
     if found[step.right] is :unused { found[step.right] = :input }
     found[step.out] = :computed
@@ -192,11 +189,12 @@ fn Odometer.of(network: Network, uses_of: [Use], max_count: Size) -> Odometer? {
   var dials = List<Dial>(), count: Size = 1
   for slot, set in network.sets {
     invariant count >= 1 and are_dials(dials, network, slot)
+
+    // This is why counting up to `count` misses no solution.
     invariant has_every_combination(dials, count, network)
 
     if uses_of[slot] is not :input or is_single(set) { continue }
     singles = try spans.one_by_one(set.spans, max_count / count)
-    proof spans.ends_are_held(set.spans)
     dial = Dial { slot, values: singles.map(single => Value(single.low)) }
     proof one_more_dial(dials, count, dial, network)
     dials.push(dial)
@@ -217,7 +215,6 @@ fn Odometer.turn_to(self, number: Size, edit values: List<Value>, network: Proof
 
   var rest = number
   for at, dial in reverse @dials {
-    invariant network.allows(exact(values))
     invariant every each: Assignment {
       if shows(@dials, number, each.values) {
         shows(@dials[..at], rest, each.values)
@@ -246,8 +243,6 @@ fn run(network: Network, edit values: List<Value>) -> Verdict {
   }
 
   for at, step in network.steps {
-    invariant network.allows(exact(values))
-    invariant every done in network.steps[..at] { done.is_met(exact(values)) }
     invariant every each: Assignment {
       if network.is_solution(each.values) and agree_on_inputs(network, each.values, old values) {
         agree_on_inputs(network, each.values, values)

@@ -179,7 +179,6 @@ pub fn Network.is_tree(self) -> Bool {
 
   var is_used = List.filled(@sets.size, false)
   for at, step in @steps {
-    invariant share_no_operand(@steps[..at]) and is_used.size == @sets.size
     invariant every slot in 0..is_used.size {
       is_used[slot] == any done in @steps[..at] { done.takes(slot) }
     }

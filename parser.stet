@@ -95,7 +95,6 @@ fn Reader.read_formula(edit self, edit network: Network, names: Names) -> Slot {
 
   var pending = List<Pending>()
   loop {
-    invariant network.extends(old network) and are_waiting_in(pending, network)
     invariant network.steps.size == old network.steps.size or has_operator(pending)
     decreases @input.remaining()
 
@@ -149,8 +148,6 @@ fn Reader.close_brackets(
 
   var value = last
   while @input.skip_to_token() == ')' {
-    invariant value == network.sets.size - 1
-      or network == old network and has_operator(pending) == has_operator(old pending)
     decreases pending.size
 
     value = complete(edit network, edit pending, value, :sum)

@@ -45,7 +45,6 @@ pub fn Progress.settle(edit self, effort: Limits, reserve: Size) -> Bool {
   claim if result { is_settled(@network, @required_count) }
 
   loop {
-    invariant @follows(old self)
     decreases @steps_left
 
     if @run_round(effort) and @is_tree { return true }
@@ -62,20 +61,16 @@ fn Progress.run_round(edit self, effort: Limits) -> Bool {
   @has_changed = false
   var is_exact = true
   for at in 0..@network.steps.size {
-    invariant @follows(old self)
     invariant if is_exact and @is_tree {
       every i in 0..at { has_support(@network, i, :out) }
     }
 
     // With this, a chain such as a < b, b < c, c < d takes one round, and not one for each link.
     if @network.steps[at].operation.is_comparison() { _ = @undo(at, effort) }
-    spec before = @network
     if not @revise(at, :out, effort) { is_exact = false }
-    proof if @is_tree { trees.support_is_kept(before, @network, at, :out) }
   }
 
   for at in reverse 0..@required_count {
-    invariant @follows(old self)
     invariant if is_exact and @is_tree {
       (every i in 0..@network.steps.size { has_support(@network, i, :out) })
         and every i in at..@required_count { is_undone(@network, i) }
@@ -137,6 +132,8 @@ fn Progress.revise(edit self, at: Size, role: Role, effort: Limits) -> Bool {
   if set.is_empty() { @has_emptied = true }
   is_exact = set.is_exact
   @network.replace_set(slot, set)
+
+  // A solution's values fit every step, so none of them was removed.
   proof trees.solutions_are_kept(old @network, @network, at, role)
   is_exact
 }

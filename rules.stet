@@ -58,10 +58,7 @@ pub fn Rules.of(quantities: [Quantity], requirements: [Requirement]) -> Rules fa
     names[name] = network.add_slot(set)
   }
 
-  spec given = network.sets
   for index, requirement in requirements {
-    invariant given.is_prefix_of(network.sets)
-
     match requirement {
       :holds(text) => parser.add_comparison(edit network, names, text, :requirement(index))
       :lies_in(text, set) => {

@@ -64,7 +64,6 @@ pub fn solve(network: Network, required_count: Size, wanted: [Slot], limits: Lim
     if is_last or progress.steps_left == 0 { break }
   }
 
-  proof trees.same_solutions(network, progress.network)
   Answers { values: sets_of(progress.network, wanted), is_exact: false }
 }
 

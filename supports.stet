@@ -201,7 +201,6 @@ fn by_comparison(
   }
 
   if spans.find(out, 0) is none { return [] }
-  proof spans.is_held(out, 0)
   if role is :right { return intersect(right, partners(operation, false, left)) }
   lefts = intersect(left, partners(operation, true, right))
   proof spans.ends_are_held(lefts)

@@ -59,14 +59,6 @@ pub spec fn shrinks(before: Network, after: Network, at: Int, role: Role) -> Boo
 pub proof fn solutions_are_kept(before: Network, after: Network, at: Int, role: Role) {
   require shrinks(before, after, at, role)
   claim after.is_narrowing_of(before)
-
-  prove every each: Assignment {
-    if before.is_solution(each.values) { after.allows(each.values) }
-  } by {
-    step = before.steps[at]
-    prove step.is_met(each.values)
-    values_fit(before, at, each.values[step.left], each.values[step.right], each.values[step.out])
-  }
 }
 
 // In a tree, narrowing one set undoes none of the work that the round has done so far.
@@ -84,6 +76,7 @@ pub proof fn support_is_kept(before: Network, after: Network, at: Int, role: Rol
         and (if has_support(before, i, :right) { has_support(after, i, :right) })
     }
   } by {
+    // The reason is the same for both operands.
     one_support_is_kept(before, after, at, role, i, :left)
     one_support_is_kept(before, after, at, role, i, :right)
   }
@@ -110,10 +103,6 @@ pub proof fn same_solutions(before: Network, after: Network) {
       before.can_be(slot, n.value) == after.can_be(slot, n.value)
         and if before.can_be(slot, n.value) { after.sets[slot].includes(n.value) }
     }
-  }
-
-  prove every each: Assignment {
-    before.is_solution(each.values) == after.is_solution(each.values)
   }
 }
 

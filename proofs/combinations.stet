@@ -90,7 +90,6 @@ proof fn one_more_dial(dials: [Dial], count: Int, dial: Dial, network: Network) 
       has_number(dials + [dial], count * dial.values.size, each.values)
     }
   } by {
-    spans.is_held(network.sets[dial.slot].spans, each.values[dial.slot])
     prove every number in 0..count {
       every at in 0..dial.values.size {
         if shows(dials, number, each.values) and dial.values[at] == each.values[dial.slot] {

@@ -1,10 +1,5 @@
 part of trees
 
-proof fn values_fit(network: Network, at: Int, x: Int, y: Int, z: Int) {
-  require 0 <= at < network.steps.size, is_triple(network, at, x, y, z)
-  claim fits(network, at, :left, x) and fits(network, at, :right, y) and fits(network, at, :out, z)
-}
-
 // The step's three sets have these values, and they meet it.
 spec fn is_triple(network: Network, at: Int, x: Int, y: Int, z: Int) -> Bool {
   step = network.steps.get(at) else return false
@@ -27,20 +22,6 @@ proof fn one_support_is_kept(
   claim if has_support(before, i, kept)
       and (i == at or (if i < at { kept == :out } else { role != :out })) {
     has_support(after, i, kept)
-  }
-
-  if before != after and has_support(before, i, kept) and i == at {
-    prove every x: Integer {
-      every y: Integer {
-        every z: Integer {
-          if is_triple(before, at, x.value, y.value, z.value) {
-            is_triple(after, at, x.value, y.value, z.value)
-          }
-        }
-      }
-    } by {
-      values_fit(before, at, x.value, y.value, z.value)
-    }
   }
 }
 
@@ -78,7 +59,6 @@ proof fn extend(network: Network, required_count: Int, at: Int, slot: Int, n: In
 
   step = network.steps[at]
   if slot == step.left and not is_single(network.sets[slot]) {
-    prove fits(network, at, :left, n)
     prove every y: Integer {
       every z: Integer {
         if is_triple(network, at, n, y.value, z.value) { extends(network, at, slot, n) }
@@ -88,12 +68,12 @@ proof fn extend(network: Network, required_count: Int, at: Int, slot: Int, n: In
       extend_to_operands(network, at, n, y.value, z.value)
     }
   } else if slot == step.right and not is_single(network.sets[slot]) {
-    prove fits(network, at, :right, n)
     prove every x: Integer {
       every z: Integer {
         if is_triple(network, at, x.value, n, z.value) { extends(network, at, slot, n) }
       }
     } by {
+      // This mirrors the left operand's case.
       extend(network, required_count, at + 1, step.out, z.value)
       extend_to_operands(network, at, x.value, n, z.value)
     }
@@ -142,8 +122,6 @@ proof fn extend_past(network: Network, at: Int, values: [Int], slot: Int) {
   claim extends(network, at, slot, values[slot])
 
   z = values[network.steps[at].out]
-  spans.is_held(network.sets[network.steps[at].out].spans, z)
-  prove fits(network, at, :out, z)
   prove every x: Integer {
     every y: Integer {
       if is_triple(network, at, x.value, y.value, z) { extends(network, at, slot, values[slot]) }
