@@ -1,12 +1,9 @@
 # Notes
 
 ## Open questions about the spec
-- **Which wins, the step limit or the promise of a best answer?** Trying a combination takes as long
-  as the formulas are, and the ticket promises to try up to `max_steps` of them. So a combination
-  counts as one step, even when narrowing has used the steps up, and very long rules take longer.
-- **Does a step "have to fill in" when the call's steps run out?** It's taken to. All of a call's
-  operations share one step limit, so a formula with no repeated name can come out approximate
-  though each operation, called alone with the whole limit, would be exact.
+- **What should `in_steps` give when there are too many values to list?** The ticket has it take any
+  set and apply no cap, but `600..` in steps of 10 would need endless ranges, against rule 6. So the
+  step limit is taken to apply, and the values that it doesn't reach stay filled (rule 17).
 
 ## Rules that must always hold
 1. No possible value is ever lost: a result has every value that its operands could produce. That
@@ -16,7 +13,7 @@
 3. A set's ranges are sorted, and never overlap or touch.
 4. A result has no more pieces than the cap. To get there the narrowest gap closes first, and no
    more gaps close than have to. But narrowing keeps the gaps that an operand or a quantity was
-   given, even over the cap.
+   given, even over the cap, and building a set applies no cap.
 5. Narrowing keeps every value that's part of a solution, and never adds one to an operand or a
    quantity.
 6. No set, however large or unbounded, and no text makes a call overflow, panic or run forever.
@@ -35,9 +32,20 @@ appears, and meets every requirement in true integers, without dividing by 0.
 11. Once it's found that there's no solution, every answer is empty.
 12. Quantities are narrowed through every step of every requirement, until nothing changes or the
     steps run out. If the names in use then make no more combinations than the step limit, the
-    answer is the best one, unless a step overflows.
-13. If no name appears twice, and no step had to fill anything in, the answer is exact.
+    answer is the best one, unless a step overflows. That holds even when narrowing has used the
+    limit up, and trying a combination counts as one step however long the rules are.
+13. If no name appears twice, and no step had to fill anything in, the answer is exact. All of a
+    call's operations share one step limit, and one that's short of it fills gaps in.
 14. Choosing a set leaves the earlier rules as they were.
+
+For a set in steps, a value is on a step if it lies a whole number of steps above or below the
+starting point. A step is at least 1.
+
+15. Every value of the given set that's on a step is kept.
+16. The result has no value that the given set didn't have.
+17. No cap applies. If the values on a step are no more than the step limit, no others are kept.
+    Otherwise that many are listed, nearest zero first, and the ranges beyond them only have their
+    ends moved in to a step.
 
 ## Other rules
 - A range whose low is above its high is empty, and isn't an error.
