@@ -7,6 +7,7 @@ must not panic
 part narrowing
 
 import ./gaps
+import ./grids { Grid }
 import ./kinds { Kind, can_give, needs_no_search }
 import ./reach { is_in_reach }
 import ./search { Found }
@@ -33,6 +34,7 @@ pub Range is Shown {
 }
 
 pub type PieceCount = gaps.PieceCount
+pub type StepSize = grids.StepSize
 
 pub data Limits {
   // The most ranges that a result may have.
@@ -110,6 +112,21 @@ pub fn RangeSet.empty() -> RangeSet {
   claim result.is_exact and result.is_empty()
 
   RangeSet.of([])
+}
+
+// Keeps the values that lie a whole number of steps above or below `start`, which needn't be in the
+// set. No cap applies. But if there are more than max_steps such values, only that many are listed,
+// nearest zero first. The gaps between the others stay filled, which makes the result approximate.
+pub fn RangeSet.in_steps(
+  self,
+  step: StepSize,
+  start: Int = 0,
+  max_steps: Size = Limits {}.max_steps,
+) -> RangeSet {
+  if step == 1 { return self }
+  found = Grid { step, start }.thin(@spans, max_steps)
+  are_all_listed = found.all(span => span.low == span.high)
+  finish(found, @is_exact and are_all_listed, Limits { max_pieces: Int.max_value() })
 }
 
 pub fn RangeSet.has(self, n: Int) -> Bool {
