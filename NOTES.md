@@ -57,3 +57,5 @@ starting point. A step is at least 1.
 - `-9223372036854775808` is a number, since a range can hold it, though its digits alone are too
   large.
 - A quantity that no requirement mentions is only marked exact if a solution is known to exist.
+- Of two values on a step that are equally far from zero, the positive one is listed first. The gap
+  at zero, where listing starts, is open even if the step limit is 0.

@@ -57,3 +57,22 @@ pub fn results(xs: [Int], ys: [Int], operation: fn(Int, Int) -> Int?) -> List<In
 pub fn divide(x: Int, y: Int) -> Int? {
   if y == 0 { none } else { x / y }
 }
+
+pub fn is_on_step(n: Int, step: Int, start: Int) -> Bool { (i128(n) - start) % step == 0 }
+
+// Keeps the values that are on a step. Only the max_steps nearest zero are listed, so a gap between
+// two of the others stays filled if the values had all of it. The gap at zero is always found.
+pub fn in_steps(values: [Int], step: Int, start: Int, max_steps: Size) -> List<Int> {
+  kept = values.filter(n => is_on_step(n, step, start))
+  by_distance = kept.sorted_by(n => (i128(n).abs(), n < 0))
+  listed = by_distance.first_items(max_steps)
+  var filled = List<Int>()
+  for at in 1..kept.size {
+    (low, high) = (kept[at - 1], kept[at])
+    if listed.has(low) or listed.has(high) or low <= 0 < high { continue }
+    gap = values.filter(n => low < n < high)
+    if gap.size == i128(high) - low - 1 { filled.extend(gap) }
+  }
+
+  tidy(kept + filled)
+}

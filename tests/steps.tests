@@ -1,9 +1,11 @@
 // Sets whose values come in steps.
 
+import big { Integer }
 import rangeset { Range, RangeSet, StepSize }
 import rangeset/rules { Quantity, Rules }
 
-import ./samples { bottom, top }
+import ../model { Sample, Small }
+import ./samples { Effort, End, Pieces, bottom, includes, pick, set_of, top }
 
 test "steps count from 0 unless a start is given" {
   expect "{RangeSet.between(600, 800).in_steps(50)}" == "600, 650, 700, 750, 800"
@@ -97,4 +99,56 @@ test "a huge step or a distant start doesn't overflow" {
 test "an open end keeps the steps that lie beyond an Int" {
   expect "{RangeSet.at_least(top - 9).in_steps(10)}" == "{top - 7}, {top}.. (approximate)"
   expect "{RangeSet.at_most(bottom + 1).in_steps(10)}" == "..={bottom} (approximate)"
+}
+
+test "an unbounded or huge set stops at the default step limit" {
+  set_time_limit(120s)
+  high: Int? = each(none, top - 7)
+  set = RangeSet.of([Range(0, high)]).in_steps(10)
+  ranges = set.ranges()
+  expect not set.is_exact and ranges.size == 1_000_001
+  expect ranges.last_items(2) == [Range(9_999_990, 9_999_990), Range(10_000_000, high)]
+}
+
+type ShortStep = Int where 1 <= it <= 7
+
+fn expect_as_model(values: [Int], step: StepSize, start: Int) {
+  on_steps = values.filter(n => model.is_on_step(n, step, start))
+  for max_steps in 0..=on_steps.size + 1 {
+    set = RangeSet.of_values(values).in_steps(step, start, max_steps)
+    kept = model.in_steps(values, step, start, max_steps)
+    expect set.ranges() == model.runs(kept).map(((low, high)) => Range(low, high))
+    expect set.is_exact == (kept == on_steps)
+  }
+}
+
+test "steps agree with the model, at every step limit" (a: Sample, step: ShortStep, start: Small) {
+  expect_as_model(model.values_of(a), step, start)
+}
+
+test "steps agree with the model at both ends of Int" (step: ShortStep, start: End) {
+  values = List.filled_by(12, i => bottom + i) + List.filled_by(12, i => top - 11 + i)
+  expect_as_model(values, step, start.value())
+}
+
+test "no value on a step is lost and none is added, however large the set" (
+  pieces: Pieces,
+  size: End,
+  start: End,
+  effort: Effort,
+) {
+  given = set_of(pieces)
+  step = StepSize.of(size.value()) else 2
+  set = given.in_steps(step, start.value(), effort.max_steps)
+  expect set.is_subset_of(given)
+  for n in pick(given) {
+    distance = n.sub_int(start.value())
+    division = distance.div_rem_truncated(Integer.from_int(step)) else panic("a step isn't 0")
+    on_step = n.sub(division.remainder)
+    for near in [on_step.sub_int(step), on_step, on_step.sub_int(-step)] {
+      expect includes(set, near) == includes(given, near)
+    }
+
+    if set.is_exact and n != on_step { expect not includes(set, n) }
+  }
 }
