@@ -249,3 +249,20 @@ test "a high step limit costs nothing when there are still too many combinations
   expect narrowed(rules, Limits { max_steps: 100_000_000_000 })
     == "a 0..=50000000000 (approximate); b 0.. (approximate)"
 }
+
+test "each combination is one step, and is tried even when narrowing has used the limit up" {
+  text = "a * a" + " + a - a".repeat(100) + " = 5 * a"
+  rules = rules_of([between("a", 0, 9)], [text])
+  expect narrowed(rules, Limits { max_steps: 10 }) == "a 0, 5"
+  expect narrowed(rules, Limits { max_steps: 9 }) == "a 0..=9 (approximate)"
+}
+
+test "a call's operations share one step limit" {
+  limits = Limits { max_steps: 1000 }
+  quantities = List.filled_by(200, at => between("x{at}", 1, 9))
+  requirements = List.filled_by(200, at => Requirement.holds("x{at} * 10 <= 30"))
+  alone = Rules.of(quantities, requirements[..1])
+  expect "{alone.narrow(limits)["x0"]}" == "1..=3"
+  expect "{Rules.of(quantities, requirements).narrow(limits)["x0"]}" == "1..=3 (approximate)"
+  expect "{Rules.of(quantities, requirements).narrow()["x0"]}" == "1..=3"
+}
