@@ -1,11 +1,32 @@
 // Thins spans out to the values that lie a whole number of steps from a starting point.
 
-import ./spans { Point, Span, far }
+part proofs/grids
+
+import ./spans { Integer, Point, Span, are_singles, far, has_int_ends, holds, is_inside, is_normal }
 
 pub type StepSize = Int where it >= 1
 
 // The integers that lie a whole number of steps above or below the start.
 pub data Grid { step: StepSize, start: Int }
+
+pub spec fn Grid.has(self, n: Int) -> Bool { (n - @start) % @step == 0 }
+
+// The spans are bounded, and have at most max_count values on the grid.
+pub spec fn Grid.can_list(self, given: [Span], max_count: Int) -> Bool {
+  (every span in given { -far < span.low and span.high < far })
+    and given.sum(span => @count(span.low, span.high)) <= max_count
+}
+
+spec fn Grid.count(self, low: Int, high: Int) -> Int {
+  claim result >= 0
+  decreases high - low + 1
+
+  if high < low {
+    0
+  } else {
+    @count(low, high - 1) + if @has(high) { 1 } else { 0 }
+  }
+}
 
 // The `size` integers that are nearest zero, in the order 0, 1, -1, 2, -2 and so on.
 data Window { size: WindowSize }
@@ -17,22 +38,47 @@ const all_ints: i128 = (1 << 64) + 1
 fn Window.high(self) -> Point { @size / 2 }
 fn Window.low(self) -> Point { @high() - @size + 1 }
 
+// If it's exact, all of its values are on the grid.
+pub data Thinned { spans: List<Span>, is_exact: Bool }
+
 // Returns spans that have all of these spans' values on the grid. The max_count that are nearest
 // zero get a span each, and the gaps between any others stay filled.
-pub fn Grid.thin(self, given: [Span], max_count: Size) -> List<Span> {
+pub fn Grid.thin(self, given: [Span], max_count: Size) -> Thinned {
+  proved require has_int_ends(given)
+  claim is_normal(result.spans) and @is_thinning(given, result.spans)
+  claim if result.is_exact { @has_all(result.spans) }
+  claim if @can_list(given, max_count) { result.is_exact }
+
   window = @widest_window(given, max_count)
   var kept = List<Span>()
-  for span in given {
-    if @trim(span, -far, window.low() - 1) is some(below) { kept.push(below) }
-    if @trim(span, window.low(), window.high()) is some(near) { kept.append(@list(near)) }
-    if @trim(span, window.high() + 1, far) is some(above) { kept.push(above) }
+  for at, span in given {
+    invariant @is_thinning(given[..at], kept) and @has_singles(kept)
+    invariant if @can_list(given, max_count) { are_singles(kept) }
+
+    kept.append(@thin_span(span, window))
   }
 
-  spans.normalize(kept)
+  Thinned { is_exact: kept.all(span => span.low == span.high), spans: spans.normalize(kept) }
+}
+
+// Lists the span's values in the window, and only trims what's on either side of it.
+fn Grid.thin_span(self, span: Span, window: Window) -> List<Span> {
+  proved require has_int_ends([span])
+  claim @is_thinning([span], result) and @has_singles(result)
+  claim if window.size == all_ints and -far < span.low and span.high < far { are_singles(result) }
+
+  var kept = List<Span>()
+  if @trim(span, -far, window.low() - 1) is some(below) { kept.push(below) }
+  if @trim(span, window.low(), window.high()) is some(near) { kept.append(@list(near)) }
+  if @trim(span, window.high() + 1, far) is some(above) { kept.push(above) }
+  kept
 }
 
 // Returns the widest window in which the spans have at most max_count values on the grid.
 fn Grid.widest_window(self, given: [Span], max_count: Size) -> Window {
+  proved require has_int_ends(given)
+  claim if @can_list(given, max_count) { result.size == all_ints }
+
   whole = Window { size: all_ints }
   if @has_at_most(given, whole, max_count) { return whole }
 
@@ -48,9 +94,16 @@ fn Grid.widest_window(self, given: [Span], max_count: Size) -> Window {
 }
 
 fn Grid.has_at_most(self, given: [Span], window: Window, max_count: Size) -> Bool {
+  proved require has_int_ends(given)
+  claim if @can_list(given, max_count) { result }
+
   var count: i128 = 0
-  for span in given {
+  for at, span in given {
+    invariant 0 <= count <= max_count
+    invariant count <= given[..at].sum(each => @count(each.low, each.high))
+
     near = @trim(span, window.low(), window.high()) else continue
+    proof counts_each_step(self, span.low, span.high, near.low, near.high)
     count += (near.high - near.low) / @step + 1
     if count > max_count { return false }
   }
@@ -60,7 +113,29 @@ fn Grid.has_at_most(self, given: [Span], window: Window, max_count: Size) -> Boo
 
 // Returns the part of the span from low to high, with each bounded end moved in to the grid.
 fn Grid.trim(self, span: Span, low: Point, high: Point) -> Span? {
+  proved require has_int_ends([span])
+  proved require (low == -far or low.abs() <= all_ints) and (high == far or high.abs() <= all_ints)
+  claim if result is some(part) {
+    max(span.low, low) <= part.low
+      and part.high <= min(span.high, high)
+      and part.low < far
+      and -far < part.high
+      and (part.low == -far or @has(part.low))
+      and (part.high == far or @has(part.high))
+  }
+
+  claim every n: Integer {
+    if span.has(n.value)
+        and @has(n.value)
+        and (low == -far or low <= n.value)
+        and (high == far or n.value <= high) {
+      result is some(part) and part.has(n.value)
+    }
+  }
+
   var first: i128 = max(span.low, low), last: i128 = min(span.high, high)
+  proof rounds_to_nearest(self, first)
+  proof rounds_to_nearest(self, last)
   if first != -far { first += (@start - first).floor_mod(@step) }
   if last != far { last -= (last - @start).floor_mod(@step) }
   if first <= last { Span { low: first, high: last } } else { none }
@@ -68,13 +143,44 @@ fn Grid.trim(self, span: Span, low: Point, high: Point) -> Span? {
 
 // Returns a span for each value that a trimmed span has on the grid.
 fn Grid.list(self, span: Span) -> List<Span> {
+  proved require -far < span.low and span.high < far and @has(span.low)
+  claim every n: Integer {
+    holds(result, n.value) == (span.has(n.value) and @has(n.value))
+  }
+
   var singles = List<Span>(), next: i128 = span.low
   while next <= span.high {
+    invariant span.low <= next and @has(next)
+    invariant every n: Integer {
+      holds(singles, n.value) == (n.value < next and span.has(n.value) and @has(n.value))
+    }
+
     decreases span.high - next
 
+    proof neighbors_are_a_step_away(self, next)
     singles.push(Span { low: next, high: next })
     next += @step
   }
 
   singles
+}
+
+// What's kept has every given value that's on the grid, and no value that wasn't given.
+pub spec fn Grid.is_thinning(self, given: [Span], kept: [Span]) -> Bool {
+  is_inside(kept, given) and every n: Integer {
+    if holds(given, n.value) and @has(n.value) { holds(kept, n.value) }
+  }
+}
+
+pub spec fn Grid.has_all(self, kept: [Span]) -> Bool {
+  every n: Integer {
+    if holds(kept, n.value) { @has(n.value) }
+  }
+}
+
+// Each span of one value is on the grid.
+spec fn Grid.has_singles(self, kept: [Span]) -> Bool {
+  every span in kept {
+    if span.low == span.high { -far < span.low < far and @has(span.low) }
+  }
 }

@@ -62,6 +62,19 @@ proof fn searches_compose(
   claim stands_for(found, n => any_pair(in_a, in_b, (x, y) => relates(kind, x, y, n)))
 }
 
+pub proof fn in_steps_composes(
+  a: RangeSet,
+  in_a: fn(Int) -> Bool,
+  step: rangeset.StepSize,
+  start: Int,
+  max_steps: Size,
+) {
+  require stands_for(a, in_a)
+  claim if a.in_steps(step, start, max_steps) returns stepped {
+    stands_for(stepped, n => in_a(n) and (n - start) % step == 0)
+  }
+}
+
 pub proof fn backward_steps_compose(
   a: RangeSet,
   b: RangeSet,

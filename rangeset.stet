@@ -123,10 +123,30 @@ pub fn RangeSet.in_steps(
   start: Int = 0,
   max_steps: Size = Limits {}.max_steps,
 ) -> RangeSet {
+  claim terminates
+  claim every n: Integer {
+    if @includes(n.value) and (n.value - start) % step == 0 { result.includes(n.value) }
+  }
+
+  claim every n: Integer {
+    if result.includes(n.value) { @includes(n.value) }
+  }
+
+  claim every n: Integer {
+    if result.is_exact and result.includes(n.value) { (n.value - start) % step == 0 }
+  }
+
+  claim if result.is_exact { result.is_empty() or @is_exact }
+  claim if step == 1 { result == self }
+  claim if (Grid { step, start }).can_list(@spans, max_steps) {
+    (if @is_exact { result.is_exact }) and every n: Integer {
+      if result.includes(n.value) { (n.value - start) % step == 0 }
+    }
+  }
+
   if step == 1 { return self }
   found = Grid { step, start }.thin(@spans, max_steps)
-  are_all_listed = found.all(span => span.low == span.high)
-  finish(found, @is_exact and are_all_listed, Limits { max_pieces: Int.max_value() })
+  finish(found.spans, @is_exact and found.is_exact, Limits { max_pieces: Int.max_value() }, @spans)
 }
 
 pub fn RangeSet.has(self, n: Int) -> Bool {

@@ -1,0 +1,46 @@
+part of grids
+
+// A value is on the grid just if it's a whole number of steps from any other that is.
+proof fn is_steps_from(grid: Grid, known: Int, n: Int) {
+  require grid.has(known)
+  claim grid.has(n) == ((n - known) % grid.step == 0)
+}
+
+proof fn neighbors_are_a_step_away(grid: Grid, known: Int) {
+  require grid.has(known)
+  claim grid.has(known + grid.step) and grid.has(known - grid.step)
+  claim every n: Integer {
+    if 0 < (n.value - known).abs() < grid.step { not grid.has(n.value) }
+  } by {
+    is_steps_from(grid, known, n.value)
+  }
+
+  is_steps_from(grid, known, known + grid.step)
+  is_steps_from(grid, known, known - grid.step)
+}
+
+// Rounding an end up or down lands on the grid, and passes none of its values.
+proof fn rounds_to_nearest(grid: Grid, end: Int) {
+  spec up = end + (grid.start - end).floor_mod(grid.step)
+  spec down = end - (end - grid.start).floor_mod(grid.step)
+  claim grid.has(up) and grid.has(down)
+  claim every n: Integer {
+    if end <= n.value < up or down < n.value <= end { not grid.has(n.value) }
+  }
+
+  neighbors_are_a_step_away(grid, up)
+  neighbors_are_a_step_away(grid, down)
+}
+
+proof fn counts_each_step(grid: Grid, low: Int, high: Int, first: Int, last: Int) {
+  require low <= first <= last <= high, grid.has(first), grid.has(last)
+  claim grid.count(low, high) >= (last - first) / grid.step + 1
+  decreases high - low
+
+  if last < high {
+    counts_each_step(grid, low, high - 1, first, last)
+  } else if first < last {
+    neighbors_are_a_step_away(grid, last)
+    counts_each_step(grid, low, high - 1, first, last - grid.step)
+  }
+}
