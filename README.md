@@ -31,7 +31,8 @@ demo/main.stet is a small configurator that narrows a formula both ways: by hand
 | To | Call |
 |-|-|
 | Build a set | `RangeSet.of(ranges)`, `of_values`, `between`, `at_least`, `at_most`, `all`, `empty` |
-| Read one | `has(n)`, `ranges()`, `bounds()`, `is_empty()`, `is_subset_of(other)`, `is_exact` |
+| Keep its values that come [in steps](#sizes-that-come-in-steps) | `in_steps(step)`, `in_steps(step, start)` |
+| Read a set | `has(n)`, `ranges()`, `bounds()`, `is_empty()`, `is_subset_of(other)`, `is_exact` |
 | Combine sets | `union`, `intersection`, `difference`, `complement` |
 | Do arithmetic | `add`, `sub`, `neg`, `mul`, `div` |
 | Work backward | `narrow_add`, `narrow_sub`, `narrow_mul` and `narrow_div` take `(left, right, required)`, and return a new `left` and `right` |
@@ -45,6 +46,34 @@ demo/main.stet is a small configurator that narrows a formula both ways: by hand
 - What comes from an approximate set is approximate, unless it's empty. `difference` and `complement`
   rule out none of an approximate set's values, since any of them may only have been filled in. To
   take such a set at face value, use `as_exact()`.
+
+## Sizes that come in steps
+```stet
+import local/rangeset { RangeSet }
+
+fn main() {
+  width = RangeSet.between(600, 3000).in_steps(10)
+  Console.print("{width.ranges().size} {width.has(2990)} {width.has(2995)}")  // 241 true false
+
+  holes = RangeSet.between(100, 200).in_steps(32, start: 37)
+  Console.print("{holes}")  // 101, 133, 165, 197
+
+  screws = RangeSet.at_least(1).in_steps(12, max_steps: 3)
+  Console.print("{screws}")  // 12, 24, 36, 48.. (approximate)
+}
+```
+
+`in_steps` keeps a set's values that lie a whole number of steps above or below `start`, which is 0
+if it's left out, and needn't be in the set. A step is at least 1. The result is an ordinary set. No
+cap applies to it, though one still does to what's calculated from it.
+
+An unbounded or huge set has too many such values to list. So at most `max_steps` (1,000,000) are
+listed, nearest zero first. A range beyond those has its ends moved in to a step, but its gaps stay
+filled, and the result is then approximate. Steps of 1 leave any set as it was.
+
+Each listed value is a piece, and arithmetic works on pairs of pieces. So give a set both its bounds
+first, or pass a lower `max_steps`. Listing a million values takes about 0.1 s and 110 MB, and over a
+second if the set has a million pieces already.
 
 ## Limits
 Each call that combines, calculates or narrows takes a `Limits` as an optional last argument.
@@ -142,6 +171,13 @@ an open end stands for. The proofs assume the standard library's claims, and eno
 - `capped` closes only as many gaps as it has to, and none that's wider than one it leaves open. It
   adds no other value.
 
+**Sets in steps**
+- `in_steps` keeps every value of the set that's on a step, and adds no value to the set. A result
+  that's marked exact has only values on a step.
+- If the set is bounded, and at most `max_steps` of its values are on a step, the result has just
+  those, and it's exact if the set was. Steps of 1 change nothing.
+- What comes from an approximate set is approximate, unless it's empty. The call always ends.
+
 **Every set operation, arithmetic and narrowing**
 - No value is lost, even one that overflows. A result that's marked exact has no others.
 - What comes from an approximate set is approximate, unless it's empty.
@@ -188,6 +224,7 @@ values and at the edges of an Int. For sets that can't be listed there are only 
   numbers, or a huge number is divided by a long range
 - that `max_steps` is enough for `mul` and `div` when it's at least the number of pairs of values
 - which of two equally narrow gaps closes first
+- which gaps `in_steps` leaves filled, when more than `max_steps` values are on a step
 
 For named quantities, random rules are compared with a model that lists every solution, and on huge
 sets with the same steps taken by hand. That tests:

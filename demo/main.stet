@@ -33,6 +33,9 @@ fn main() {
   // A choice makes new rules, so undoing it is just going back to the old ones.
   show("With a width of 80", shelving.choose("width", RangeSet.of_values([80])))
   show("Undone", shelving)
+
+  // Shelf holes are 32 apart, and the first is at 37.
+  Console.print("Holes from 100 to 200: {RangeSet.between(100, 200).in_steps(32, start: 37)}")
 }
 
 fn show(title: Str, rules: Rules) {

@@ -11,5 +11,6 @@ test "the demo finds the shelving that fits the wall" {
     "Lengths that fit: 660..=670, 720..=730, 800",
     "With a width of 80: bays 10; width 80; trim 0",
     "Undone: bays 10..=12; width 60, 80; trim 0..=10",
+    "Holes from 100 to 200: 101, 133, 165, 197",
   ]
 }
