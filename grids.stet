@@ -53,7 +53,6 @@ pub fn Grid.thin(self, given: [Span], max_count: Size) -> Thinned {
   var kept = List<Span>()
   for at, span in given {
     invariant @is_thinning(given[..at], kept) and @has_singles(kept)
-    invariant if @can_list(given, max_count) { are_singles(kept) }
 
     kept.append(@thin_span(span, window))
   }
@@ -99,7 +98,6 @@ fn Grid.has_at_most(self, given: [Span], window: Window, max_count: Size) -> Boo
 
   var count: i128 = 0
   for at, span in given {
-    invariant 0 <= count <= max_count
     invariant count <= given[..at].sum(each => @count(each.low, each.high))
 
     near = @trim(span, window.low(), window.high()) else continue

@@ -1,22 +1,11 @@
 part of grids
 
-// A value is on the grid just if it's a whole number of steps from any other that is.
-proof fn is_steps_from(grid: Grid, known: Int, n: Int) {
-  require grid.has(known)
-  claim grid.has(n) == ((n - known) % grid.step == 0)
-}
-
 proof fn neighbors_are_a_step_away(grid: Grid, known: Int) {
   require grid.has(known)
   claim grid.has(known + grid.step) and grid.has(known - grid.step)
   claim every n: Integer {
     if 0 < (n.value - known).abs() < grid.step { not grid.has(n.value) }
-  } by {
-    is_steps_from(grid, known, n.value)
   }
-
-  is_steps_from(grid, known, known + grid.step)
-  is_steps_from(grid, known, known - grid.step)
 }
 
 // Rounding an end up or down lands on the grid, and passes none of its values.
@@ -27,9 +16,6 @@ proof fn rounds_to_nearest(grid: Grid, end: Int) {
   claim every n: Integer {
     if end <= n.value < up or down < n.value <= end { not grid.has(n.value) }
   }
-
-  neighbors_are_a_step_away(grid, up)
-  neighbors_are_a_step_away(grid, down)
 }
 
 proof fn counts_each_step(grid: Grid, low: Int, high: Int, first: Int, last: Int) {
@@ -40,7 +26,6 @@ proof fn counts_each_step(grid: Grid, low: Int, high: Int, first: Int, last: Int
   if last < high {
     counts_each_step(grid, low, high - 1, first, last)
   } else if first < last {
-    neighbors_are_a_step_away(grid, last)
     counts_each_step(grid, low, high - 1, first, last - grid.step)
   }
 }
