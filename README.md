@@ -162,7 +162,11 @@ each operator, so 6 seconds for 200 short requirements.
 
 ## What's proved
 These hold for all sets and limits, and for integers of any size, including those beyond an Int that
-an open end stands for. The proofs assume the standard library's claims, and enough memory.
+an open end stands for. The proofs assume the standard library's claims, and enough memory. They say
+that a call ends, but not how soon.
+
+No call of the package panics. But a step or a cap below 1, or a negative `max_steps`, panics in the
+caller's own code, so check one that comes from input.
 
 **Sets**
 - A set's ranges are sorted and never touch, and an empty set is exact.
@@ -186,7 +190,7 @@ an open end stands for. The proofs assume the standard library's claims, and eno
 - Narrowing keeps both values of every solution, adds no value to an operand, and empties both
   operands or neither. An operand stays over the cap only if each gap that's left takes in one that
   it had before, and it then has no more pieces than before.
-- These calls end, and no call of the package panics.
+- These calls end.
 
 **The best result.** Each of its ranges ends at a possible value, or stands for one that overflowed.
 Apart from that, values are filled in only to meet the cap, narrowest gap first (in narrowing, of
@@ -204,17 +208,18 @@ range of the result ends within those bounds. A gap between them is filled only 
 only if no narrower gap could close instead. The proofs don't say that the search finds any gap
 inside the bounds, or that its result is ever marked exact.
 
-**Named quantities.** These start from the steps that the texts were read into. Reading the texts
-correctly is only tested.
+**Named quantities.** These hold for the rules as the package read them. It's only tested that it
+accepts every valid text, reads it correctly, and keeps each requirement and its set.
 - `narrow` and `evaluate` lose no value that some solution has, and an answer that's marked exact
   has no others, however often a name is used, and whatever overflows.
 - If any of the rules' sets is approximate, so is every answer that isn't empty.
 - `narrow` answers for every quantity, and adds no value to the set that it was given. It's over the
   cap only as a narrowed operand may be. `evaluate` leaves at most `max_pieces` ranges.
 - `choose` replaces that quantity's set and nothing else, and fails only for an unknown name.
-- Every call ends, and no text makes one panic.
+- Every call ends, whatever the text.
 
-The proofs don't say that an answer is ever narrower than its given set, or ever marked exact.
+The proofs don't say that an answer is ever marked exact, or that an approximate one leaves anything
+out. They'd allow `narrow` to return the sets that it was given, and `evaluate` every integer.
 
 ## What's only tested
 These are compared with a model that lists every value, on small sets, on ranges of thousands of
