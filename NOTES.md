@@ -35,7 +35,10 @@ appears, and meets every requirement in true integers, without dividing by 0.
     answer is the best one, unless a step overflows. That holds even when narrowing has used the
     limit up, and trying a combination counts as one step however long the rules are.
 13. If no name appears twice, and no step had to fill anything in, the answer is exact. All of a
-    call's operations share one step limit, and one that's short of it fills gaps in.
+    call's operations share one step limit, and one that's short of it fills gaps in. Every
+    requirement and every operation of a formula is still applied to the bounds. So however few
+    steps are left, a formula's answer lies within the bounds that plain interval arithmetic gives
+    from its quantities' bounds, unless a value overflows.
 14. Choosing a set leaves the earlier rules as they were.
 
 For a set in steps, a value is on a step if it lies a whole number of steps above or below the

@@ -155,6 +155,10 @@ requirement, until nothing changes or the steps run out. Then:
 - If any given set is approximate, so is every answer that isn't empty.
 
 **Time.** All of a call's operations share `max_steps`, and one that's short of steps fills gaps in.
+That may cost gaps, but every requirement and every operation is still applied to the bounds. So a
+formula always lies within what plain interval arithmetic gives, unless a value overflows. If the
+bounds are still moving when the steps run out, they alone get up to an eighth as many again.
+
 With the defaults, endless narrowing such as `a < b`, `b < a` stops in under half a second. Two
 things also grow with the length of the rules. Each operation is worked out at least once, which
 takes up to 2 ms on sets of 64 pieces. And trying a million combinations takes up to about 12 ms for
@@ -236,6 +240,8 @@ sets with the same steps taken by hand. That tests:
 - that a text means what it says
 - that the answer is the best one if there are few enough combinations, and exact if no name appears
   twice and nothing is filled in
+- that however few steps are left, each requirement is applied to the bounds, and a formula lies
+  within plain interval arithmetic (for bounded sets, with examples for unbounded ones)
 
 That narrowing goes on until nothing changes, and what an error says and where, have only examples.
 

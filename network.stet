@@ -3,7 +3,7 @@
 // Each quantity, number and step's result has a slot, which holds the set that it must lie in. A
 // name has the same slot wherever it appears.
 
-import ./rangeset { RangeSet }
+import ./rangeset { Limits, RangeSet }
 import ./spans { Integer, Span, far, holds, is_inside }
 
 // A comparison gives 0 if it holds. Otherwise it gives no value, just as dividing by 0 doesn't.
@@ -189,6 +189,46 @@ pub fn Network.is_tree(self) -> Bool {
   }
 
   true
+}
+
+// Returns the same steps, with the gaps in each set filled in.
+pub fn Network.outline(self) -> Network {
+  claim result.steps == @steps and result.sets.size == @sets.size
+  claim every slot in 0..@sets.size { is_inside(@sets[slot].spans, result.sets[slot].spans) }
+
+  Network {
+    sets: @sets.map(set => rangeset.finish(spans.hull(set.spans), false, Limits {})),
+    steps: @steps,
+  }
+}
+
+// Cuts each set down to the other network's set in the same slot. Returns true if any lost a value.
+pub fn Network.trim_to(edit self, other: Network) -> Bool {
+  proved require other.sets.size == @sets.size
+  claim @steps == old @steps and @sets.size == old @sets.size
+  claim every slot in 0..@sets.size { is_overlap(@sets[slot], (old @sets)[slot], other.sets[slot]) }
+
+  var has_changed = false
+  for slot, allowed in other.sets {
+    invariant @steps == old @steps and @sets.size == old @sets.size
+    invariant every at in 0..slot { is_overlap(@sets[at], (old @sets)[at], other.sets[at]) }
+    invariant every at in slot..@sets.size { @sets[at] == (old @sets)[at] }
+
+    own = @sets[slot].spans
+    kept = spans.intersect(own, allowed.spans)
+    if kept == own { continue }
+    @sets[slot] = rangeset.finish(kept, false, Limits { max_pieces: Int.max_value() }, own)
+    has_changed = true
+  }
+
+  has_changed
+}
+
+// The set has what a and b share, and nothing that a doesn't have.
+pub spec fn is_overlap(set: RangeSet, a: RangeSet, b: RangeSet) -> Bool {
+  is_inside(set.spans, a.spans) and every n: Integer {
+    if a.includes(n.value) and b.includes(n.value) { set.includes(n.value) }
+  }
 }
 
 pub fn Network.replace_set(edit self, slot: Slot, take set: RangeSet) {

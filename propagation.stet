@@ -16,8 +16,8 @@ pub type Progress {
   // only worked forward.
   pub readonly required_count: Size,
   pub readonly steps_left: Size,
-  // Whether the last round changed a set, and whether any round has left one empty.
-  has_changed: Bool = false,
+  // Whether the last round changed a set or passed one over, and whether any has left one empty.
+  is_unfinished: Bool = false,
   has_emptied: Bool = false,
 }
   claim @required_count <= @network.steps.size
@@ -48,8 +48,27 @@ pub fn Progress.settle(edit self, effort: Limits, reserve: Size) -> Bool {
     decreases @steps_left
 
     if @run_round(effort) and @is_tree { return true }
-    if @has_emptied or not @has_changed or @steps_left <= reserve { return false }
+    if @has_emptied or not @is_unfinished or @steps_left <= reserve { return false }
     @spend(1)
+  }
+}
+
+// If the steps ran out before the sets had settled, this carries on with just their bounds, for up
+// to max_steps more. Every operation is applied, even if that's 0.
+pub fn Progress.catch_up_on_bounds(edit self, max_steps: Size) {
+  claim terminates
+  claim @follows(old self)
+
+  if @steps_left > 0 or not @is_unfinished or @has_emptied { return }
+
+  // The second time starts from where the sets now end, which may be further in than their bounds
+  // were. It also works a formula out from all that the requirements have ruled out.
+  for steps in [max_steps, 0] {
+    invariant @follows(old self)
+
+    var outline = Progress(@network.outline(), @required_count, steps)
+    _ = outline.settle(Limits { max_pieces: 1, max_steps: 0 }, 0)
+    if not @network.trim_to(outline.network) { break }
   }
 }
 
@@ -58,7 +77,7 @@ fn Progress.run_round(edit self, effort: Limits) -> Bool {
   claim @follows(old self)
   claim if result and @is_tree { is_settled(@network, @required_count) }
 
-  @has_changed = false
+  @is_unfinished = false
   var is_exact = true
   for at in 0..@network.steps.size {
     invariant if is_exact and @is_tree {
@@ -115,7 +134,10 @@ fn Progress.revise(edit self, at: Size, role: Role, effort: Limits) -> Bool {
   left = @network.sets[step.left]
   right = @network.sets[step.right]
   out = @network.sets[step.out]
+
+  // Even copying these sets would take too long, so they're left to `catch_up_on_bounds`.
   if @steps_left == 0 and left.spans.size + right.spans.size + out.spans.size > few_pairs {
+    @is_unfinished = true
     return false
   }
 
@@ -128,7 +150,7 @@ fn Progress.revise(edit self, at: Size, role: Role, effort: Limits) -> Bool {
     supports.narrow(step.operation, role, left, right, out, limits, max_pairs)
   @spend(steps)
   slot = step.slot(role)
-  if set.spans != @network.sets[slot].spans { @has_changed = true }
+  if set.spans != @network.sets[slot].spans { @is_unfinished = true }
   if set.is_empty() { @has_emptied = true }
   is_exact = set.is_exact
   @network.replace_set(slot, set)

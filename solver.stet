@@ -38,6 +38,7 @@ pub fn solve(network: Network, required_count: Size, wanted: [Slot], limits: Lim
     if not is_last and share < stage + 64 { continue }
 
     is_solved = progress.settle(effort(stage, limits), progress.steps_left - share)
+    if not is_solved { progress.catch_up_on_bounds(limits.max_steps / 8) }
     proof trees.same_solutions(network, progress.network)
     if progress.network.sets.any(set => set.is_empty()) {
       return Answers { values: wanted.map(_ => List<Span>()), is_exact: true }

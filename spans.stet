@@ -113,6 +113,15 @@ pub fn covers(spans: [Span], part: Span) -> Bool {
   find(spans, part.low) is some(span) and part.high <= span.high
 }
 
+// Returns the spans with all of their gaps filled in.
+pub fn hull(spans: [Span]) -> List<Span> {
+  proved require is_normal(spans) and has_int_ends(spans)
+  claim is_normal(result) and has_int_ends(result) and is_inside(spans, result)
+
+  [first, ..] = spans else return []
+  [Span { low: first.low, high: spans[spans.size - 1].high }]
+}
+
 pub fn intersect(a: [Span], b: [Span]) -> List<Span> {
   proved require is_normal(a) and is_normal(b)
   claim is_normal(result)

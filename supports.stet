@@ -7,7 +7,7 @@ import ./network { Operation, Role, is_supported }
 import ./pairs
 import ./rangeset { Limits, RangeSet }
 import ./search { Found }
-import ./spans { Integer, Span, has_int_ends, holds, intersect, is_inside, is_normal }
+import ./spans { Integer, Span, has_int_ends, holds, hull, intersect, is_inside, is_normal }
 import ./sums { Operator }
 
 // Copying this many pieces takes about as long as a step of a search.
@@ -120,14 +120,6 @@ fn find_by_bounds(
   }
 
   Found { ..found, is_exact: false }
-}
-
-fn hull(spans: [Span]) -> List<Span> {
-  proved require is_set(spans)
-  claim is_set(result) and is_inside(spans, result)
-
-  [first, ..] = spans else return []
-  [Span { low: first.low, high: spans[spans.size - 1].high }]
 }
 
 // Returns the supported values of the set that has this role. The search may stop early, so there
