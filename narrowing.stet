@@ -15,6 +15,7 @@ pub fn narrow_add(
   limits: Limits = Limits {},
 ) -> Narrowed {
   claim terminates
+  claim before sums.combine(a, _, b) { is_affordable(a, b, limits.max_steps) }
   claim result.is_within(left, right)
   claim result.left.is_empty() == result.right.is_empty()
   claim result.inherits_approximation(left, right, required)
@@ -68,6 +69,7 @@ pub fn narrow_sub(
   limits: Limits = Limits {},
 ) -> Narrowed {
   claim terminates
+  claim before sums.combine(a, _, b) { is_affordable(a, b, limits.max_steps) }
   claim result.is_within(left, right)
   claim result.left.is_empty() == result.right.is_empty()
   claim result.inherits_approximation(left, right, required)
@@ -121,6 +123,7 @@ pub fn narrow_mul(
   limits: Limits = Limits {},
 ) -> Narrowed {
   claim terminates
+  claim before search.find_values(_, a, b, _, _, _) { is_affordable(a, b, limits.max_steps) }
   claim result.is_within(left, right)
   claim result.left.is_empty() == result.right.is_empty()
   claim result.inherits_approximation(left, right, required)
@@ -191,6 +194,7 @@ pub fn narrow_div(
   limits: Limits = Limits {},
 ) -> Narrowed {
   claim terminates
+  claim before search.find_values(_, a, b, _, _, _) { is_affordable(a, b, limits.max_steps) }
   claim result.is_within(left, right)
   claim result.left.is_empty() == result.right.is_empty()
   claim result.inherits_approximation(left, right, required)

@@ -9,6 +9,7 @@ part narrowing
 import ./gaps
 import ./grids { Grid }
 import ./kinds { Kind, can_give, needs_no_search }
+import ./pairing { is_affordable }
 import ./reach { is_in_reach }
 import ./search { Found }
 import ./spans {
@@ -326,6 +327,7 @@ pub fn RangeSet.is_subset_of(self, other: RangeSet) -> Bool {
 // Returns every x + y, for x in this set and y in the other.
 pub fn RangeSet.add(self, other: RangeSet, limits: Limits = Limits {}) -> RangeSet {
   claim terminates
+  claim before sums.combine(a, _, b) { is_affordable(a, b, limits.max_steps) }
   claim result.spans.size <= limits.max_pieces
   claim if result.is_exact { result.is_empty() or @is_exact and other.is_exact }
   claim every x: Integer {
@@ -352,6 +354,7 @@ pub fn RangeSet.add(self, other: RangeSet, limits: Limits = Limits {}) -> RangeS
 // Returns every x - y, for x in this set and y in the other.
 pub fn RangeSet.sub(self, other: RangeSet, limits: Limits = Limits {}) -> RangeSet {
   claim terminates
+  claim before sums.combine(a, _, b) { is_affordable(a, b, limits.max_steps) }
   claim result.spans.size <= limits.max_pieces
   claim if result.is_exact { result.is_empty() or @is_exact and other.is_exact }
   claim every x: Integer {
@@ -405,6 +408,7 @@ pub fn RangeSet.neg(self, limits: Limits = Limits {}) -> RangeSet {
 // Returns every x * y, for x in this set and y in the other.
 pub fn RangeSet.mul(self, other: RangeSet, limits: Limits = Limits {}) -> RangeSet {
   claim terminates
+  claim before search.find_values(_, a, b, _, _, _) { is_affordable(a, b, limits.max_steps) }
   claim result.spans.size <= limits.max_pieces
   claim if result.is_exact { result.is_empty() or @is_exact and other.is_exact }
   claim every x: Integer {
@@ -435,6 +439,7 @@ pub fn RangeSet.mul(self, other: RangeSet, limits: Limits = Limits {}) -> RangeS
 // gives no value.
 pub fn RangeSet.div(self, other: RangeSet, limits: Limits = Limits {}) -> RangeSet {
   claim terminates
+  claim before search.find_values(_, a, b, _, _, _) { is_affordable(a, b, limits.max_steps) }
   claim result.spans.size <= limits.max_pieces
   claim if result.is_exact { result.is_empty() or @is_exact and other.is_exact }
   claim every x: Integer {
