@@ -1,9 +1,10 @@
 # Notes
 
 ## Open questions about the spec
-- **What should `in_steps` give when there are too many values to list?** The ticket has it take any
-  set and apply no cap, but `600..` in steps of 10 would need endless ranges, against rule 6. So the
-  step limit is taken to apply, and the values that it doesn't reach stay filled (rule 17).
+- **When two sets make too many pairs, whose gaps close first?** The ticket says "narrowest first",
+  which could be across both sets or within each. It's taken to be within each, and they share the
+  pairs evenly (rule 18). Otherwise a set in steps of 10 would lose every gap when it's added to one
+  in steps of 20.
 
 ## Rules that must always hold
 1. No possible value is ever lost: a result has every value that its operands could produce. That
@@ -17,8 +18,8 @@
 5. Narrowing keeps every value that's part of a solution, and never adds one to an operand or a
    quantity.
 6. No set, however large or unbounded, and no text makes a call overflow, panic or run forever.
-7. No operation gives up. A result has no more values than the cap, overflow and the step limit call
-   for, and it's marked exact if its operands were and nothing was filled in.
+7. No operation gives up. A result has no more values than the cap, overflow, the step limit and the
+   limit on pairs call for, and it's marked exact if its operands were and nothing was filled in.
 8. The search for gaps stops at the step limit, which is 1,000,000 by default, and a gap that it
    didn't reach stays filled, whatever its width. Narrowing two operands needn't try every pair.
 9. Division rounds toward zero, and a divisor of 0 gives no value.
@@ -49,6 +50,15 @@ starting point. A step is at least 1.
 17. No cap applies. If the values on a step are no more than the step limit, no others are kept.
     Otherwise that many are listed, nearest zero first, and the ranges beyond them only have their
     ends moved in to a step.
+
+For arithmetic and narrowing, the limit on pairs is a million, or the step limit if that's higher.
+
+18. If two of a call's sets make more pairs of pieces than that, the call may close their gaps,
+    narrowest first, as far as it takes to fit. The answer is then approximate, unless it's known to
+    be exact. It stays within the bounds of plain interval arithmetic, and a narrowed operand keeps
+    its own gaps. Up to that many pairs, every other rule about precision stands.
+19. With the default limits, no single sum, difference, product, quotient or narrowing of two
+    operands takes minutes or gigabytes, even on sets of a million pieces.
 
 ## Other rules
 - A range whose low is above its high is empty, and isn't an error.

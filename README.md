@@ -71,9 +71,9 @@ An unbounded or huge set has too many such values to list. So at most `max_steps
 listed, nearest zero first. A range beyond those has its ends moved in to a step, but its gaps stay
 filled, and the result is then approximate. Steps of 1 leave any set as it was.
 
-Each listed value is a piece, and arithmetic works on pairs of pieces. So give a set both its bounds
-first, or pass a lower `max_steps`. Listing a million values takes about 0.1 s and 110 MB, and over a
-second if the set has a million pieces already.
+Each listed value is a piece, and arithmetic fills gaps in if there are [too many pairs](#limits) of
+pieces. So it's quicker and more precise to give a set both its bounds first. Listing a million
+values takes about 0.1 s and 110 MB, and over a second if the set has a million pieces already.
 
 ## Limits
 Each call that combines, calculates or narrows takes a `Limits` as an optional last argument.
@@ -89,10 +89,17 @@ open, and the result is approximate. That can't happen to `mul` or `div` if the 
 most `max_steps` pairs of values. Narrowing has no such promise: it can run out of steps on small
 operands, if the required set has many pieces.
 
+**The limit on pairs** is 1,000,000, or `max_steps` if that's higher. Arithmetic works through every
+pair of its operands' pieces, and narrowing pairs each operand's pieces with the required set's. If
+two sets make more pairs than the limit, each has its narrowest gaps closed, as far as it takes to
+fit. Two large sets get 1,000 pieces each, and a smaller set leaves the rest to the other. The answer
+is then approximate, unless it's empty. It stays within the bounds of plain interval arithmetic, and
+a narrowed operand still keeps its own gaps. No gap closes if one of the two sets is a single piece.
+
 With the defaults, arithmetic on sets of up to 64 pieces usually takes a few milliseconds or less,
-and a hard case, such as factoring 10^18, about half a second. Its time and memory also grow with
-the number of pairs of pieces, so cap a set that has thousands first. They grow with `max_steps`
-too, and a hard case can take 100 bytes for each step.
+and a hard case, such as factoring 10^18, about half a second. On sets of a million pieces, a call
+takes up to about 3 seconds and 700 MB. Time and memory grow with `max_steps`, and a hard case can
+take several hundred bytes for each step.
 
 ## Named quantities
 ```stet
@@ -196,6 +203,13 @@ caller's own code, so check one that comes from input.
   it had before, and it then has no more pieces than before.
 - These calls end.
 
+**The limit on pairs**
+- Arithmetic and narrowing never work through two sets that make more pairs of pieces than the limit,
+  unless one of them is a single piece.
+- However many pairs there are, every range of a result ends within the bounds that plain interval
+  arithmetic gives from the sets' bounds, or stands for a value that overflowed.
+- The next two parts hold of arithmetic and narrowing up to the limit, and of `neg` at any size.
+
 **The best result.** Each of its ranges ends at a possible value, or stands for one that overflowed.
 Apart from that, values are filled in only to meet the cap, narrowest gap first (in narrowing, of
 the gaps that may close). It's marked exact if its operands were and nothing was filled in. That's
@@ -235,6 +249,8 @@ values and at the edges of an Int. For sets that can't be listed there are only 
 - which of two equally narrow gaps closes first
 - which gaps `in_steps` leaves filled, when more than `max_steps` values are on a step
 
+Which gaps close to meet the limit on pairs, and how many, has only examples.
+
 For named quantities, random rules are compared with a model that lists every solution, and on huge
 sets with the same steps taken by hand. That tests:
 - that a text means what it says
@@ -245,5 +261,5 @@ sets with the same steps taken by hand. That tests:
 
 That narrowing goes on until nothing changes, and what an error says and where, have only examples.
 
-A set's text, and how the search counts its steps, have only examples. All times were
-measured by hand.
+A set's text, and how the search counts its steps, have only examples. Times and memory were
+measured by hand, and test/largest.stet holds each operation on a million pieces to 10 seconds.

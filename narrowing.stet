@@ -43,21 +43,37 @@ pub fn narrow_add(
   }
 
   spec are_exact = left.is_exact and right.is_exact and required.is_exact
-  claim result.left.is_best_part_of(
+  claim if required.pairs_up_with(right, limits) {
+    result.left.is_best_part_of(
+      left,
+      x => sums.can_give(required.spans, :minus, right.spans, x),
+      are_exact,
+      limits,
+    )
+  }
+
+  claim result.left.is_tight_part_of(
     left,
-    x => sums.can_give(required.spans, :minus, right.spans, x),
-    are_exact,
+    x => sums.can_give(hull(required.spans), :minus, hull(right.spans), x),
     limits,
   )
-  claim result.right.is_best_part_of(
+  claim if required.pairs_up_with(left, limits) {
+    result.right.is_best_part_of(
+      right,
+      y => sums.can_give(required.spans, :minus, left.spans, y),
+      are_exact,
+      limits,
+    )
+  }
+
+  claim result.right.is_tight_part_of(
     right,
-    y => sums.can_give(required.spans, :minus, left.spans, y),
-    are_exact,
+    y => sums.can_give(hull(required.spans), :minus, hull(left.spans), y),
     limits,
   )
 
-  lefts = narrow_term(left, required, :minus, right)
-  rights = narrow_term(right, required, :minus, left)
+  lefts = narrow_term(left, required, :minus, right, limits)
+  rights = narrow_term(right, required, :minus, left, limits)
   narrowed(left, right, required, lefts, rights, limits)
 }
 
@@ -97,21 +113,37 @@ pub fn narrow_sub(
   }
 
   spec are_exact = left.is_exact and right.is_exact and required.is_exact
-  claim result.left.is_best_part_of(
+  claim if required.pairs_up_with(right, limits) {
+    result.left.is_best_part_of(
+      left,
+      x => sums.can_give(required.spans, :plus, right.spans, x),
+      are_exact,
+      limits,
+    )
+  }
+
+  claim result.left.is_tight_part_of(
     left,
-    x => sums.can_give(required.spans, :plus, right.spans, x),
-    are_exact,
+    x => sums.can_give(hull(required.spans), :plus, hull(right.spans), x),
     limits,
   )
-  claim result.right.is_best_part_of(
+  claim if left.pairs_up_with(required, limits) {
+    result.right.is_best_part_of(
+      right,
+      y => sums.can_give(left.spans, :minus, required.spans, y),
+      are_exact,
+      limits,
+    )
+  }
+
+  claim result.right.is_tight_part_of(
     right,
-    y => sums.can_give(left.spans, :minus, required.spans, y),
-    are_exact,
+    y => sums.can_give(hull(left.spans), :minus, hull(required.spans), y),
     limits,
   )
 
-  lefts = narrow_term(left, required, :plus, right)
-  rights = narrow_term(right, left, :minus, required)
+  lefts = narrow_term(left, required, :plus, right, limits)
+  rights = narrow_term(right, left, :minus, required, limits)
   narrowed(left, right, required, lefts, rights, limits)
 }
 
@@ -151,7 +183,7 @@ pub fn narrow_mul(
   }
 
   spec are_exact = left.is_exact and right.is_exact and required.is_exact
-  claim if are_singles(right.spans) {
+  claim if required.pairs_up_with(right, limits) and are_singles(right.spans) {
     result.left.is_best_part_of(
       left,
       x => can_give(:factor, required.spans, right.spans, x),
@@ -160,7 +192,7 @@ pub fn narrow_mul(
     )
   }
 
-  claim if are_singles(left.spans) {
+  claim if required.pairs_up_with(left, limits) and are_singles(left.spans) {
     result.right.is_best_part_of(
       right,
       y => can_give(:factor, required.spans, left.spans, y),
@@ -169,14 +201,30 @@ pub fn narrow_mul(
     )
   }
 
+  claim if required.pairs_up_with(right, limits) {
+    result.left.is_tight_part_of(
+      left,
+      x => is_in_reach(:factor, required.spans, right.spans, x),
+      limits,
+    )
+  }
+
   claim result.left.is_tight_part_of(
     left,
-    x => is_in_reach(:factor, required.spans, right.spans, x),
+    x => is_in_reach(:factor, hull(required.spans), hull(right.spans), x),
     limits,
   )
+  claim if required.pairs_up_with(left, limits) {
+    result.right.is_tight_part_of(
+      right,
+      y => is_in_reach(:factor, required.spans, left.spans, y),
+      limits,
+    )
+  }
+
   claim result.right.is_tight_part_of(
     right,
-    y => is_in_reach(:factor, required.spans, left.spans, y),
+    y => is_in_reach(:factor, hull(required.spans), hull(left.spans), y),
     limits,
   )
 
@@ -223,7 +271,7 @@ pub fn narrow_div(
   }
 
   spec are_exact = left.is_exact and right.is_exact and required.is_exact
-  claim if are_singles(right.spans) {
+  claim if required.pairs_up_with(right, limits) and are_singles(right.spans) {
     result.left.is_best_part_of(
       left,
       x => can_give(:dividend, required.spans, right.spans, x),
@@ -232,16 +280,32 @@ pub fn narrow_div(
     )
   }
 
-  claim result.right.is_best_part_of(
+  claim if left.pairs_up_with(required, limits) {
+    result.right.is_best_part_of(
+      right,
+      y => can_give(:divisor, left.spans, required.spans, y),
+      are_exact,
+      limits,
+    )
+  }
+
+  claim result.right.is_tight_part_of(
     right,
-    y => can_give(:divisor, left.spans, required.spans, y),
-    are_exact,
+    y => is_in_reach(:divisor, hull(left.spans), hull(required.spans), y),
     limits,
   )
 
+  claim if required.pairs_up_with(right, limits) {
+    result.left.is_tight_part_of(
+      left,
+      x => is_in_reach(:dividend, required.spans, right.spans, x),
+      limits,
+    )
+  }
+
   claim result.left.is_tight_part_of(
     left,
-    x => is_in_reach(:dividend, required.spans, right.spans, x),
+    x => is_in_reach(:dividend, hull(required.spans), hull(right.spans), x),
     limits,
   )
 
@@ -251,17 +315,30 @@ pub fn narrow_div(
 }
 
 // Returns the operand's values that a and b can give.
-fn narrow_term(operand: RangeSet, a: RangeSet, operator: Operator, b: RangeSet) -> Found {
-  claim result.is_exact and is_normal(result.spans)
+fn narrow_term(
+  operand: RangeSet,
+  a: RangeSet,
+  operator: Operator,
+  b: RangeSet,
+  limits: Limits,
+) -> Found {
+  claim is_normal(result.spans) and result.is_exact == a.pairs_up_with(b, limits)
   claim every n: Integer {
-    holds(result.spans, n.value)
-      == (operand.includes(n.value) and sums.can_give(a.spans, operator, b.spans, n.value))
+    if operand.includes(n.value) and sums.can_give(a.spans, operator, b.spans, n.value) {
+      holds(result.spans, n.value)
+    }
   }
 
-  Found {
-    spans: spans.intersect(operand.spans, sums.combine(a.spans, operator, b.spans)),
-    is_exact: true,
+  claim every n: Integer {
+    if holds(result.spans, n.value) {
+      operand.includes(n.value)
+        and sums.can_give(hull(a.spans), operator, hull(b.spans), n.value)
+        and if result.is_exact { sums.can_give(a.spans, operator, b.spans, n.value) }
+    }
   }
+
+  found = pairing.combine(a.spans, operator, b.spans, limits.max_steps)
+  Found { spans: spans.intersect(operand.spans, found.spans), is_exact: found.is_exact }
 }
 
 fn narrow_by_search(
@@ -272,7 +349,7 @@ fn narrow_by_search(
   limits: Limits,
 ) -> Found {
   // The search mustn't stop at max_pieces, since gaps that look narrow may join up, or trim an end.
-  search.find_values(kind, a.spans, b.spans, operand.spans, Int.max_value(), limits.max_steps)
+  pairing.find_values(kind, a.spans, b.spans, operand.spans, Int.max_value(), limits.max_steps)
 }
 
 fn narrowed(

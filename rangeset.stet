@@ -13,7 +13,7 @@ import ./pairing { is_affordable }
 import ./reach { is_in_reach }
 import ./search { Found }
 import ./spans {
-  Integer, Span, are_singles, everything, far, has_int_ends, holds, is_inside, is_normal,
+  Integer, Span, are_singles, everything, far, has_int_ends, holds, hull, is_inside, is_normal,
 }
 import ./sums { Operator }
 import ./tightness { has_only }
@@ -42,7 +42,8 @@ pub data Limits {
   max_pieces: PieceCount = 64,
   // Roughly how much work to spend looking for gaps when multiplying, dividing or narrowing either.
   // Gaps that aren't found in time stay filled, and the result is approximate. `mul` and `div`
-  // never miss one if their operands make no more pairs of values than this.
+  // never miss one if their operands make no more pairs of values than this. If it's over a
+  // million, it's also how many pairs of pieces two sets may make before their gaps are closed.
   max_steps: Size = 1_000_000,
 }
 
@@ -342,13 +343,17 @@ pub fn RangeSet.add(self, other: RangeSet, limits: Limits = Limits {}) -> RangeS
     }
   }
 
-  claim result.is_best(
-    n => sums.can_give(@spans, :plus, other.spans, n),
-    @is_exact and other.is_exact,
-    limits,
-  )
+  claim result.is_tight(n => sums.can_give(hull(@spans), :plus, hull(other.spans), n), limits)
+  claim if @pairs_up_with(other, limits) {
+    result.is_best(
+      n => sums.can_give(@spans, :plus, other.spans, n),
+      @is_exact and other.is_exact,
+      limits,
+    )
+  }
 
-  finish(sums.combine(@spans, :plus, other.spans), @is_exact and other.is_exact, limits)
+  found = pairing.combine(@spans, :plus, other.spans, limits.max_steps)
+  finish(found.spans, found.is_exact and @is_exact and other.is_exact, limits)
 }
 
 // Returns every x - y, for x in this set and y in the other.
@@ -369,13 +374,17 @@ pub fn RangeSet.sub(self, other: RangeSet, limits: Limits = Limits {}) -> RangeS
     }
   }
 
-  claim result.is_best(
-    n => sums.can_give(@spans, :minus, other.spans, n),
-    @is_exact and other.is_exact,
-    limits,
-  )
+  claim result.is_tight(n => sums.can_give(hull(@spans), :minus, hull(other.spans), n), limits)
+  claim if @pairs_up_with(other, limits) {
+    result.is_best(
+      n => sums.can_give(@spans, :minus, other.spans, n),
+      @is_exact and other.is_exact,
+      limits,
+    )
+  }
 
-  finish(sums.combine(@spans, :minus, other.spans), @is_exact and other.is_exact, limits)
+  found = pairing.combine(@spans, :minus, other.spans, limits.max_steps)
+  finish(found.spans, found.is_exact and @is_exact and other.is_exact, limits)
 }
 
 // Returns every -x, for x in this set.
@@ -393,7 +402,8 @@ pub fn RangeSet.neg(self, limits: Limits = Limits {}) -> RangeSet {
 
   claim result.is_best(n => @includes(-n), @is_exact, limits)
 
-  zero = RangeSet.between(0, 0)
+  zero = RangeSet { spans: [Span { low: 0, high: 0 }], is_exact: true }
+  prove zero.pairs_up_with(self, limits)
 
   // This step saves the proof a long search.
   prove every n: Integer {
@@ -423,8 +433,12 @@ pub fn RangeSet.mul(self, other: RangeSet, limits: Limits = Limits {}) -> RangeS
     }
   }
 
-  claim result.is_tight(n => is_in_reach(:product, @spans, other.spans, n), limits)
-  claim if are_singles(@spans) and are_singles(other.spans) {
+  claim result.is_tight(n => is_in_reach(:product, hull(@spans), hull(other.spans), n), limits)
+  claim if @pairs_up_with(other, limits) {
+    result.is_tight(n => is_in_reach(:product, @spans, other.spans, n), limits)
+  }
+
+  claim if @pairs_up_with(other, limits) and are_singles(@spans) and are_singles(other.spans) {
     result.is_best(
       n => can_give(:product, @spans, other.spans, n),
       @is_exact and other.is_exact,
@@ -456,8 +470,12 @@ pub fn RangeSet.div(self, other: RangeSet, limits: Limits = Limits {}) -> RangeS
     }
   }
 
-  claim result.is_tight(n => is_in_reach(:quotient, @spans, other.spans, n), limits)
-  claim if are_singles(other.spans) {
+  claim result.is_tight(n => is_in_reach(:quotient, hull(@spans), hull(other.spans), n), limits)
+  claim if @pairs_up_with(other, limits) {
+    result.is_tight(n => is_in_reach(:quotient, @spans, other.spans, n), limits)
+  }
+
+  claim if @pairs_up_with(other, limits) and are_singles(other.spans) {
     result.is_best(
       n => can_give(:quotient, @spans, other.spans, n),
       @is_exact and other.is_exact,
@@ -479,19 +497,24 @@ fn evaluate(kind: Kind, a: RangeSet, b: RangeSet, limits: Limits) -> RangeSet {
     if result.is_exact and result.includes(n.value) { can_give(kind, a.spans, b.spans, n.value) }
   }
 
-  claim result.is_tight(n => is_in_reach(kind, a.spans, b.spans, n), limits)
-  claim if needs_no_search(kind, a.spans, b.spans) {
+  claim result.is_tight(n => is_in_reach(kind, hull(a.spans), hull(b.spans), n), limits)
+  claim if a.pairs_up_with(b, limits) {
+    result.is_tight(n => is_in_reach(kind, a.spans, b.spans, n), limits)
+  }
+
+  claim if a.pairs_up_with(b, limits) and needs_no_search(kind, a.spans, b.spans) {
     result.is_best(n => can_give(kind, a.spans, b.spans, n), a.is_exact and b.is_exact, limits)
   }
 
   Limits { max_pieces, max_steps } = limits
-  var found = search.find_values(kind, a.spans, b.spans, [everything], max_pieces, max_steps)
+  var found = pairing.find_values(kind, a.spans, b.spans, [everything], max_pieces, max_steps)
 
   // The search is nearly always quicker, but trying every pair is sure to find every gap.
   if found.ran_out_of_steps
       and spans.one_by_one(a.spans, max_steps) is some(xs)
       and spans.one_by_one(b.spans, max_steps / max(xs.size, 1)) is some(ys) {
     proof reach.singles_reach_no_further(kind, a.spans, b.spans, xs, ys)
+    proof reach.hulls_reach_as_far(kind, a.spans, b.spans, xs, ys)
     found = search.find_values(kind, xs, ys, [everything], max_pieces, max_steps)
   }
 
@@ -548,6 +571,11 @@ fn to_range(span: Span) -> Range { Range(Int.of(span.low), Int.of(span.high)) }
 
 // This is `has` for an integer of any size. Only an end with no bound has those beyond an Int.
 pub spec fn RangeSet.includes(self, n: Int) -> Bool { holds(@spans, n) }
+
+// The two sets make few enough pairs of pieces that none of their gaps is closed to save work.
+pub spec fn RangeSet.pairs_up_with(self, other: RangeSet, limits: Limits) -> Bool {
+  is_affordable(@spans, other.spans, limits.max_steps)
+}
 
 // The set is no larger than it has to be, with the narrowest gaps closed first.
 pub spec fn RangeSet.is_tight(self, is_possible: fn(Int) -> Bool, limits: Limits) -> Bool {

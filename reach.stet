@@ -9,7 +9,9 @@ import ./kinds { Kind }
 import ./magnitudes { Magnitudes, Part, signed }
 import ./products
 import ./quotients
-import ./spans { Integer, Span, are_singles, far, is_held, is_inside }
+import ./spans {
+  Integer, Span, are_singles, far, has_int_ends, hull, is_held, is_inside, is_normal,
+}
 
 spec type Side = below | above
 

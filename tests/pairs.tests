@@ -2,6 +2,8 @@
 
 import rangeset { Limits, Range, RangeSet }
 
+import ./samples { Operator }
+
 fn tens(low: Int, high: Int?) -> RangeSet { RangeSet.of([Range(low, high)]).in_steps(10) }
 
 fn singles(first: Int, step: Int, count: Size) -> List<Range> {
@@ -52,4 +54,57 @@ test "a million pairs are still exact" {
   size = tens(600, 10_590)
   sum = size.add(size, Limits { max_pieces: 5000 })
   expect sum.ranges() == singles(1200, 10, 1999) and sum.is_exact
+}
+
+test "a step limit above a million allows as many pairs" {
+  set_time_limit(60s)
+  (a, b) = (tens(600, 10_590), tens(600, 10_600))
+  expect not a.add(b, Limits { max_pieces: 5000, max_steps: 1_000_999 }).is_exact
+  expect a.add(b, Limits { max_pieces: 5000, max_steps: 1_001_000 }).is_exact
+}
+
+test "a low step limit still allows a million pairs" {
+  set_time_limit(60s)
+  size = tens(600, 10_590)
+  expect size.add(size, Limits { max_pieces: 5000, max_steps: 0 }).is_exact
+}
+
+test "only as many gaps close as it takes to fit, narrowest first" {
+  set_time_limit(60s)
+  many = RangeSet.of(singles(0, 10, 1999) + [Range(5002, 5002), Range(7003, 7003)])
+  few = RangeSet.of(singles(0, 100_000, 500))
+  limits = Limits { max_pieces: 1_000_000 }
+  for sum in [many.add(few, limits), few.add(many, limits)] {
+    expect sum.has(5001) and not sum.has(7001) and not sum.is_exact
+    expect sum.ranges().size == 1_000_000
+  }
+}
+
+test "a set of any size keeps its gaps beside a single piece" {
+  set_time_limit(60s)
+  size = RangeSet.between(0, 3_000_000).in_steps(3, max_steps: 2_000_000)
+  expect size.neg(Limits { max_pieces: 2_000_000 }).is_exact
+}
+
+// Each set has 1,201 pieces, on both sides of zero.
+test "past the limit, no value is lost and no operand gains one" {
+  set_time_limit(120s)
+  operator = each(Operator.all)
+  (a, b) = (tens(-4000, 8000), RangeSet.between(-7000, 1400).in_steps(7))
+  result = operator.forward(a, b, Limits {})
+  plain = operator.forward(a.capped(1), b.capped(1), Limits { max_pieces: 1, max_steps: 0 })
+  expect result.is_subset_of(plain) and not result.is_exact
+
+  narrowed = operator.backward(a, b, tens(-6000, 6000), Limits {})
+  expect narrowed.left.is_subset_of(a) and narrowed.right.is_subset_of(b)
+  for x in -400..=800 by 50 {
+    for y in -1000..=200 by 10 {
+      (left, right) = (RangeSet.of_values([x * 10]), RangeSet.of_values([y * 7]))
+      value = operator.forward(left, right, Limits {}).bounds()?.low else continue
+      expect result.has(value)
+      if value % 10 == 0 and value.abs() <= 6000 {
+        expect narrowed.left.has(x * 10) and narrowed.right.has(y * 7)
+      }
+    }
+  }
 }
