@@ -3,6 +3,9 @@
 import rangeset { Range, RangeSet }
 import rangeset/rules { Quantity, Requirement, Rules }
 
+import ../model { Sample, Small }
+import ./samples { Effort }
+
 fn panel(low: Int, high: Int, requirements: [Requirement]) -> Rules {
   Rules.of(["w", "h"].map(name => Quantity(name, RangeSet.between(low, high))), requirements)
 }
@@ -27,4 +30,42 @@ test "a square isn't negative, but a product of two names may be" {
   rules = panel(-3000, 3000, [])
   expect rules.evaluate("w*w + h*h").bounds() == Range(0, 18_000_000)
   expect rules.evaluate("w*h").bounds() == Range(-9_000_000, 9_000_000)
+}
+
+// The second requirement has too many combinations for any to be tried.
+fn beside_endless(w: RangeSet, requirements: [Requirement]) -> Rules {
+  Rules.of(
+    [Quantity("w", w), Quantity("z", RangeSet.all())],
+    requirements + [Requirement.holds("z != 0")],
+  )
+}
+
+// Moves the values away from zero, as far as squares that only just fit in an Int.
+fn spread(sample: Sample, distance: u32) -> List<Int> {
+  model.values_of(sample).map(n => n + n.sign() * (Int(distance) % 3_037_000_400))
+}
+
+test "a square has the bounds of its values' squares" (a: Sample, distance: u32, effort: Effort) {
+  values = spread(a, distance)
+  squares = values.map(n => n * n)
+  answer = beside_endless(RangeSet.of_values(values), []).evaluate("w * w", effort.limits())
+  expect squares.all(n => answer.has(n))
+  expect answer.bounds() == RangeSet.of_values(squares).bounds()
+}
+
+test "a name keeps the bounds of the values whose squares are allowed" (
+  a: Sample,
+  b: Sample,
+  distance: u32,
+  slack: [Small; 2],
+  effort: Effort,
+) {
+  values = spread(a, distance)
+  roots = spread(b, distance).map(n => n.abs())
+  low = (roots.min() else 0).pow(2) + slack[0]
+  high = (roots.max() else 0).pow(2) + slack[1]
+  requirement = Requirement.lies_in("w * w", RangeSet.between(low, high))
+  answer = beside_endless(RangeSet.of_values(values), [requirement]).narrow(effort.limits())["w"]
+  possible = RangeSet.of_values(values.filter(n => low <= n * n <= high))
+  expect possible.is_subset_of(answer) and answer.bounds() == possible.bounds()
 }
