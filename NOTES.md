@@ -3,7 +3,7 @@
 ## Open questions about the spec
 - **When two sets make too many pairs, whose gaps close first?** The ticket says "narrowest first",
   which could be across both sets or within each. It's taken to be within each, and they share the
-  pairs evenly (rule 18). Otherwise a set in steps of 10 would lose every gap when it's added to one
+  pairs evenly (rule 19). Otherwise a set in steps of 10 would lose every gap when it's added to one
   in steps of 20.
 
 ## Rules that must always hold
@@ -41,23 +41,25 @@ appears, and meets every requirement in true integers, without dividing by 0.
     steps are left, a formula's answer lies within the bounds that plain interval arithmetic gives
     from its quantities' bounds, unless a value overflows.
 14. Choosing a set leaves the earlier rules as they were.
+15. Where both sides of a product are the same name, its bounds are a square's, forward and backward,
+    however many combinations there are.
 
 For a set in steps, a value is on a step if it lies a whole number of steps above or below the
 starting point. A step is at least 1.
 
-15. Every value of the given set that's on a step is kept.
-16. The result has no value that the given set didn't have.
-17. No cap applies. If the values on a step are no more than the step limit, no others are kept.
+16. Every value of the given set that's on a step is kept.
+17. The result has no value that the given set didn't have.
+18. No cap applies. If the values on a step are no more than the step limit, no others are kept.
     Otherwise that many are listed, nearest zero first, and the ranges beyond them only have their
     ends moved in to a step.
 
 For arithmetic and narrowing, the limit on pairs is a million, or the step limit if that's higher.
 
-18. If two of a call's sets make more pairs of pieces than that, the call may close their gaps,
+19. If two of a call's sets make more pairs of pieces than that, the call may close their gaps,
     narrowest first, as far as it takes to fit. The answer is then approximate, unless it's known to
     be exact. It stays within the bounds of plain interval arithmetic, and a narrowed operand keeps
     its own gaps. Up to that many pairs, every other rule about precision stands.
-19. With the default limits, no single sum, difference, product, quotient or narrowing of two
+20. With the default limits, no single sum, difference, product, quotient or narrowing of two
     operands takes minutes or gigabytes, even on sets of a million pieces.
 
 ## Other rules

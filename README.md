@@ -158,6 +158,9 @@ requirement, until nothing changes or the steps run out. Then:
   however large the sets.
 - Otherwise it may have extra values, and is approximate. So is a quantity that no requirement
   mentions, since there may be no solution at all.
+- A name times itself, as in `w*w + h*h <= 5760000`, has a square's bounds, forward and backward,
+  however many combinations there are. Other ways to write a square aren't recognized, such as
+  `(w+1) * (w+1)`, or `2*w*w`, which is `(2*w) * w`. Write `2 * (w*w)`.
 - A step that overflows loses no value, but may make any answer looser and approximate.
 - If any given set is approximate, so is every answer that isn't empty.
 
@@ -258,6 +261,7 @@ sets with the same steps taken by hand. That tests:
   twice and nothing is filled in
 - that however few steps are left, each requirement is applied to the bounds, and a formula lies
   within plain interval arithmetic (for bounded sets, with examples for unbounded ones)
+- that a name times itself has a square's bounds, forward and backward
 
 That narrowing goes on until nothing changes, and what an error says and where, have only examples.
 

@@ -7,7 +7,8 @@ import ./rangeset { Limits, RangeSet }
 import ./spans { Integer, Span, far, holds, is_inside }
 
 // A comparison gives 0 if it holds. Otherwise it gives no value, just as dividing by 0 doesn't.
-pub type Operation = plus | minus | times | over | equal | unequal | less | at_most
+// A square is a product whose operands are the same name, and so have the same value.
+pub type Operation = plus | minus | times | square | over | equal | unequal | less | at_most
 
 // Whether the operation gives z for x and y, in true integers.
 pub spec fn Operation.gives(self, x: Int, y: Int, z: Int) -> Bool {
@@ -15,6 +16,7 @@ pub spec fn Operation.gives(self, x: Int, y: Int, z: Int) -> Bool {
     :plus => x + y == z
     :minus => x - y == z
     :times => x * y == z
+    :square => x == y and x * y == z
     :over => y != 0 and x / y == z
     :equal => x == y and z == 0
     :unequal => x != y and z == 0
@@ -40,6 +42,7 @@ pub fn Operation.apply(self, x: Value, y: Value) -> Outcome {
     :plus => i128(x).checked_add(y)
     :minus => i128(x).checked_sub(y)
     :times => i128(x).checked_mul(y)
+    :square => if x == y { i128(x).checked_mul(y) } else { return :nothing }
     :over => if y == 0 { return :nothing } else { x / y }
     :equal => if x == y { 0 } else { return :nothing }
     :unequal => if x != y { 0 } else { return :nothing }

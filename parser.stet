@@ -176,7 +176,8 @@ fn complete(
   var value = right
   while pending.last() is some(:operator(left, operation, binding))
       and Int(binding) >= Int(loosest) {
-    value = network.add_step(left, operation, value)
+    is_square = operation is :times and left == value
+    value = network.add_step(left, if is_square { :square } else { operation }, value)
     _ = pending.pop()
   }
 

@@ -8,6 +8,7 @@ import ./pairs
 import ./rangeset { Limits, RangeSet }
 import ./search { Found }
 import ./spans { Integer, Span, has_int_ends, holds, hull, intersect, is_inside, is_normal }
+import ./squares
 import ./sums { Operator }
 
 // Copying this many pieces takes about as long as a step of a search.
@@ -52,7 +53,8 @@ pub fn narrow(
     :out => (left.spans.size, right.spans.size)
   }
 
-  piece_pairs = if operation.is_comparison() { 1 } else { i128(a) * b }
+  needs_no_pairs = operation.is_comparison() or operation is :square and role is not :out
+  piece_pairs = if needs_no_pairs { 1 } else { i128(a) * b }
   is_affordable = piece_pairs <= max_pairs
   found = if is_affordable {
     find_or_list(operation, role, left.spans, right.spans, out.spans, limits)
@@ -116,6 +118,8 @@ fn find_by_bounds(
   found = match role {
     :left => find(operation, role, left, hull(right), hull(out), limits)
     :right => find(operation, role, hull(left), right, hull(out), limits)
+    // A square's bounds depend on the gap around zero, and only its right operand is paired up.
+    :out if operation is :square => find(operation, role, left, hull(right), out, limits)
     :out => find(operation, role, hull(left), hull(right), out, limits)
   }
 
@@ -149,6 +153,11 @@ fn find(
     (:times, :out) => by_search(out, :product, left, right, limits)
     (:times, :left) => by_search(left, :factor, out, right, limits)
     (:times, :right) => by_search(right, :factor, out, left, limits)
+    (:square, :out) => by_square(out, left, right, limits)
+    (:square, _) => Found {
+      spans: intersect(intersect(left, right), squares.roots(out)),
+      is_exact: true,
+    }
     (:over, :out) => by_search(out, :quotient, left, right, limits)
     (:over, :left) => by_search(left, :dividend, out, right, limits)
     (:over, :right) => by_search(right, :divisor, left, out, limits)
@@ -164,7 +173,7 @@ fn by_sum(own: [Span], a: [Span], operator: Operator, b: [Span]) -> Found {
 }
 
 fn by_search(own: [Span], kind: Kind, a: [Span], b: [Span], limits: Limits) -> Found {
-  proved require is_set(own) and is_set(a) and is_set(b)
+  proved require is_normal(own) and is_set(a) and is_set(b)
   claim is_right(result, own, n => holds(own, n) and can_give(kind, a, b, n))
 
   // Going forward, the search may stop once it has more gaps than the cap would leave. It also
@@ -177,6 +186,15 @@ fn by_search(own: [Span], kind: Kind, a: [Span], b: [Span], limits: Limits) -> F
   }
 
   search.find_values(kind, a, b, own, max_pieces, limits.max_steps)
+}
+
+// Every square is also a product, so the gaps between products are gaps between squares too.
+fn by_square(own: [Span], left: [Span], right: [Span], limits: Limits) -> Found {
+  proved require is_set(own) and is_set(left) and is_set(right)
+  claim is_right(result, own, n => is_supported(:square, :out, left, right, own, n))
+
+  found = by_search(intersect(own, squares.of(left)), :product, right, right, limits)
+  Found { ..found, is_exact: false }
 }
 
 fn by_comparison(
