@@ -161,3 +161,13 @@ fn expect_narrowed(
   expect lefts.ranges().size > 64
   expect narrowed == Narrowed { left: lefts.capped(64), right: rights.capped(64) }
 }
+
+test "a long range that starts below zero keeps its widest gaps in few steps" {
+  endless =
+    RangeSet.at_least(-34).mul(RangeSet.between(14, 15), Limits { max_pieces: 5, max_steps: 600 })
+  expect "{endless}" == "-510, -495, -480..=-14, 0, 14.. (approximate)"
+
+  dozens = RangeSet.between(-10, 1_000_000)
+    .mul(RangeSet.of_values([12]), Limits { max_pieces: 8, max_steps: 600 })
+  expect "{dozens}" == "-120..=-36, -24, -12, 0, 12, 24, 36, 48..=12000000 (approximate)"
+}

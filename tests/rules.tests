@@ -208,6 +208,13 @@ test "an unbounded formula keeps its widest gaps" {
     == "780, 840, 900, 960.. (approximate)"
 }
 
+test "an unbounded formula that starts below zero keeps the gaps nearest zero" {
+  set_time_limit(120s)
+  dozens = rules_of([at_least("n", -10)], []).evaluate("n * 12")
+  listed = List.filled_by(63, i => Range(12 * i - 120, 12 * i - 120))
+  expect dozens.ranges() == listed + [Range(636, none)] and not dozens.is_exact
+}
+
 // The gaps between its values grow, so that few of their sums coincide.
 fn scattered(name: Str, count: Size) -> Quantity {
   Quantity(name, RangeSet.of_values(List.filled_by(count, at => at * at * at)))
