@@ -1,5 +1,6 @@
 // With the default limits, a result of real size should be just what listing it would give.
 
+import random
 import rangeset { Limits, Narrowed, Range, RangeSet }
 
 import ../model { Cap }
@@ -89,6 +90,38 @@ test "a few long rows take few steps, wherever they start" (shape: LongTable, ca
   listed = RangeSet.of_values(model.results(list(a), list(b), (x, y) => x * y))
   limits = Limits { max_pieces: cap, max_steps: 600 }
   expect a.mul(b, limits) == listed.capped(cap) and b.mul(a, limits) == listed.capped(cap)
+}
+
+// Up to five numbers in a row, any two numbers, or one or two in a row times an unbounded range.
+type Rows = run | scattered | endless
+
+test "a few long rows take few steps when they start below zero" (seed: u64) {
+  set_time_limit(120s)
+  var rng = random.new(seed)
+  for kind in Rows.all {
+    first = 1 + rng.below(16)
+    rows = match kind {
+      :run => RangeSet.between(first, first + rng.below(5))
+      :scattered => RangeSet.of_values([first, rng.below(33) - 16])
+      :endless => RangeSet.between(first, first + rng.below(2))
+    }
+
+    (start, end) = (-1 - rng.below([3, 60, 500][rng.below(3)]), 300 + rng.below(1000))
+    var columns = RangeSet.between(start, end)
+    var listed = RangeSet.of_values(model.results(list(rows), list(columns), (x, y) => x * y))
+    if kind is :endless {
+      // The gaps repeat, so those further out are no wider, and would close first.
+      columns = RangeSet.at_least(start)
+      listed = RangeSet.of(listed.ranges() + [Range(first * end, none)])
+    }
+
+    for max_pieces in 1..=8 {
+      limits = Limits { max_pieces, max_steps: 600 }
+      expect rows.mul(columns, limits).ranges() == listed.capped(max_pieces).ranges()
+      mirrored = listed.neg(Limits { max_pieces })
+      expect columns.neg().mul(rows, limits).ranges() == mirrored.ranges()
+    }
+  }
 }
 
 test "a table whose rows lie far apart keeps every gap between them" {
