@@ -5,6 +5,10 @@
   which could be across both sets or within each. It's taken to be within each, and they share the
   pairs evenly (rule 19). Otherwise a set in steps of 10 would lose every gap when it's added to one
   in steps of 20.
+- **Should products with no value below zero be searched the new way too?** `1..=900000` times two
+  scattered numbers, such as 3 and 9, often needs thousands of steps to keep the right gaps. Dropping
+  the test for zero in `first_cuts` mends that, but about 1 in 200 calls with a low step limit then
+  keeps worse gaps. The ticket lets other answers only become more precise, so they're left alone.
 
 ## Rules that must always hold
 1. No possible value is ever lost: a result has every value that its operands could produce. That

@@ -247,7 +247,9 @@ These are compared with a model that lists every value, on small sets, on ranges
 values and at the edges of an Int. For sets that can't be listed there are only examples.
 - that the search finds the widest gaps if it has steps enough, and marks its result exact when it can
 - that a few hundred steps are enough for a low cap, when a long range is multiplied by a few small
-  numbers, or a huge number is divided by a long range
+  numbers in a row, wherever it starts, or a huge number is divided by a long range. If the range
+  crosses zero, it may also be unbounded, for one or two numbers in a row, or be multiplied by any
+  two small numbers. Other such products can need thousands of steps.
 - that `max_steps` is enough for `mul` and `div` when it's at least the number of pairs of values
 - which of two equally narrow gaps closes first
 - which gaps `in_steps` leaves filled, when more than `max_steps` values are on a step

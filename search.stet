@@ -16,6 +16,10 @@ import ./spans {
   normalize,
 }
 
+// The most patches, and rows across each, that count as a few small numbers times a long range.
+const few = 16
+const near_zero = 1 << 20
+
 pub data Found {
   spans: List<Span>,
   is_exact: Bool,
@@ -87,7 +91,7 @@ pub fn find_values(
   for at in 1..ints.size { widest.offer(gaps.rank_after(ints, at - 1)) }
 
   var steps_left: i128 = max_steps
-  stretches = explore(patches, open, widest, edit steps_left)
+  stretches = explore(patches, open, first_cuts(patches, outer), widest, edit steps_left)
   steps = u64(max_steps - steps_left.clamp(0, max_steps))
   Found { ..conclude(outer, inner, stretches), ran_out_of_steps: steps_left <= 0, steps }
 }
@@ -161,10 +165,47 @@ fn Survey.add(edit self, patch: Patch) {
   if core != patch.hull { @patches.push(patch) }
 }
 
+// Returns where to divide the Ints before the search starts.
+//
+// A window is charged for all of its patches. So one that crosses zero, or any other end of a hull,
+// waits behind cheaper windows, and a long row has no end of those. That's avoided for a few long
+// rows with values below zero. Other searches are left whole, since dividing one moves all of its
+// probes, which can lose gaps as well as find them.
+fn first_cuts(patches: [Patch], values: [Span]) -> List<Int> {
+  is_simple = patches.size <= few and patches.all(patch => patch.costly_span(few) is none)
+  if not is_simple or values.all(span => span.low >= 0) { return [] }
+
+  var cuts = List<Int>()
+  for patch in patches {
+    cuts.extend([patch.hull.low, patch.hull.high + 1].filter_map(end => Int.of(end)))
+
+    // Halving an unbounded hull would take 40 more probes to get this close.
+    if patch.hull.low == -far { cuts.push(-near_zero) }
+    if patch.hull.high == far { cuts.push(near_zero) }
+  }
+
+  cuts
+}
+
+// Returns the low and high ends of the parts, each of which starts at a cut or the lowest Int.
+fn divide_ints(cuts: [Int]) -> List<(Int, Int)> {
+  claim every (low, high) in result { low <= high }
+
+  var parts = List<(Int, Int)>(), low = Int.min_value()
+  for cut in cuts.sorted() {
+    if cut <= low { continue }
+    parts.push((low, cut - 1))
+    low = cut
+  }
+
+  parts + [(low, Int.max_value())]
+}
+
 // Probes the open spans, and returns what the probes found.
 fn explore(
   patches: [Patch],
   open: [Span],
+  cuts: [Int],
   take widest: Widest,
   edit steps_left: i128,
 ) -> List<Stretch> {
@@ -174,8 +215,12 @@ fn explore(
   settled = spans.complement(open)
   var stretches = List<Stretch>(), windows = Heap<Window>()
   all = List.filled_by(patches.size, at => Size(at))
-  if Window.of(Int.min_value(), Int.max_value(), patches, all) is some(window) {
-    windows.push(window, is_better)
+  for (low, high) in divide_ints(cuts) {
+    invariant every window in windows.items() {
+      is_complete(window.low, window.high, patches, window.patches)
+    }
+
+    if Window.of(low, high, patches, all) is some(window) { windows.push(window, is_better) }
   }
 
   while steps_left > 0 {
