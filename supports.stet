@@ -118,12 +118,22 @@ fn find_by_bounds(
   found = match role {
     :left => find(operation, role, left, hull(right), hull(out), limits)
     :right => find(operation, role, hull(left), right, hull(out), limits)
-    // A square's bounds depend on the gap around zero, and only its right operand is paired up.
-    :out if operation is :square => find(operation, role, left, hull(right), out, limits)
+    // A square's lower bound depends on the gap around zero.
+    :out if operation is :square =>
+      find(operation, role, hull_of_each_side(left), hull(right), out, limits)
     :out => find(operation, role, hull(left), hull(right), out, limits)
   }
 
   Found { ..found, is_exact: false }
+}
+
+// Fills in every gap but the one that follows the last negative span.
+fn hull_of_each_side(spans: [Span]) -> List<Span> {
+  proved require is_set(spans)
+  claim is_set(result) and is_inside(spans, result)
+
+  negatives = spans.partition_point(span => span.high < 0)
+  hull(spans[..negatives]) + hull(spans[negatives..])
 }
 
 // Returns the supported values of the set that has this role. The search may stop early, so there
@@ -193,7 +203,7 @@ fn by_square(own: [Span], left: [Span], right: [Span], limits: Limits) -> Found 
   proved require is_set(own) and is_set(left) and is_set(right)
   claim is_right(result, own, n => is_supported(:square, :out, left, right, own, n))
 
-  found = by_search(intersect(own, squares.of(left)), :product, right, right, limits)
+  found = by_search(intersect(own, squares.of(left)), :product, left, right, limits)
   Found { ..found, is_exact: false }
 }
 

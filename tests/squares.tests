@@ -1,6 +1,6 @@
 // A name times itself.
 
-import rangeset { Range, RangeSet }
+import rangeset { Limits, Range, RangeSet }
 import rangeset/rules { Quantity, Requirement, Rules }
 
 import ../model { Sample, Small }
@@ -68,4 +68,11 @@ test "a name keeps the bounds of the values whose squares are allowed" (
   answer = beside_endless(RangeSet.of_values(values), [requirement]).narrow(effort.limits())["w"]
   possible = RangeSet.of_values(values.filter(n => low <= n * n <= high))
   expect possible.is_subset_of(answer) and answer.bounds() == possible.bounds()
+}
+
+test "a square keeps away from zero, though its name has too many pieces to pair up" {
+  sizes = RangeSet.between(600, 60_000).in_steps(10)
+  limits = Limits { max_pieces: 20_000 }
+  either_way = sizes.union(sizes.neg(limits), limits)
+  expect beside_endless(either_way, []).evaluate("w * w").bounds() == Range(360_000, 3_600_000_000)
 }
