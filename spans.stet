@@ -117,6 +117,8 @@ pub fn covers(spans: [Span], part: Span) -> Bool {
 pub fn hull(spans: [Span]) -> List<Span> {
   proved require is_normal(spans) and has_int_ends(spans)
   claim is_normal(result) and has_int_ends(result) and is_inside(spans, result)
+  claim result.size <= 1
+    and every span in result { holds(spans, span.low) and holds(spans, span.high) }
 
   [first, ..] = spans else return []
   [Span { low: first.low, high: spans[spans.size - 1].high }]
