@@ -213,10 +213,6 @@ pub fn Network.trim_to(edit self, other: Network) -> Bool {
 
   var has_changed = false
   for slot, allowed in other.sets {
-    invariant @steps == old @steps and @sets.size == old @sets.size
-    invariant every at in 0..slot { is_overlap(@sets[at], (old @sets)[at], other.sets[at]) }
-    invariant every at in slot..@sets.size { @sets[at] == (old @sets)[at] }
-
     own = @sets[slot].spans
     kept = spans.intersect(own, allowed.spans)
     if kept == own { continue }

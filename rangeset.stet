@@ -403,6 +403,8 @@ pub fn RangeSet.neg(self, limits: Limits = Limits {}) -> RangeSet {
   claim result.is_best(n => @includes(-n), @is_exact, limits)
 
   zero = RangeSet { spans: [Span { low: 0, high: 0 }], is_exact: true }
+
+  // This is why `neg` has no limit on pairs.
   prove zero.pairs_up_with(self, limits)
 
   // This step saves the proof a long search.

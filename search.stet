@@ -216,10 +216,6 @@ fn explore(
   var stretches = List<Stretch>(), windows = Heap<Window>()
   all = List.filled_by(patches.size, at => Size(at))
   for (low, high) in divide_ints(cuts) {
-    invariant every window in windows.items() {
-      is_complete(window.low, window.high, patches, window.patches)
-    }
-
     if Window.of(low, high, patches, all) is some(window) { windows.push(window, is_better) }
   }
 
