@@ -5,10 +5,10 @@
   which could be across both sets or within each. It's taken to be within each, and they share the
   pairs evenly (rule 19). Otherwise a set in steps of 10 would lose every gap when it's added to one
   in steps of 20.
-- **Should products with no value below zero be searched the new way too?** `1..=900000` times two
-  scattered numbers, such as 3 and 9, often needs thousands of steps to keep the right gaps. Dropping
-  the test for zero in `first_cuts` mends that, but about 1 in 200 calls with a low step limit then
-  keeps worse gaps. The ticket lets other answers only become more precise, so they're left alone.
+- **Should a few hundred steps also be enough for scattered factors above zero?** `1..=900000` times
+  two numbers such as 3 and 9 can need many more to keep the right gaps. Dropping the test for zero
+  in `first_cuts` mends that, but about 1 in 200 other calls with a low step limit then keeps worse
+  gaps. The ticket only lets such answers become more precise, so they're left alone.
 
 ## Rules that must always hold
 1. No possible value is ever lost: a result has every value that its operands could produce. That
@@ -45,8 +45,8 @@ appears, and meets every requirement in true integers, without dividing by 0.
     steps are left, a formula's answer lies within the bounds that plain interval arithmetic gives
     from its quantities' bounds, unless a value overflows.
 14. Choosing a set leaves the earlier rules as they were.
-15. Where both sides of a product are the same name, its bounds are a square's, forward and backward,
-    however many combinations there are.
+15. Where both sides of a product are the same name, its bounds are a square's, forward and
+    backward, however many combinations there are.
 
 For a set in steps, a value is on a step if it lies a whole number of steps above or below the
 starting point. A step is at least 1.

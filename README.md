@@ -92,9 +92,10 @@ operands, if the required set has many pieces.
 **The limit on pairs** is 1,000,000, or `max_steps` if that's higher. Arithmetic works through every
 pair of its operands' pieces, and narrowing pairs each operand's pieces with the required set's. If
 two sets make more pairs than the limit, each has its narrowest gaps closed, as far as it takes to
-fit. Two large sets get 1,000 pieces each, and a smaller set leaves the rest to the other. The answer
-is then approximate, unless it's empty. It stays within the bounds of plain interval arithmetic, and
-a narrowed operand still keeps its own gaps. No gap closes if one of the two sets is a single piece.
+fit. With the defaults, two large sets get 1,000 pieces each, and a smaller set leaves the rest to
+the other. What comes from them is then approximate, unless it's empty. It stays within the bounds
+of plain interval arithmetic, and a narrowed operand still keeps its own gaps. No gap closes if one
+of the two sets is a single piece.
 
 With the defaults, arithmetic on sets of up to 64 pieces usually takes a few milliseconds or less,
 and a hard case, such as factoring 10^18, about half a second. On sets of a million pieces, a call
@@ -207,8 +208,8 @@ caller's own code, so check one that comes from input.
 - These calls end.
 
 **The limit on pairs**
-- Arithmetic and narrowing never work through two sets that make more pairs of pieces than the limit,
-  unless one of them is a single piece.
+- Arithmetic and narrowing never work through two sets that make more pairs of pieces than the
+  limit, unless one of them is a single piece.
 - However many pairs there are, every range of a result ends within the bounds that plain interval
   arithmetic gives from the sets' bounds, or stands for a value that overflowed.
 - The next two parts hold of arithmetic and narrowing up to the limit, and of `neg` at any size.
@@ -247,14 +248,14 @@ These are compared with a model that lists every value, on small sets, on ranges
 values and at the edges of an Int. For sets that can't be listed there are only examples.
 - that the search finds the widest gaps if it has steps enough, and marks its result exact when it can
 - that a few hundred steps are enough for a low cap, when a long range is multiplied by a few small
-  numbers in a row, wherever it starts, or a huge number is divided by a long range. If the range
-  crosses zero, it may also be unbounded, for one or two numbers in a row, or be multiplied by any
-  two small numbers. Other such products can need thousands of steps.
+  numbers in a row, or a huge number is divided by a long range. The range may start anywhere, but
+  has to be bounded. One that crosses zero may also be multiplied by any two small numbers, or be
+  unbounded and multiplied by one or two in a row. Other such products can need many more steps.
 - that `max_steps` is enough for `mul` and `div` when it's at least the number of pairs of values
 - which of two equally narrow gaps closes first
 - which gaps `in_steps` leaves filled, when more than `max_steps` values are on a step
 
-Which gaps close to meet the limit on pairs, and how many, has only examples.
+There are only examples of which gaps close to meet the limit on pairs, and of how many.
 
 For named quantities, random rules are compared with a model that lists every solution, and on huge
 sets with the same steps taken by hand. That tests:
