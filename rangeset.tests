@@ -341,6 +341,17 @@ test "a required quotient narrows the dividend and the divisor" {
   expect "{narrow_div(small, RangeSet.all(), RangeSet.all()).right}" == "..=-1, 1.."
 }
 
+test "a negative divisor narrows the dividend to the other sign" {
+  Narrowed { left, right } =
+    narrow_div(RangeSet.between(-20, 20), RangeSet.between(-3, -2), RangeSet.of_values([4]))
+  expect "{left}" == "-14..=-12, -9..=-8" and "{right}" == "-3..=-2"
+}
+
+test "a divisor that can only be 0 leaves both operands empty" {
+  expect narrow_div(RangeSet.between(-7, 7), RangeSet.of_values([0]), RangeSet.all())
+    == Narrowed { left: RangeSet.empty(), right: RangeSet.empty() }
+}
+
 test "a dividend with more gaps than can be searched keeps its widest" {
   million = RangeSet.of_values([1_000_000])
   limits = Limits { max_pieces: 3, max_steps: 1000 }

@@ -63,6 +63,25 @@ test "an error says what's wrong and where" {
     == RuleError { source: :requirement(0), offset: 5, problem: :extra_comparison }
 }
 
+fn message_of(call: fn() fails RuleError) -> Text? {
+  call() catch error { return "{error}" }
+  none
+}
+
+test "an error's message names the text or the name that it's in" {
+  rules = Rules.of(quantities(["a"]), [])
+  expect message_of(() => { _ = rules.evaluate("(a + 1") })
+    == "the formula, column 7: expected an operator or ')'"
+  expect message_of(() => { _ = rules.evaluate("a + 1)") })
+    == "the formula, column 6: this ')' closes no bracket"
+  expect message_of(() => { _ = Rules.of(quantities(["a"]), [:holds("a + 1")]) })
+    == "requirement 1, column 6: expected a comparison: =, !=, <, <=, > or >="
+  expect message_of(() => { _ = rules.choose("b", RangeSet.all()) })
+    == "the chosen name, column 1: no quantity is named 'b'"
+  expect message_of(() => { _ = Rules.of(quantities(["a", "a"]), []) })
+    == "quantity 2, column 1: 'a' is given twice"
+}
+
 test "brackets may nest to any depth" {
   expect flaw("{"-(".repeat(100_000)}bays{")".repeat(100_000)} = 1") is none
   expect flaw("(".repeat(100_000)) == (100_000, :expected_value)

@@ -80,6 +80,16 @@ test "only as many gaps close as it takes to fit, narrowest first" {
   }
 }
 
+// Across both sets, every gap of 9 would close before any gap of 19.
+test "two large sets share the pairs evenly, and each closes its own narrowest gaps" {
+  set_time_limit(60s)
+  (a, b) = (tens(0, 19_990), RangeSet.between(0, 39_980).in_steps(20))
+  limits = Limits { max_pieces: 5000 }
+  for sum in [a.add(b, limits), b.add(a, limits)] {
+    expect sum.ranges() == singles(0, 10, 999) + [Range(9990, 59_970)] and not sum.is_exact
+  }
+}
+
 test "a set of any size keeps its gaps beside a single piece" {
   set_time_limit(60s)
   size = RangeSet.between(0, 3_000_000).in_steps(3, max_steps: 2_000_000)

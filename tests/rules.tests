@@ -100,6 +100,13 @@ test "with no solution, every answer is empty" {
   expect narrowed(unmentioned) == "x empty; y empty; z empty; w empty"
 }
 
+test "a requirement with no names in it still decides whether there's a solution" {
+  a = [between("a", 1, 5)]
+  (unmet, met) = (rules_of(a, ["1 > 2"]), rules_of(a, ["1 < 2"]))
+  expect narrowed(unmet) == "a empty" and evaluated(unmet, "7") == "empty"
+  expect narrowed(met) == "a 1..=5" and evaluated(met, "7") == "7"
+}
+
 test "the cap never closes a gap that a quantity was given" {
   rules = rules_of([Quantity("x", RangeSet.of([Range(1, 20), Range(22, 30)]))], ["x / 5 * 5 = x"])
   expect narrowed(rules) == "x 5, 10, 15, 20, 25, 30"

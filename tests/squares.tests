@@ -32,6 +32,25 @@ test "a square isn't negative, but a product of two names may be" {
   expect rules.evaluate("w*h").bounds() == Range(-9_000_000, 9_000_000)
 }
 
+fn narrowed_from_all(requirement: Str) -> Text {
+  rules = Rules.of([Quantity("w", RangeSet.all())], [Requirement.holds(requirement)])
+  "{rules.narrow()["w"]}"
+}
+
+test narrowed_from_all {
+  "w*w >= 10"    => "..=-4, 4.. (approximate)"
+  "(w)*(w) = 49" => "-7, 7"
+  "w*w = 50"     => "empty"
+}
+
+test "a name times itself is only a square if that's one operation" {
+  set_time_limit(120s)
+  rules = Rules.of([Quantity("w", RangeSet.between(-3_000_000, 3_000_000))], [])
+  (square, product) = (rules.evaluate("2*(w*w)"), rules.evaluate("2*w*w"))
+  expect square.bounds() == Range(0, 18_000_000_000_000) and not square.is_exact
+  expect product.bounds() == Range(-18_000_000_000_000, 18_000_000_000_000) and not product.is_exact
+}
+
 // The second requirement has too many combinations for any to be tried.
 fn beside_endless(w: RangeSet, requirements: [Requirement]) -> Rules {
   Rules.of(

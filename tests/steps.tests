@@ -110,6 +110,15 @@ test "an unbounded or huge set stops at the default step limit" {
   expect ranges.last_items(2) == [Range(9_999_990, 9_999_990), Range(10_000_000, high)]
 }
 
+test "unbounded quantities in steps narrow to their few values, but stay approximate" {
+  set_time_limit(120s)
+  size = RangeSet.at_least(600).in_steps(10)
+  answers = Rules.of([Quantity("a", size), Quantity("b", size)], [:holds("a + b = 1230")]).narrow()
+  for name in ["a", "b"] {
+    expect "{answers[name]}" == "600, 610, 620, 630 (approximate)"
+  }
+}
+
 type ShortStep = Int where 1 <= it <= 7
 
 fn expect_as_model(values: [Int], step: StepSize, start: Int) {
