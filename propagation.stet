@@ -1,13 +1,10 @@
 // Narrows a network's sets through each of its steps, round after round.
 
+import ./budget { Plan }
 import ./network { Assignment, Network, Role, Step, is_single, share_no_operand }
-import ./rangeset { Limits }
 import ./spans { Integer, is_inside }
 import ./supports { Supported }
 import ./trees { has_support, is_settled, is_undone }
-
-// Two sets within the default cap make no more pairs of pieces than this.
-const few_pairs = 64 * 64
 
 pub type Progress {
   pub readonly network: Network,
@@ -36,10 +33,9 @@ spec fn Progress.follows(self, before: Progress) -> Bool {
     and @steps_left <= before.steps_left
 }
 
-// Runs rounds until nothing changes, or only the steps in reserve are left. The first always runs.
-// `effort` limits each operation. Returns true if the sets are known to have only the values of
-// solutions.
-pub fn Progress.settle(edit self, effort: Limits, reserve: Size) -> Bool {
+// Runs rounds until nothing changes, or only the plan's reserve is left. The first always runs.
+// Returns true if the sets are known to have only the values of solutions.
+pub fn Progress.settle(edit self, plan: Plan) -> Bool {
   claim terminates
   claim @network.is_narrowing_of(old @network) and @required_count == old @required_count
   claim if result { is_settled(@network, @required_count) }
@@ -47,33 +43,42 @@ pub fn Progress.settle(edit self, effort: Limits, reserve: Size) -> Bool {
   loop {
     decreases @steps_left
 
-    if @run_round(effort) and @is_tree { return true }
-    if @has_emptied or not @is_unfinished or @steps_left <= reserve { return false }
+    if @run_round(plan) and @is_tree { return true }
+    if @has_emptied or not @is_unfinished or @steps_left <= plan.reserve { return false }
     @spend(1)
   }
 }
 
-// If the steps ran out before the sets had settled, this carries on with just their bounds, for up
-// to max_steps more. Every operation is applied, even if that's 0.
+// Whether the steps ran out before the sets had settled.
+pub fn Progress.was_cut_short(self) -> Bool {
+  @steps_left == 0 and @is_unfinished and not @has_emptied
+}
+
+// Carries on narrowing with just the sets' bounds, for up to max_steps more. Every operation is
+// applied, even if that's 0.
 pub fn Progress.catch_up_on_bounds(edit self, max_steps: Size) {
   claim terminates
   claim @follows(old self)
 
-  if @steps_left > 0 or not @is_unfinished or @has_emptied { return }
+  if not @narrow_bounds(max_steps) { return }
 
-  // The second time starts from where the sets now end, which may be further in than their bounds
-  // were. It also works a formula out from all that the requirements have ruled out.
-  for steps in [max_steps, 0] {
-    invariant @follows(old self)
+  // A new bound may have fallen in a gap, so that its set now ends further in. One more round
+  // starts from those ends. It also works a formula out from all that the requirements have ruled
+  // out.
+  _ = @narrow_bounds(0)
+}
 
-    var outline = Progress(@network.outline(), @required_count, steps)
-    _ = outline.settle(Limits { max_pieces: 1, max_steps: 0 }, 0)
-    if not @network.trim_to(outline.network) { break }
-  }
+// Settles an outline of the sets, and trims them to it. Returns true if any lost a value.
+fn Progress.narrow_bounds(edit self, max_steps: Size) -> Bool {
+  claim @follows(old self)
+
+  var outline = Progress(@network.outline(), @required_count, max_steps)
+  _ = outline.settle(budget.bounds_only)
+  @network.trim_to(outline.network)
 }
 
 // Works forward through the steps, and then backward. Returns true if nothing was filled in.
-fn Progress.run_round(edit self, effort: Limits) -> Bool {
+fn Progress.run_round(edit self, plan: Plan) -> Bool {
   claim @follows(old self)
   claim if result and @is_tree { is_settled(@network, @required_count) }
 
@@ -85,8 +90,8 @@ fn Progress.run_round(edit self, effort: Limits) -> Bool {
     }
 
     // With this, a chain such as a < b, b < c, c < d takes one round, and not one for each link.
-    if @network.steps[at].operation.is_comparison() { _ = @undo(at, effort) }
-    if not @revise(at, :out, effort) { is_exact = false }
+    if @network.steps[at].operation.is_comparison() { _ = @undo(at, plan) }
+    if not @revise(at, :out, plan) { is_exact = false }
   }
 
   for at in reverse 0..@required_count {
@@ -95,14 +100,14 @@ fn Progress.run_round(edit self, effort: Limits) -> Bool {
         and every i in at..@required_count { is_undone(@network, i) }
     }
 
-    if not @undo(at, effort) { is_exact = false }
+    if not @undo(at, plan) { is_exact = false }
   }
 
   is_exact
 }
 
 // An operand with one value is left alone. If it doesn't fit, working forward empties the result.
-fn Progress.undo(edit self, at: Size, effort: Limits) -> Bool {
+fn Progress.undo(edit self, at: Size, plan: Plan) -> Bool {
   proved require at < @network.steps.size
   claim @follows(old self)
   claim if @is_tree and result { is_undone(@network, at) }
@@ -115,16 +120,16 @@ fn Progress.undo(edit self, at: Size, effort: Limits) -> Bool {
   }
 
   step = @network.steps[at]
-  is_left_exact = is_single(@network.sets[step.left]) or @revise(at, :left, effort)
+  is_left_exact = is_single(@network.sets[step.left]) or @revise(at, :left, plan)
   proof if @is_tree { trees.support_is_kept(old @network, @network, at, :left) }
   spec between = @network
-  is_right_exact = is_single(@network.sets[step.right]) or @revise(at, :right, effort)
+  is_right_exact = is_single(@network.sets[step.right]) or @revise(at, :right, plan)
   proof if @is_tree { trees.support_is_kept(between, @network, at, :right) }
   is_left_exact and is_right_exact
 }
 
 // Narrows the set that has this role in the step. Returns true if all that's left is supported.
-fn Progress.revise(edit self, at: Size, role: Role, effort: Limits) -> Bool {
+fn Progress.revise(edit self, at: Size, role: Role, plan: Plan) -> Bool {
   proved require at < @network.steps.size
   claim @follows(old self)
   claim trees.shrinks(old @network, @network, at, role)
@@ -135,19 +140,14 @@ fn Progress.revise(edit self, at: Size, role: Role, effort: Limits) -> Bool {
   right = @network.sets[step.right]
   out = @network.sets[step.out]
 
-  // Even copying these sets would take too long, so they're left to `catch_up_on_bounds`.
-  if @steps_left == 0 and left.spans.size + right.spans.size + out.spans.size > few_pairs {
+  piece_count = left.spans.size + right.spans.size + out.spans.size
+  allowance = plan.allowance(@steps_left, piece_count, @is_tree) else {
+    // This leaves the operation to `catch_up_on_bounds`.
     @is_unfinished = true
     return false
   }
 
-  limits = Limits { ..effort, max_steps: min(effort.max_steps, @steps_left) }
-
-  // When the steps run out, the round is still finished. That only needs bounds, except in a tree,
-  // where one round can give an exact answer.
-  max_pairs = if @steps_left > 0 or @is_tree { max(limits.max_steps, few_pairs) } else { 1 }
-  Supported { set, steps } =
-    supports.narrow(step.operation, role, left, right, out, limits, max_pairs)
+  Supported { set, steps } = supports.narrow(step.operation, role, left, right, out, allowance)
   @spend(steps)
   slot = step.slot(role)
   if set.spans != @network.sets[slot].spans { @is_unfinished = true }

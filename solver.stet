@@ -1,5 +1,7 @@
-// Finds the values that some of a network's slots have in its solutions.
+// Finds the values that some of a network's slots have in its solutions. budget.stet says how
+// the steps are spent, and what happens when they run out.
 
+import ./budget
 import ./combinations
 import ./network { Network, Slot }
 import ./propagation { Progress }
@@ -9,10 +11,6 @@ import ./trees
 
 // The values of each slot that was asked for, before any cap.
 pub data Answers { values: List<List<Span>>, is_exact: Bool }
-
-// A search can use up any number of steps for nothing, and is often needless once the sets have
-// shrunk. So narrowing goes in stages, which allow each operation this many, and then all the rest.
-const early_stages: List<Size> = [0, 2_000, 60_000]
 
 // The first required_count steps are those of requirements, and any others are a formula's.
 pub fn solve(network: Network, required_count: Size, wanted: [Slot], limits: Limits) -> Answers {
@@ -28,17 +26,16 @@ pub fn solve(network: Network, required_count: Size, wanted: [Slot], limits: Lim
 
   are_sets_exact = network.sets.all(set => set.is_exact)
   var progress = Progress(network, required_count, limits.max_steps)
-  for stage in early_stages + [limits.max_steps] {
+  for stage in budget.stages {
     invariant progress.network.is_narrowing_of(network)
       and progress.required_count == required_count
 
-    // An early stage gets an eighth of the steps, and is left out if that's too few to be of use.
-    is_last = stage == limits.max_steps
-    share = if is_last { progress.steps_left } else { progress.steps_left / 8 }
-    if not is_last and share < stage + 64 { continue }
+    plan = stage.plan(progress.steps_left, limits) else continue
+    is_solved = progress.settle(plan)
+    if not is_solved and progress.was_cut_short() {
+      progress.catch_up_on_bounds(budget.steps_for_bounds(limits))
+    }
 
-    is_solved = progress.settle(effort(stage, limits), progress.steps_left - share)
-    if not is_solved { progress.catch_up_on_bounds(limits.max_steps / 8) }
     proof trees.same_solutions(network, progress.network)
     if progress.network.sets.any(set => set.is_empty()) {
       return Answers { values: wanted.map(_ => List<Span>()), is_exact: true }
@@ -62,19 +59,10 @@ pub fn solve(network: Network, required_count: Size, wanted: [Slot], limits: Lim
       return Answers { values, is_exact: are_sets_exact }
     }
 
-    if is_last or progress.steps_left == 0 { break }
+    if progress.steps_left == 0 { break }
   }
 
   Answers { values: sets_of(progress.network, wanted), is_exact: false }
-}
-
-// The caller's cap is for the answers. On the way there, a set may have as many pieces as there are
-// steps to pair up, since a gap that's filled early could add many combinations.
-fn effort(max_steps: Size, limits: Limits) -> Limits {
-  Limits {
-    max_pieces: max(max(limits.max_pieces, Limits {}.max_pieces), max_steps.isqrt()),
-    max_steps,
-  }
 }
 
 fn sets_of(network: Network, slots: [Slot]) -> List<List<Span>> {

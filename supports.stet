@@ -1,6 +1,7 @@
 // Narrows one of a step's three sets to its supported values: those that fit some values of the
 // other two.
 
+import ./budget { Allowance }
 import ./comparisons { partners }
 import ./kinds { Kind, can_give }
 import ./network { Operation, Role, is_supported }
@@ -17,15 +18,13 @@ const pieces_per_step = 16
 // The set is marked exact if it has only supported values. Finding it took this many steps.
 pub data Supported { set: RangeSet, steps: i128 }
 
-// If the other two sets make more than max_pairs pairs of pieces, it goes by their bounds.
 pub fn narrow(
   operation: Operation,
   role: Role,
   left: RangeSet,
   right: RangeSet,
   out: RangeSet,
-  limits: Limits,
-  max_pairs: Size,
+  allowance: Allowance,
 ) -> Supported {
   claim result.steps >= 0
   claim is_inside(result.set.spans, role.pick(left.spans, right.spans, out.spans))
@@ -41,6 +40,7 @@ pub fn narrow(
     }
   }
 
+  Allowance { limits, max_pairs } = allowance
   own = match role {
     :left => left
     :right => right
