@@ -4,7 +4,7 @@
 // shrunk. So narrowing goes in `stages`, which allow longer and longer searches. If the steps run
 // out in one of them:
 // 1. The round that's under way carries on, but only does what's cheap (`Plan.allowance`).
-// 2. That may pass some operations over, or leave the sets still shrinking. If so, every operation
+// 2. That may pass some equations over, or leave the sets still shrinking. If so, every equation
 //    is applied to the sets' bounds, with some extra steps (`bounds_only` and `steps_for_bounds`).
 // 3. No later stage runs. The combinations are still tried if there are few enough, as they are
 //    after any stage.
@@ -29,7 +29,7 @@ const extra_steps_divisor = 8
 // Pairing up two sets within the default cap is cheap, so it's allowed even with few steps.
 const cheap_pair_count = 64 * 64
 
-// With no steps left, even copying an operation's sets takes too long if they have more pieces than
+// With no steps left, even copying an equation's sets takes too long if they have more pieces than
 // this between them.
 const cheap_piece_count = 4096
 
@@ -61,7 +61,7 @@ fn effort(max_steps: Size, limits: Limits) -> Limits {
 // bounds.
 pub data Allowance { limits: Limits, max_pairs: Size }
 
-// Returns none if the operation, whose three sets have piece_count pieces, should be passed over.
+// Returns none if the equation, whose three sets have piece_count pieces, should be passed over.
 pub fn Plan.allowance(self, steps_left: Size, piece_count: Int, is_tree: Bool) -> Allowance? {
   limits = Limits { ..@effort, max_steps: min(@effort.max_steps, steps_left) }
   if steps_left > 0 {

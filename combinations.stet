@@ -2,7 +2,7 @@
 
 part proofs/combinations
 
-import ./network { Assignment, Network, Slot, Step, Value, is_single }
+import ./network { Assignment, Network, Slot, Equation, Value, is_single }
 import ./pairs
 import ./rangeset { RangeSet }
 import ./spans { Integer, Span, holds, is_normal }
@@ -22,7 +22,7 @@ data Tally { seen: List<Set<Value>>, has_solution: Bool = false }
 type Verdict = solution | no_solution | overflow
 
 // Returns the values that each wanted slot has in some solution. Returns none if there are more
-// than max_count combinations, or if a step overflows.
+// than max_count combinations, or if an equation overflows.
 pub fn try_all(network: Network, wanted: [Slot], max_count: Size) -> List<List<Span>>? {
   proved require every slot in wanted { slot < network.sets.size }
   proved require network.has_no_empty_set()
@@ -59,7 +59,7 @@ pub fn try_all(network: Network, wanted: [Slot], max_count: Size) -> List<List<S
   wanted.map(slot => tally.values_of(network, uses_of, slot))
 }
 
-// Returns none if a step overflows.
+// Returns none if an equation overflows.
 fn Odometer.try_each(self, network: Network, uses_of: [Use], varying: [Slot]) -> Tally? {
   proved require network.has_no_empty_set() and are_uses(uses_of, network) and @fits(network)
   proved require every slot in varying { slot < uses_of.size and uses_of[slot] != :unused }
@@ -146,10 +146,10 @@ fn find_uses(network: Network) -> List<Use> {
   claim are_uses(result, network)
 
   var found = List.filled(network.sets.size, Use.unused)
-  for step in network.steps {
-    if found[step.left] is :unused { found[step.left] = :input }
-    if found[step.right] is :unused { found[step.right] = :input }
-    found[step.out] = :computed
+  for equation in network.equations {
+    if found[equation.left] is :unused { found[equation.left] = :input }
+    if found[equation.right] is :unused { found[equation.right] = :input }
+    found[equation.out] = :computed
   }
 
   found
@@ -227,7 +227,7 @@ fn Odometer.turn_to(self, number: Size, edit values: List<Value>, network: Proof
   }
 }
 
-// Works out each step's result from the inputs' values, until one isn't allowed.
+// Works out each equation's result from the inputs' values, until one isn't allowed.
 fn run(network: Network, edit values: List<Value>) -> Verdict {
   proved require network.allows(exact(values))
   claim network.allows(exact(values))
@@ -237,23 +237,23 @@ fn run(network: Network, edit values: List<Value>) -> Verdict {
         and agree_on_inputs(network, each.values, old values)
         and result != :overflow {
       result == :solution and every slot in 0..values.size {
-        use_of(network.steps, slot) == :unused or each.values[slot] == values[slot]
+        use_of(network.equations, slot) == :unused or each.values[slot] == values[slot]
       }
     }
   }
 
-  for at, step in network.steps {
+  for at, equation in network.equations {
     invariant every each: Assignment {
       if network.is_solution(each.values) and agree_on_inputs(network, each.values, old values) {
         agree_on_inputs(network, each.values, values)
-          and every done in network.steps[..at] { each.values[done.out] == values[done.out] }
+          and every done in network.equations[..at] { each.values[done.out] == values[done.out] }
       }
     }
 
-    match step.operation.apply(values[step.left], values[step.right]) {
+    match equation.operation.apply(values[equation.left], values[equation.right]) {
       :value(n) => {
-        if spans.find(network.sets[step.out].spans, n) is none { return :no_solution }
-        values[step.out] = n
+        if spans.find(network.sets[equation.out].spans, n) is none { return :no_solution }
+        values[equation.out] = n
       }
       :nothing => return :no_solution
       :overflow => return :overflow

@@ -1,7 +1,7 @@
-// Formulas and requirements, broken into steps of one operation each.
+// Formulas and requirements, broken into equations of one operation each, as in out = left + right.
 //
-// Each quantity, number and step's result has a slot, which holds the set that it must lie in. A
-// name has the same slot wherever it appears.
+// Each quantity, number and equation's result has a slot, which holds the set that it must lie in.
+// A name has the same slot wherever it appears.
 
 import ./rangeset { Limits, RangeSet }
 import ./spans { Integer, Span, far, holds, is_inside }
@@ -27,7 +27,7 @@ pub spec fn Operation.gives(self, x: Int, y: Int, z: Int) -> Bool {
 
 pub fn Operation.is_comparison(self) -> Bool { self is :equal | :unequal | :less | :at_most }
 
-// It's wider than an Int, so that a product which a later step brings back is still exact.
+// It's wider than an Int, so that a product which a later operation brings back is still exact.
 pub type Value = i128 where -far < it < far
 
 pub type Outcome = value(Value) | nothing | overflow
@@ -55,7 +55,7 @@ pub fn Operation.apply(self, x: Value, y: Value) -> Outcome {
 
 pub type Slot = Size
 
-pub data Step { operation: Operation, left: Slot, right: Slot, out: Slot }
+pub data Equation { operation: Operation, left: Slot, right: Slot, out: Slot }
 
 pub type Role = left | right | out
 
@@ -95,7 +95,7 @@ pub spec fn Role.pick(self, left: [Span], right: [Span], out: [Span]) -> [Span] 
   }
 }
 
-pub fn Step.slot(self, role: Role) -> Slot {
+pub fn Equation.slot(self, role: Role) -> Slot {
   match role {
     :left => @left
     :right => @right
@@ -105,13 +105,13 @@ pub fn Step.slot(self, role: Role) -> Slot {
 
 pub fn is_single(set: RangeSet) -> Bool { set.spans is [span] and span.low == span.high }
 
-pub type Network { pub readonly sets: List<RangeSet>, pub readonly steps: List<Step> }
-  // A step's result has a new slot, which comes after those of its operands.
-  claim every step in @steps {
-    step.left < step.out and step.right < step.out and step.out < @sets.size
+pub type Network { pub readonly sets: List<RangeSet>, pub readonly equations: List<Equation> }
+  // An equation's result has a new slot, which comes after those of its operands.
+  claim every equation in @equations {
+    equation.left < equation.out and equation.right < equation.out and equation.out < @sets.size
   }
-  claim every j in 0..@steps.size {
-    every i in 0..j { @steps[i].out < @steps[j].out }
+  claim every j in 0..@equations.size {
+    every i in 0..j { @equations[i].out < @equations[j].out }
   }
 
 // A value for each slot, of any size.
@@ -121,13 +121,13 @@ pub spec fn Network.allows(self, values: [Int]) -> Bool {
   values.size == @sets.size and every slot in 0..values.size { @sets[slot].includes(values[slot]) }
 }
 
-pub spec fn Step.is_met(self, values: [Int]) -> Bool {
+pub spec fn Equation.is_met(self, values: [Int]) -> Bool {
   max(max(@left, @right), @out) < values.size
     and @operation.gives(values[@left], values[@right], values[@out])
 }
 
 pub spec fn Network.is_solution(self, values: [Int]) -> Bool {
-  @allows(values) and every step in @steps { step.is_met(values) }
+  @allows(values) and every equation in @equations { equation.is_met(values) }
 }
 
 // Whether the slot has this value in some solution.
@@ -136,14 +136,14 @@ pub spec fn Network.can_be(self, slot: Int, n: Int) -> Bool {
     and any each: Assignment { @is_solution(each.values) and each.values[slot] == n }
 }
 
-// Slots and steps have only been added.
+// Slots and equations have only been added.
 pub spec fn Network.extends(self, before: Network) -> Bool {
-  before.sets.is_prefix_of(@sets) and before.steps.is_prefix_of(@steps)
+  before.sets.is_prefix_of(@sets) and before.equations.is_prefix_of(@equations)
 }
 
 // The sets have gained no value, and lost none that a solution has.
 pub spec fn Network.is_narrowing_of(self, before: Network) -> Bool {
-  @steps == before.steps
+  @equations == before.equations
     and @sets.size == before.sets.size
     and (every slot in 0..@sets.size { is_inside(@sets[slot].spans, before.sets[slot].spans) })
     and every each: Assignment {
@@ -159,17 +159,17 @@ pub spec fn Network.has_no_empty_set(self) -> Bool {
   every set in @sets { set.spans.size > 0 }
 }
 
-pub spec fn Step.takes(self, slot: Int) -> Bool { slot == @left or slot == @right }
+pub spec fn Equation.takes(self, slot: Int) -> Bool { slot == @left or slot == @right }
 
-pub spec fn share_no_operand(steps: [Step]) -> Bool {
-  every j in 0..steps.size {
-    steps[j].left != steps[j].right and every i in 0..j {
-      not steps[i].takes(steps[j].left) and not steps[i].takes(steps[j].right)
+pub spec fn share_no_operand(equations: [Equation]) -> Bool {
+  every j in 0..equations.size {
+    equations[j].left != equations[j].right and every i in 0..j {
+      not equations[i].takes(equations[j].left) and not equations[i].takes(equations[j].right)
     }
   }
 }
 
-pub fn Network.new() -> Network { Network { sets: [], steps: [] } }
+pub fn Network.new() -> Network { Network { sets: [], equations: [] } }
 
 pub fn Network.add_slot(edit self, take set: RangeSet) -> Slot {
   @sets.push(set)
@@ -178,37 +178,40 @@ pub fn Network.add_slot(edit self, take set: RangeSet) -> Slot {
 
 // Whether no slot is an operand twice, which means that no name appears twice.
 pub fn Network.is_tree(self) -> Bool {
-  claim result == share_no_operand(@steps)
+  claim result == share_no_operand(@equations)
 
   var is_used = List.filled(@sets.size, false)
-  for at, step in @steps {
+  for at, equation in @equations {
     invariant every slot in 0..is_used.size {
-      is_used[slot] == any done in @steps[..at] { done.takes(slot) }
+      is_used[slot] == any done in @equations[..at] { done.takes(slot) }
     }
 
-    if is_used[step.left] or is_used[step.right] or step.left == step.right { return false }
-    is_used[step.left] = true
-    is_used[step.right] = true
+    if is_used[equation.left] or is_used[equation.right] or equation.left == equation.right {
+      return false
+    }
+
+    is_used[equation.left] = true
+    is_used[equation.right] = true
   }
 
   true
 }
 
-// Returns the same steps, with the gaps in each set filled in.
+// Returns the same equations, with the gaps in each set filled in.
 pub fn Network.outline(self) -> Network {
-  claim result.steps == @steps and result.sets.size == @sets.size
+  claim result.equations == @equations and result.sets.size == @sets.size
   claim every slot in 0..@sets.size { is_inside(@sets[slot].spans, result.sets[slot].spans) }
 
   Network {
     sets: @sets.map(set => rangeset.finish(spans.hull(set.spans), false, Limits {})),
-    steps: @steps,
+    equations: @equations,
   }
 }
 
 // Cuts each set down to the other network's set in the same slot. Returns true if any lost a value.
 pub fn Network.trim_to(edit self, other: Network) -> Bool {
   proved require other.sets.size == @sets.size
-  claim @steps == old @steps and @sets.size == old @sets.size
+  claim @equations == old @equations and @sets.size == old @sets.size
   claim every slot in 0..@sets.size { is_overlap(@sets[slot], (old @sets)[slot], other.sets[slot]) }
 
   var has_changed = false
@@ -238,8 +241,8 @@ pub fn Network.replace_set(edit self, slot: Slot, take set: RangeSet) {
 
 pub fn Network.add_number(edit self, n: Int) -> Slot { @add_slot(RangeSet.between(n, n)) }
 
-// Returns the slot of the step's result, which must lie in `allowed`.
-pub fn Network.add_step(
+// Returns the slot of the equation's result, which must lie in `allowed`.
+pub fn Network.add_equation(
   edit self,
   left: Slot,
   operation: Operation,
@@ -249,6 +252,6 @@ pub fn Network.add_step(
   proved require left < @sets.size and right < @sets.size
 
   out = @add_slot(allowed)
-  @steps.push(Step { operation, left, right, out })
+  @equations.push(Equation { operation, left, right, out })
   out
 }

@@ -1,5 +1,5 @@
-// Finds a step's supported values by trying every pair of its operands' values. That's sure to find
-// every gap, and can be quicker than a search when there are many.
+// Finds an equation's supported values by trying every pair of its operands' values. That's sure to
+// find every gap, and can be quicker than a search when there are many.
 
 import ./network { Operation, Role, Value, is_supported }
 import ./spans { Integer, Span, holds, is_normal }

@@ -1,4 +1,4 @@
-// Reads formulas and comparisons, and adds their steps to a network. It doesn't recurse, so
+// Reads formulas and comparisons, and adds their equations to a network. It doesn't recurse, so
 // brackets may nest to any depth.
 
 import scan { Scanner }
@@ -59,7 +59,7 @@ pub fn add_formula(edit network: Network, names: Names, text: Str, source: Sourc
   claim network.extends(old network)
   claim if succeeds { result < network.sets.size }
   claim if succeeds {
-    network.steps.size == old network.steps.size or result == network.sets.size - 1
+    network.equations.size == old network.equations.size or result == network.sets.size - 1
   }
 
   var reader = Reader { input: scan.new(text), source }
@@ -82,7 +82,7 @@ pub fn add_comparison(edit network: Network, names: Names, text: Str, source: So
   second = reader.read_formula(edit network, names)
   reader.expect_end()
   (left, right) = if comparison.is_reversed { (second, first) } else { (first, second) }
-  _ = network.add_step(left, comparison.operation, right, RangeSet.between(0, 0))
+  _ = network.add_equation(left, comparison.operation, right, RangeSet.between(0, 0))
 }
 
 fn Reader.read_formula(edit self, edit network: Network, names: Names) -> Slot {
@@ -90,12 +90,12 @@ fn Reader.read_formula(edit self, edit network: Network, names: Names) -> Slot {
   claim network.extends(old network)
   claim if succeeds { result < network.sets.size }
   claim if succeeds {
-    network.steps.size == old network.steps.size or result == network.sets.size - 1
+    network.equations.size == old network.equations.size or result == network.sets.size - 1
   }
 
   var pending = List<Pending>()
   loop {
-    invariant network.steps.size == old network.steps.size or has_operator(pending)
+    invariant network.equations.size == old network.equations.size or has_operator(pending)
     decreases @input.remaining()
 
     if @input.eat_token("(") {
@@ -177,7 +177,7 @@ fn complete(
   while pending.last() is some(:operator(left, operation, binding))
       and Int(binding) >= Int(loosest) {
     is_square = operation is :times and left == value
-    value = network.add_step(left, if is_square { :square } else { operation }, value)
+    value = network.add_equation(left, if is_square { :square } else { operation }, value)
     _ = pending.pop()
   }
 

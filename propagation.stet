@@ -1,7 +1,7 @@
-// Narrows a network's sets through each of its steps, round after round.
+// Narrows a network's sets through each of its equations, round after round.
 
 import ./budget { Plan }
-import ./network { Assignment, Network, Role, Step, is_single, share_no_operand }
+import ./network { Assignment, Network, Role, Equation, is_single, share_no_operand }
 import ./spans { Integer, is_inside }
 import ./supports { Supported }
 import ./trees { has_support, is_settled, is_undone }
@@ -9,19 +9,19 @@ import ./trees { has_support, is_settled, is_undone }
 pub type Progress {
   pub readonly network: Network,
   is_tree: Bool,
-  // The steps after this many are those of a formula to evaluate. They rule nothing out, so they're
-  // only worked forward.
+  // The equations after this many are those of a formula to evaluate. They rule nothing out, so
+  // they're only worked forward.
   pub readonly required_count: Size,
   pub readonly steps_left: Size,
   // Whether the last round changed a set or passed one over, and whether any has left one empty.
   is_unfinished: Bool = false,
   has_emptied: Bool = false,
 }
-  claim @required_count <= @network.steps.size
-  claim if @is_tree { share_no_operand(@network.steps) }
+  claim @required_count <= @network.equations.size
+  claim if @is_tree { share_no_operand(@network.equations) }
 
 pub fn Progress.new(take network: Network, required_count: Size, max_steps: Size) -> Progress {
-  proved require required_count <= network.steps.size
+  proved require required_count <= network.equations.size
 
   Progress { is_tree: network.is_tree(), network, required_count, steps_left: max_steps }
 }
@@ -54,7 +54,7 @@ pub fn Progress.was_cut_short(self) -> Bool {
   @steps_left == 0 and @is_unfinished and not @has_emptied
 }
 
-// Carries on narrowing with just the sets' bounds, for up to max_steps more. Every operation is
+// Carries on narrowing with just the sets' bounds, for up to max_steps more. Every equation is
 // applied, even if that's 0.
 pub fn Progress.catch_up_on_bounds(edit self, max_steps: Size) {
   claim terminates
@@ -77,26 +77,26 @@ fn Progress.narrow_bounds(edit self, max_steps: Size) -> Bool {
   @network.trim_to(outline.network)
 }
 
-// Works forward through the steps, and then backward. Returns true if nothing was filled in.
+// Works forward through the equations, and then backward. Returns true if nothing was filled in.
 fn Progress.run_round(edit self, plan: Plan) -> Bool {
   claim @follows(old self)
   claim if result and @is_tree { is_settled(@network, @required_count) }
 
   @is_unfinished = false
   var is_exact = true
-  for at in 0..@network.steps.size {
+  for at in 0..@network.equations.size {
     invariant if is_exact and @is_tree {
       every i in 0..at { has_support(@network, i, :out) }
     }
 
     // With this, a chain such as a < b, b < c, c < d takes one round, and not one for each link.
-    if @network.steps[at].operation.is_comparison() { _ = @undo(at, plan) }
+    if @network.equations[at].operation.is_comparison() { _ = @undo(at, plan) }
     if not @revise(at, :out, plan) { is_exact = false }
   }
 
   for at in reverse 0..@required_count {
     invariant if is_exact and @is_tree {
-      (every i in 0..@network.steps.size { has_support(@network, i, :out) })
+      (every i in 0..@network.equations.size { has_support(@network, i, :out) })
         and every i in at..@required_count { is_undone(@network, i) }
     }
 
@@ -108,54 +108,54 @@ fn Progress.run_round(edit self, plan: Plan) -> Bool {
 
 // An operand with one value is left alone. If it doesn't fit, working forward empties the result.
 fn Progress.undo(edit self, at: Size, plan: Plan) -> Bool {
-  proved require at < @network.steps.size
+  proved require at < @network.equations.size
   claim @follows(old self)
   claim if @is_tree and result { is_undone(@network, at) }
-  claim every i in 0..@network.steps.size {
+  claim every i in 0..@network.equations.size {
     if @is_tree and has_support(old @network, i, :out) { has_support(@network, i, :out) }
   }
 
-  claim every i in at + 1..@network.steps.size {
+  claim every i in at + 1..@network.equations.size {
     if @is_tree and is_undone(old @network, i) { is_undone(@network, i) }
   }
 
-  step = @network.steps[at]
-  is_left_exact = is_single(@network.sets[step.left]) or @revise(at, :left, plan)
+  equation = @network.equations[at]
+  is_left_exact = is_single(@network.sets[equation.left]) or @revise(at, :left, plan)
   proof if @is_tree { trees.support_is_kept(old @network, @network, at, :left) }
   spec between = @network
-  is_right_exact = is_single(@network.sets[step.right]) or @revise(at, :right, plan)
+  is_right_exact = is_single(@network.sets[equation.right]) or @revise(at, :right, plan)
   proof if @is_tree { trees.support_is_kept(between, @network, at, :right) }
   is_left_exact and is_right_exact
 }
 
-// Narrows the set that has this role in the step. Returns true if all that's left is supported.
+// Narrows the set that has this role in the equation. Returns true if all that's left is supported.
 fn Progress.revise(edit self, at: Size, role: Role, plan: Plan) -> Bool {
-  proved require at < @network.steps.size
+  proved require at < @network.equations.size
   claim @follows(old self)
   claim trees.shrinks(old @network, @network, at, role)
   claim if @is_tree and result { has_support(@network, at, role) }
 
-  step = @network.steps[at]
-  left = @network.sets[step.left]
-  right = @network.sets[step.right]
-  out = @network.sets[step.out]
+  equation = @network.equations[at]
+  left = @network.sets[equation.left]
+  right = @network.sets[equation.right]
+  out = @network.sets[equation.out]
 
   piece_count = left.spans.size + right.spans.size + out.spans.size
   allowance = plan.allowance(@steps_left, piece_count, @is_tree) else {
-    // This leaves the operation to `catch_up_on_bounds`.
+    // This leaves the equation to `catch_up_on_bounds`.
     @is_unfinished = true
     return false
   }
 
-  Supported { set, steps } = supports.narrow(step.operation, role, left, right, out, allowance)
+  Supported { set, steps } = supports.narrow(equation.operation, role, left, right, out, allowance)
   @spend(steps)
-  slot = step.slot(role)
+  slot = equation.slot(role)
   if set.spans != @network.sets[slot].spans { @is_unfinished = true }
   if set.is_empty() { @has_emptied = true }
   is_exact = set.is_exact
   @network.replace_set(slot, set)
 
-  // A solution's values fit every step, so none of them was removed.
+  // A solution's values fit every equation, so none of them was removed.
   proof trees.solutions_are_kept(old @network, @network, at, role)
   is_exact
 }

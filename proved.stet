@@ -1,8 +1,8 @@
-// Laws about formulas, in which one step's result is the next one's operand.
+// Laws about formulas, in which one operation's result is the next one's operand.
 //
 // An approximate operand has values that can't really occur, so these laws speak of those that can:
 // `in_a(n)` says whether n is one of a's. Each law gives for a result just what it asks of the
-// operands, so they carry through any number of steps.
+// operands, so they carry through any number of operations.
 
 import ./kinds { Kind, relates }
 import ./rangeset { Limits, Narrowed, RangeSet, narrow_add, narrow_div, narrow_mul, narrow_sub }
@@ -16,7 +16,7 @@ pub spec fn stands_for(set: RangeSet, can_occur: fn(Int) -> Bool) -> Bool {
   }
 }
 
-pub proof fn forward_steps_compose(
+pub proof fn forward_operations_compose(
   a: RangeSet,
   b: RangeSet,
   in_a: fn(Int) -> Bool,
@@ -40,7 +40,7 @@ pub proof fn forward_steps_compose(
     stands_for(quotient, n => any_pair(in_a, in_b, (x, y) => y != 0 and x / y == n))
   }
 
-  // These steps save the proof a long search.
+  // These hints save the proof a long search.
   if a.mul(b, limits) returns product { searches_compose(:product, a, b, product, in_a, in_b) }
   if a.div(b, limits) returns quotient { searches_compose(:quotient, a, b, quotient, in_a, in_b) }
 }
@@ -75,7 +75,7 @@ pub proof fn in_steps_composes(
   }
 }
 
-pub proof fn backward_steps_compose(
+pub proof fn backward_operations_compose(
   a: RangeSet,
   b: RangeSet,
   c: RangeSet,

@@ -407,7 +407,7 @@ pub fn RangeSet.neg(self, limits: Limits = Limits {}) -> RangeSet {
   // This is why `neg` has no limit on pairs.
   prove zero.pairs_up_with(self, limits)
 
-  // This step saves the proof a long search.
+  // This hint saves the proof a long search.
   prove every n: Integer {
     sums.can_give(zero.spans, :minus, @spans, n.value) == @includes(-n.value)
   } by {

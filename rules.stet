@@ -63,9 +63,9 @@ pub fn Rules.of(quantities: [Quantity], requirements: [Requirement]) -> Rules fa
       :holds(text) => parser.add_comparison(edit network, names, text, :requirement(index))
       :lies_in(text, set) => {
         // The formula may be just a name, whose own set has to stay as it was given. So this set
-        // goes on a step that adds 0.
+        // goes on an equation that adds 0.
         value = parser.add_formula(edit network, names, text, :requirement(index))
-        _ = network.add_step(value, :plus, network.add_number(0), set)
+        _ = network.add_equation(value, :plus, network.add_number(0), set)
       }
     }
   }
@@ -80,7 +80,7 @@ pub fn Rules.choose(self, name: Str, take set: RangeSet) -> Rules fails RuleErro
   claim if succeeds {
     @names.get(name) is some(slot)
       and identical(result.names, @names)
-      and result.network.steps == @network.steps
+      and result.network.equations == @network.equations
       and result.network.sets == @network.sets.with_item_at(slot, old set)
   }
 
@@ -100,7 +100,7 @@ pub fn Rules.narrow(self, limits: Limits = Limits {}) -> Map<Text, RangeSet> {
   }
 
   slots = List.filled_by(@names.size, at => Slot(at))
-  found = solver.solve(@network, @network.steps.size, slots, limits)
+  found = solver.solve(@network, @network.equations.size, slots, limits)
   var answers = Map<Text, RangeSet>()
   for name, slot in @names {
     invariant every done, at in @names {
@@ -125,11 +125,11 @@ pub fn Rules.evaluate(self, formula: Str, limits: Limits = Limits {}) -> RangeSe
   }
 
   Extended { network, slot } = @with_formula(formula)
-  found = solver.solve(network, @network.steps.size, [slot], limits)
+  found = solver.solve(network, @network.equations.size, [slot], limits)
   rangeset.finish(found.values[0], found.is_exact, limits)
 }
 
-// The rules' network with a formula's steps added, and the slot of that formula's value.
+// The rules' network with a formula's equations added, and the slot of that formula's value.
 data Extended { network: Network, slot: Slot }
 
 fn Rules.with_formula(self, formula: Str) -> Extended fails RuleError {

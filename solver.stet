@@ -12,11 +12,11 @@ import ./trees
 // The values of each slot that was asked for, before any cap.
 pub data Answers { values: List<List<Span>>, is_exact: Bool }
 
-// The first required_count steps are those of requirements, and any others are a formula's.
+// The first required_count equations are those of requirements, and any others are a formula's.
 pub fn solve(network: Network, required_count: Size, wanted: [Slot], limits: Limits) -> Answers {
-  proved require required_count <= network.steps.size
+  proved require required_count <= network.equations.size
     and every slot in wanted { slot < network.sets.size }
-  proved require required_count == network.steps.size
+  proved require required_count == network.equations.size
     or every slot in wanted { slot == network.sets.size - 1 }
   claim terminates
   claim result.values.size == wanted.size

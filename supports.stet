@@ -1,5 +1,5 @@
-// Narrows one of a step's three sets to its supported values: those that fit some values of the
-// other two.
+// Narrows one of an equation's three sets to its supported values: those that fit some values of
+// the other two.
 
 import ./budget { Allowance }
 import ./comparisons { partners }
@@ -62,7 +62,7 @@ pub fn narrow(
     find_by_bounds(operation, role, left.spans, right.spans, out.spans, limits)
   }
 
-  // A step such as `a + 1` keeps all of its operand's pieces, even over the cap.
+  // An equation such as `a + 1` keeps all of its operand's pieces, even over the cap.
   cap = Limits { max_pieces: max(limits.max_pieces, max(a, b)) }
   copying = (own.spans.size + a + b) / pieces_per_step
   Supported {

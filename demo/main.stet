@@ -24,7 +24,7 @@ fn main() {
   longer = RangeSet.at_least(13).mul(width, Limits { max_pieces: 4 })
   Console.print("With 13 bays or more: {longer}")
 
-  // With names, the rules are stated once, and the package works through the steps.
+  // With names, the rules are stated once, and the package works through each operation.
   quantities = [Quantity("bays", bays), Quantity("width", width), Quantity("trim", trim)]
   shelving = Rules.of(quantities, [:lies_in("bays * width + trim", wall)])
   show("By the rules", shelving)

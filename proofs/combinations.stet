@@ -6,19 +6,19 @@ spec fn exact(values: [Value]) -> [Int] {
   range_list(0, values.size).map(at => Int(values[at]))
 }
 
-spec fn use_of(steps: [Step], slot: Int) -> Use {
-  if any step in steps { step.out == slot } { return :computed }
-  if any step in steps { step.takes(slot) } { :input } else { :unused }
+spec fn use_of(equations: [Equation], slot: Int) -> Use {
+  if any equation in equations { equation.out == slot } { return :computed }
+  if any equation in equations { equation.takes(slot) } { :input } else { :unused }
 }
 
 spec fn are_uses(uses_of: [Use], network: Network) -> Bool {
   uses_of.size == network.sets.size
-    and every slot in 0..uses_of.size { uses_of[slot] == use_of(network.steps, slot) }
+    and every slot in 0..uses_of.size { uses_of[slot] == use_of(network.equations, slot) }
 }
 
 spec fn agree_on_inputs(network: Network, solution: [Int], values: [Value]) -> Bool {
   solution.size == values.size and every slot in 0..values.size {
-    if use_of(network.steps, slot) == :input { solution[slot] == values[slot] }
+    if use_of(network.equations, slot) == :input { solution[slot] == values[slot] }
   }
 }
 
@@ -59,7 +59,7 @@ spec fn are_dials(dials: [Dial], network: Network, end: Int) -> Bool {
       dial.slot < end and every n in dial.values { network.sets[dial.slot].includes(n) }
     })
     and every slot in 0..end {
-      if use_of(network.steps, slot) == :input and not is_single(network.sets[slot]) {
+      if use_of(network.equations, slot) == :input and not is_single(network.sets[slot]) {
         any dial in dials { dial.slot == slot }
       }
     }
@@ -121,10 +121,10 @@ proof fn one_more_digit(
   prove shows(dials + [dial], next, values)
 }
 
-// A slot that no step uses can have any of its values, in any solution.
+// A slot that no equation uses can have any of its values, in any solution.
 proof fn is_free(network: Network, solution: [Int], slot: Int, n: Int) {
   require network.is_solution(solution), 0 <= slot < solution.size, network.sets[slot].includes(n)
-  require use_of(network.steps, slot) == :unused or is_single(network.sets[slot])
+  require use_of(network.equations, slot) == :unused or is_single(network.sets[slot])
   claim network.can_be(slot, n)
 
   trees.is_witness(network, solution.with_item_at(slot, n), slot)

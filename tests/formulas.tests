@@ -1,4 +1,4 @@
-// Formulas of two steps, whose first may give values that don't fit in an Int.
+// Formulas of two operations, whose first may give values that don't fit in an Int.
 
 import big { Integer }
 import rangeset { RangeSet }
@@ -7,7 +7,7 @@ import ./samples { Effort, Operator, Pieces, bottom, includes, pick, set_of, top
 
 fn only(n: Int) -> RangeSet { RangeSet.of_values([n]) }
 
-test "a later step brings back a value that overflowed" {
+test "a later operation brings back a value that overflowed" {
   square = only(1 << 40).mul(only(1 << 40))
   expect "{square}" == "{top}.. (approximate)"
   expect "{square.div(only(1 << 40))}" == "{(1 << 23) - 1}.. (approximate)"
@@ -18,7 +18,7 @@ test "a later step brings back a value that overflowed" {
   expect "{square.mul(only(0))}" == "0 (approximate)"
 }
 
-test "narrowing goes back through a step that overflowed" {
+test "narrowing goes back through an operation that overflowed" {
   factor = only(1 << 40)
   quotient = rangeset.narrow_div(factor.mul(factor), only(1 << 50), only(1 << 30))
   expect "{quotient.left}" == "{top}.. (approximate)"

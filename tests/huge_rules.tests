@@ -26,7 +26,7 @@ test "no answer loses the values of a solution" (pieces: [Pieces; 3], seed: u64,
   }
 }
 
-test "a formula is exact whenever its steps are, taken by hand" (
+test "a formula is exact whenever its operations are, taken by hand" (
   pieces: [Pieces; 4],
   first: Operator,
   second: Operator,
@@ -34,7 +34,7 @@ test "a formula is exact whenever its steps are, taken by hand" (
   [a, b, c, required] = pieces.map(each => set_of(each)) else panic("there are four")
   formula = Formula.joined(:joined(:name(0), first, :name(1)), second, :name(2))
 
-  // The steps by hand each get a small share of what the whole call has.
+  // The operations by hand each get a small share of what the whole call has.
   (limits, share) = (Limits { max_steps: 20_000 }, Limits { max_steps: 1000 })
   inner = first.forward(a, b, share)
   outer = second.forward(inner, c, share)

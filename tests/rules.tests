@@ -126,7 +126,7 @@ test "any approximate set makes every answer approximate" {
   expect narrowed(Rules.of([between("x", 0, 2)], [:lies_in("x", rough)])) == "x 1..=2 (approximate)"
 }
 
-test "a step that overflows loses no value" {
+test "an operation that overflows loses no value" {
   rules = rules_of([between("x", 1 << 62, 1 << 62)], ["x * x / x = x"])
   expect narrowed(rules) == "x 4611686018427387904"
   expect evaluated(rules, "x * x / x") == "4611686018427387904"
@@ -202,7 +202,7 @@ test "a product is searched when that leaves few enough combinations" {
   expect narrowed(rules) == "x 10007; y 10009"
 }
 
-test "a low cap doesn't blur the steps on the way to an answer" {
+test "a low cap doesn't blur the operations on the way to an answer" {
   quantities = [at_least("count", 0), at_least("cents", 0)]
   rules = rules_of(quantities, ["count * 1000 = cents", "cents <= 100000"])
   expect narrowed(rules, Limits { max_pieces: 1 })
@@ -240,7 +240,7 @@ test "the step limit holds when there's no cap" {
   expect rules.evaluate("a * 1000000007 + b * 1000003 + c * 1009 + d * e - f", limits).has(1009)
 }
 
-test "a quantity keeps its own gaps through a step, however many" {
+test "a quantity keeps its own gaps through an operation, however many" {
   (a, b) = (scattered("a", 5000), at_least("b", 0))
   answers = rules_of([a, b], ["a + 1 <= b"]).narrow()
   expect answers["a"] == a.set and answers["b"] == RangeSet.at_least(1)
