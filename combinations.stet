@@ -3,7 +3,7 @@
 part proofs/combinations
 
 import ./network { Assignment, Network, Slot, Equation, Value, is_single }
-import ./pairs
+import ./value_pairs
 import ./rangeset { RangeSet }
 import ./spans { Integer, Span, holds, is_normal }
 import ./trees
@@ -162,7 +162,7 @@ fn count_combinations(network: Network, uses_of: [Use]) -> Int? {
   var count = 1
   for slot, set in network.sets {
     if uses_of[slot] is :input {
-      count = try count.checked_mul(try pairs.count_values(set.spans))
+      count = try count.checked_mul(try value_pairs.count_values(set.spans))
     }
   }
 

@@ -1,15 +1,15 @@
-// Thins spans out to the values that lie a whole number of steps from a starting point.
+// Thins spans out to evenly spaced values, for `in_steps`.
 
 part proofs/grids
 
 import ./spans { Integer, Point, Span, are_singles, far, has_int_ends, holds, is_inside, is_normal }
 
-pub type StepSize = Int where it >= 1
+pub type Spacing = Int where it >= 1
 
-// The integers that lie a whole number of steps above or below the start.
-pub data Grid { step: StepSize, start: Int }
+// The integers that lie a multiple of the spacing above or below the start.
+pub data Grid { spacing: Spacing, start: Int }
 
-pub spec fn Grid.has(self, n: Int) -> Bool { (n - @start) % @step == 0 }
+pub spec fn Grid.has(self, n: Int) -> Bool { (n - @start) % @spacing == 0 }
 
 // The spans are bounded, and have at most max_count values on the grid.
 pub spec fn Grid.can_list(self, given: [Span], max_count: Int) -> Bool {
@@ -101,8 +101,8 @@ fn Grid.has_at_most(self, given: [Span], window: Window, max_count: Size) -> Boo
     invariant count <= given[..at].sum(each => @count(each.low, each.high))
 
     near = @trim(span, window.low(), window.high()) else continue
-    proof counts_each_step(self, span.low, span.high, near.low, near.high)
-    count += (near.high - near.low) / @step + 1
+    proof counts_each_value(self, span.low, span.high, near.low, near.high)
+    count += (near.high - near.low) / @spacing + 1
     if count > max_count { return false }
   }
 
@@ -134,8 +134,8 @@ fn Grid.trim(self, span: Span, low: Point, high: Point) -> Span? {
   var first: i128 = max(span.low, low), last: i128 = min(span.high, high)
   proof rounds_to_nearest(self, first)
   proof rounds_to_nearest(self, last)
-  if first != -far { first += (@start - first).floor_mod(@step) }
-  if last != far { last -= (last - @start).floor_mod(@step) }
+  if first != -far { first += (@start - first).floor_mod(@spacing) }
+  if last != far { last -= (last - @start).floor_mod(@spacing) }
   if first <= last { Span { low: first, high: last } } else { none }
 }
 
@@ -155,9 +155,9 @@ fn Grid.list(self, span: Span) -> List<Span> {
 
     decreases span.high - next
 
-    proof neighbors_are_a_step_away(self, next)
+    proof neighbors_are_evenly_spaced(self, next)
     singles.push(Span { low: next, high: next })
-    next += @step
+    next += @spacing
   }
 
   singles

@@ -15,7 +15,7 @@ pub fn narrow_add(
   limits: Limits = Limits {},
 ) -> Narrowed {
   claim terminates
-  claim before sums.combine(a, _, b) { is_affordable(a, b, limits.max_steps) }
+  claim before sums.combine(a, _, b) { is_within_pair_limit(a, b, limits.max_steps) }
   claim result.is_within(left, right)
   claim result.left.is_empty() == result.right.is_empty()
   claim result.inherits_approximation(left, right, required)
@@ -85,7 +85,7 @@ pub fn narrow_sub(
   limits: Limits = Limits {},
 ) -> Narrowed {
   claim terminates
-  claim before sums.combine(a, _, b) { is_affordable(a, b, limits.max_steps) }
+  claim before sums.combine(a, _, b) { is_within_pair_limit(a, b, limits.max_steps) }
   claim result.is_within(left, right)
   claim result.left.is_empty() == result.right.is_empty()
   claim result.inherits_approximation(left, right, required)
@@ -155,7 +155,7 @@ pub fn narrow_mul(
   limits: Limits = Limits {},
 ) -> Narrowed {
   claim terminates
-  claim before search.find_values(_, a, b, _, _, _) { is_affordable(a, b, limits.max_steps) }
+  claim before search.find_values(_, a, b, _, _, _) { is_within_pair_limit(a, b, limits.max_steps) }
   claim result.is_within(left, right)
   claim result.left.is_empty() == result.right.is_empty()
   claim result.inherits_approximation(left, right, required)
@@ -242,7 +242,7 @@ pub fn narrow_div(
   limits: Limits = Limits {},
 ) -> Narrowed {
   claim terminates
-  claim before search.find_values(_, a, b, _, _, _) { is_affordable(a, b, limits.max_steps) }
+  claim before search.find_values(_, a, b, _, _, _) { is_within_pair_limit(a, b, limits.max_steps) }
   claim result.is_within(left, right)
   claim result.left.is_empty() == result.right.is_empty()
   claim result.inherits_approximation(left, right, required)
@@ -337,7 +337,7 @@ fn narrow_term(
     }
   }
 
-  found = pairing.combine(a.spans, operator, b.spans, limits.max_steps)
+  found = piece_pairs.combine(a.spans, operator, b.spans, limits.max_steps)
   Found { spans: spans.intersect(operand.spans, found.spans), is_exact: found.is_exact }
 }
 
@@ -349,7 +349,7 @@ fn narrow_by_search(
   limits: Limits,
 ) -> Found {
   // The search mustn't stop at max_pieces, since gaps that look narrow may join up, or trim an end.
-  pairing.find_values(kind, a.spans, b.spans, operand.spans, Int.max_value(), limits.max_steps)
+  piece_pairs.find_values(kind, a.spans, b.spans, operand.spans, Int.max_value(), limits.max_steps)
 }
 
 fn narrowed(

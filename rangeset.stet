@@ -9,7 +9,7 @@ part narrowing
 import ./gaps
 import ./grids { Grid }
 import ./kinds { Kind, can_give, needs_no_search }
-import ./pairing { is_affordable }
+import ./piece_pairs { is_within_pair_limit }
 import ./reach { is_in_reach }
 import ./search { Found }
 import ./spans {
@@ -35,7 +35,7 @@ pub Range is Shown {
 }
 
 pub type PieceCount = gaps.PieceCount
-pub type StepSize = grids.StepSize
+pub type StepSize = grids.Spacing
 
 pub data Limits {
   // The most ranges that a result may have.
@@ -116,9 +116,10 @@ pub fn RangeSet.empty() -> RangeSet {
   RangeSet.of([])
 }
 
-// Keeps the values that lie a whole number of steps above or below `start`, which needn't be in the
-// set. No cap applies. But if there are more than max_steps such values, only that many are listed,
-// nearest zero first. The gaps between the others stay filled, which makes the result approximate.
+// Keeps the values that lie a multiple of `step` above or below `start`, which needn't be in the
+// set. No cap applies. But `max_steps` limits the work, as it does in Limits: only that many values
+// are listed, nearest zero first. The gaps between any others stay filled, which makes the result
+// approximate.
 pub fn RangeSet.in_steps(
   self,
   step: StepSize,
@@ -140,14 +141,14 @@ pub fn RangeSet.in_steps(
 
   claim if result.is_exact { result.is_empty() or @is_exact }
   claim if step == 1 { result == self }
-  claim if (Grid { step, start }).can_list(@spans, max_steps) {
+  claim if (Grid { spacing: step, start }).can_list(@spans, max_steps) {
     (if @is_exact { result.is_exact }) and every n: Integer {
       if result.includes(n.value) { (n.value - start) % step == 0 }
     }
   }
 
   if step == 1 { return self }
-  found = Grid { step, start }.thin(@spans, max_steps)
+  found = Grid { spacing: step, start }.thin(@spans, max_steps)
   finish(found.spans, @is_exact and found.is_exact, Limits { max_pieces: Int.max_value() }, @spans)
 }
 
@@ -328,7 +329,7 @@ pub fn RangeSet.is_subset_of(self, other: RangeSet) -> Bool {
 // Returns every x + y, for x in this set and y in the other.
 pub fn RangeSet.add(self, other: RangeSet, limits: Limits = Limits {}) -> RangeSet {
   claim terminates
-  claim before sums.combine(a, _, b) { is_affordable(a, b, limits.max_steps) }
+  claim before sums.combine(a, _, b) { is_within_pair_limit(a, b, limits.max_steps) }
   claim result.spans.size <= limits.max_pieces
   claim if result.is_exact { result.is_empty() or @is_exact and other.is_exact }
   claim every x: Integer {
@@ -352,14 +353,14 @@ pub fn RangeSet.add(self, other: RangeSet, limits: Limits = Limits {}) -> RangeS
     )
   }
 
-  found = pairing.combine(@spans, :plus, other.spans, limits.max_steps)
+  found = piece_pairs.combine(@spans, :plus, other.spans, limits.max_steps)
   finish(found.spans, found.is_exact and @is_exact and other.is_exact, limits)
 }
 
 // Returns every x - y, for x in this set and y in the other.
 pub fn RangeSet.sub(self, other: RangeSet, limits: Limits = Limits {}) -> RangeSet {
   claim terminates
-  claim before sums.combine(a, _, b) { is_affordable(a, b, limits.max_steps) }
+  claim before sums.combine(a, _, b) { is_within_pair_limit(a, b, limits.max_steps) }
   claim result.spans.size <= limits.max_pieces
   claim if result.is_exact { result.is_empty() or @is_exact and other.is_exact }
   claim every x: Integer {
@@ -383,7 +384,7 @@ pub fn RangeSet.sub(self, other: RangeSet, limits: Limits = Limits {}) -> RangeS
     )
   }
 
-  found = pairing.combine(@spans, :minus, other.spans, limits.max_steps)
+  found = piece_pairs.combine(@spans, :minus, other.spans, limits.max_steps)
   finish(found.spans, found.is_exact and @is_exact and other.is_exact, limits)
 }
 
@@ -420,7 +421,7 @@ pub fn RangeSet.neg(self, limits: Limits = Limits {}) -> RangeSet {
 // Returns every x * y, for x in this set and y in the other.
 pub fn RangeSet.mul(self, other: RangeSet, limits: Limits = Limits {}) -> RangeSet {
   claim terminates
-  claim before search.find_values(_, a, b, _, _, _) { is_affordable(a, b, limits.max_steps) }
+  claim before search.find_values(_, a, b, _, _, _) { is_within_pair_limit(a, b, limits.max_steps) }
   claim result.spans.size <= limits.max_pieces
   claim if result.is_exact { result.is_empty() or @is_exact and other.is_exact }
   claim every x: Integer {
@@ -448,14 +449,14 @@ pub fn RangeSet.mul(self, other: RangeSet, limits: Limits = Limits {}) -> RangeS
     )
   }
 
-  evaluate(:product, self, other, limits)
+  multiply_or_divide(:product, self, other, limits)
 }
 
 // Returns every x / y, rounded toward zero, for x in this set and y in the other. A divisor of 0
 // gives no value.
 pub fn RangeSet.div(self, other: RangeSet, limits: Limits = Limits {}) -> RangeSet {
   claim terminates
-  claim before search.find_values(_, a, b, _, _, _) { is_affordable(a, b, limits.max_steps) }
+  claim before search.find_values(_, a, b, _, _, _) { is_within_pair_limit(a, b, limits.max_steps) }
   claim result.spans.size <= limits.max_pieces
   claim if result.is_exact { result.is_empty() or @is_exact and other.is_exact }
   claim every x: Integer {
@@ -485,10 +486,10 @@ pub fn RangeSet.div(self, other: RangeSet, limits: Limits = Limits {}) -> RangeS
     )
   }
 
-  evaluate(:quotient, self, other, limits)
+  multiply_or_divide(:quotient, self, other, limits)
 }
 
-fn evaluate(kind: Kind, a: RangeSet, b: RangeSet, limits: Limits) -> RangeSet {
+fn multiply_or_divide(kind: Kind, a: RangeSet, b: RangeSet, limits: Limits) -> RangeSet {
   claim result.spans.size <= limits.max_pieces
   claim if result.is_exact { result.is_empty() or a.is_exact and b.is_exact }
   claim every n: Integer {
@@ -509,7 +510,7 @@ fn evaluate(kind: Kind, a: RangeSet, b: RangeSet, limits: Limits) -> RangeSet {
   }
 
   Limits { max_pieces, max_steps } = limits
-  var found = pairing.find_values(kind, a.spans, b.spans, [everything], max_pieces, max_steps)
+  var found = piece_pairs.find_values(kind, a.spans, b.spans, [everything], max_pieces, max_steps)
 
   // The search is nearly always quicker, but trying every pair is sure to find every gap.
   if found.ran_out_of_steps
@@ -576,7 +577,7 @@ pub spec fn RangeSet.includes(self, n: Int) -> Bool { holds(@spans, n) }
 
 // The two sets make few enough pairs of pieces that none of their gaps is closed to save work.
 pub spec fn RangeSet.pairs_up_with(self, other: RangeSet, limits: Limits) -> Bool {
-  is_affordable(@spans, other.spans, limits.max_steps)
+  is_within_pair_limit(@spans, other.spans, limits.max_steps)
 }
 
 // The set is no larger than it has to be, with the narrowest gaps closed first.

@@ -16,8 +16,10 @@ import ./spans {
   normalize,
 }
 
-// The most patches, and rows across each, that count as a few small numbers times a long range.
-const few = 16
+// A few small numbers times a long range make at most this many patches, and rows across each.
+const few_patches = 16
+const few_rows = 16
+
 const near_zero = 1 << 20
 
 pub data Found {
@@ -165,14 +167,15 @@ fn Survey.add(edit self, patch: Patch) {
   if core != patch.hull { @patches.push(patch) }
 }
 
-// Returns where to divide the Ints before the search starts.
+// Returns where to cut the Ints before the search starts.
 //
 // A window is charged for all of its patches. So one that crosses zero, or any other end of a hull,
 // waits behind cheaper windows, and a long row has no end of those. That's avoided for a few long
-// rows with values below zero. Other searches are left whole, since dividing one moves all of its
+// rows with values below zero. Other searches are left whole, since cutting one moves all of its
 // probes, which can lose gaps as well as find them.
 fn first_cuts(patches: [Patch], values: [Span]) -> List<Int> {
-  is_simple = patches.size <= few and patches.all(patch => patch.costly_span(few) is none)
+  is_simple =
+    patches.size <= few_patches and patches.all(patch => patch.costly_span(few_rows) is none)
   if not is_simple or values.all(span => span.low >= 0) { return [] }
 
   var cuts = List<Int>()
@@ -188,7 +191,7 @@ fn first_cuts(patches: [Patch], values: [Span]) -> List<Int> {
 }
 
 // Returns the low and high ends of the parts, each of which starts at a cut or the lowest Int.
-fn divide_ints(cuts: [Int]) -> List<(Int, Int)> {
+fn split_ints_at(cuts: [Int]) -> List<(Int, Int)> {
   claim every (low, high) in result { low <= high }
 
   var parts = List<(Int, Int)>(), low = Int.min_value()
@@ -215,7 +218,7 @@ fn explore(
   settled = spans.complement(open)
   var stretches = List<Stretch>(), windows = Heap<Window>()
   all = List.filled_by(patches.size, at => Size(at))
-  for (low, high) in divide_ints(cuts) {
+  for (low, high) in split_ints_at(cuts) {
     if Window.of(low, high, patches, all) is some(window) { windows.push(window, is_better) }
   }
 

@@ -5,7 +5,7 @@ import ./budget { Allowance }
 import ./comparisons { partners }
 import ./kinds { Kind, can_give }
 import ./network { Operation, Role, is_supported }
-import ./pairs
+import ./value_pairs
 import ./rangeset { Limits, RangeSet }
 import ./search { Found }
 import ./spans { Integer, Span, has_int_ends, holds, hull, intersect, is_inside, is_normal }
@@ -55,8 +55,8 @@ pub fn narrow(
 
   needs_no_pairs = operation.is_comparison() or operation is :square and role is not :out
   piece_pairs = if needs_no_pairs { 1 } else { i128(a) * b }
-  is_affordable = piece_pairs <= max_pairs
-  found = if is_affordable {
+  can_pair_up = piece_pairs <= max_pairs
+  found = if can_pair_up {
     find_or_list(operation, role, left.spans, right.spans, out.spans, limits)
   } else {
     find_by_bounds(operation, role, left.spans, right.spans, out.spans, limits)
@@ -67,7 +67,7 @@ pub fn narrow(
   copying = (own.spans.size + a + b) / pieces_per_step
   Supported {
     set: rangeset.finish(found.spans, found.is_exact, cap, own.spans),
-    steps: 1 + copying + (if is_affordable { piece_pairs } else { 1 }) + found.steps,
+    steps: 1 + copying + (if can_pair_up { piece_pairs } else { 1 }) + found.steps,
   }
 }
 
@@ -88,11 +88,11 @@ fn find_or_list(
     n => is_supported(operation, role, left, right, out, n),
   )
 
-  count = pairs.count(left, right, limits.max_steps)
+  count = value_pairs.count(left, right, limits.max_steps)
     else return find(operation, role, left, right, out, limits)
   found = find(operation, role, left, right, out, Limits { ..limits, max_steps: count })
   if found.ran_out_of_steps
-      and pairs.try_all(operation, role, left, right, out, count) is some(all) {
+      and value_pairs.try_all(operation, role, left, right, out, count) is some(all) {
     return Found { spans: all, is_exact: true, steps: u64(2 * count) }
   }
 

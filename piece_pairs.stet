@@ -13,7 +13,7 @@ const pairs_always_allowed = 1_000_000
 
 // Whether a call may work through every pair. Pairing a set with one piece costs no more than the
 // set does.
-pub spec fn is_affordable(a: [Span], b: [Span], max_steps: Int) -> Bool {
+pub spec fn is_within_pair_limit(a: [Span], b: [Span], max_steps: Int) -> Bool {
   a.size <= 1 or b.size <= 1 or a.size * b.size <= max(1_000_000, max_steps)
 }
 
@@ -21,7 +21,7 @@ pub spec fn is_affordable(a: [Span], b: [Span], max_steps: Int) -> Bool {
 pub fn combine(a: [Span], operator: Operator, b: [Span], max_steps: Size) -> Found {
   proved require is_normal(a) and has_int_ends(a) and is_normal(b) and has_int_ends(b)
   claim is_normal(result.spans) and sums.has_every_sum(result.spans, a, operator, b)
-  claim result.is_exact == is_affordable(a, b, max_steps)
+  claim result.is_exact == is_within_pair_limit(a, b, max_steps)
   claim every n: Integer {
     if holds(result.spans, n.value) {
       sums.can_give(hull(a), operator, hull(b), n.value)
@@ -54,12 +54,12 @@ pub fn find_values(
     if holds(result.spans, n.value) {
       holds(within, n.value)
         and is_in_reach(kind, hull(a), hull(b), n.value)
-        and (if is_affordable(a, b, max_steps) { is_in_reach(kind, a, b, n.value) })
+        and (if is_within_pair_limit(a, b, max_steps) { is_in_reach(kind, a, b, n.value) })
         and (if result.is_exact { can_give(kind, a, b, n.value) })
     }
   }
 
-  claim if is_affordable(a, b, max_steps) and needs_no_search(kind, a, b) {
+  claim if is_within_pair_limit(a, b, max_steps) and needs_no_search(kind, a, b) {
     result.is_exact and not result.ran_out_of_steps
   }
 
@@ -73,9 +73,9 @@ pub fn find_values(
 // Closes each set's narrowest gaps until they make few enough pairs. Returns none if they do now.
 fn coarsen(a: [Span], b: [Span], max_steps: Size) -> (List<Span>, List<Span>)? {
   proved require is_normal(a) and has_int_ends(a) and is_normal(b) and has_int_ends(b)
-  claim (result is none) == is_affordable(a, b, max_steps)
+  claim (result is none) == is_within_pair_limit(a, b, max_steps)
   claim if result is some((xs, ys)) {
-    is_affordable(xs, ys, max_steps) and is_coarser(xs, a) and is_coarser(ys, b)
+    is_within_pair_limit(xs, ys, max_steps) and is_coarser(xs, a) and is_coarser(ys, b)
   }
 
   max_pairs = max(pairs_always_allowed, max_steps)
