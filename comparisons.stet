@@ -1,11 +1,11 @@
 // The numbers that can stand on one side of a comparison, given the values on its other side.
 
 import ./network { Operation }
-import ./spans { Integer, Span, everything, far, has_int_ends, holds, is_normal }
+import ./spans { Integer, Span, everything, far, holds, is_normal, is_set }
 
 // Returns each n that compares as it should with some value of `other`.
 pub fn partners(operation: Operation, is_on_left: Bool, other: [Span]) -> List<Span> {
-  proved require operation.is_comparison() and is_normal(other) and has_int_ends(other)
+  proved require operation.is_comparison() and is_set(other)
   claim is_normal(result)
   claim every n: Integer {
     holds(result, n.value) == has_partner(operation, is_on_left, other, n.value)

@@ -2,9 +2,7 @@
 
 part proofs/gaps
 
-import ./spans {
-  Integer, Span, covers, everything, has_int_ends, holds, is_held, is_inside, is_normal,
-}
+import ./spans { Integer, Span, covers, everything, holds, is_held, is_inside, is_normal, is_set }
 
 pub type PieceCount = Int where it >= 1
 
@@ -27,7 +25,7 @@ pub fn after(spans: [Span], at: Int) -> Span {
 }
 
 pub fn rank_after(spans: [Span], at: Int) -> Rank {
-  proved require is_normal(spans) and has_int_ends(spans) and 0 <= at < spans.size - 1
+  proved require is_set(spans) and 0 <= at < spans.size - 1
 
   gap = after(spans, at)
   rank(Int(gap.low), Int(gap.high))
@@ -36,8 +34,8 @@ pub fn rank_after(spans: [Span], at: Int) -> Rank {
 // Closes the narrowest gaps until max_pieces spans are left. Only a gap that lies in `within` may
 // close, so more are left if there are too few of those.
 pub fn close_narrowest(spans: [Span], max_pieces: PieceCount, within: [Span]) -> List<Span> {
-  proved require is_normal(spans) and has_int_ends(spans) and is_normal(within)
-  claim is_normal(result) and has_int_ends(result)
+  proved require is_set(spans) and is_normal(within)
+  claim is_set(result)
   claim every n: Integer {
     if holds(spans, n.value) { holds(result, n.value) }
   }
@@ -170,8 +168,8 @@ fn choose_first(ranks: [Rank], candidates: [Int], count: Int) -> List<Bool> {
 
 // Joins each span to the next one if the gap between them is chosen.
 fn close(spans: [Span], is_chosen: [Bool]) -> List<Span> {
-  proved require is_normal(spans) and has_int_ends(spans) and is_chosen.size == spans.size - 1
-  claim is_normal(result) and has_int_ends(result)
+  proved require is_set(spans) and is_chosen.size == spans.size - 1
+  claim is_set(result)
   claim result.size == spans.size - is_chosen.count(each => each)
   claim every n: Integer {
     holds(result, n.value)

@@ -5,7 +5,7 @@ import ./gaps { PieceCount }
 import ./kinds { Kind, can_give, needs_no_search }
 import ./reach { is_in_reach }
 import ./search { Found }
-import ./spans { Integer, Span, everything, has_int_ends, holds, hull, is_inside, is_normal }
+import ./spans { Integer, Span, everything, holds, hull, is_inside, is_normal, is_set }
 import ./sums { Operator }
 
 // This many pairs are allowed however low the step limit is.
@@ -19,7 +19,7 @@ pub spec fn is_within_pair_limit(a: [Span], b: [Span], max_steps: Int) -> Bool {
 
 // This is `sums.combine`, for sets of any size.
 pub fn combine(a: [Span], operator: Operator, b: [Span], max_steps: Size) -> Found {
-  proved require is_normal(a) and has_int_ends(a) and is_normal(b) and has_int_ends(b)
+  proved require is_set(a) and is_set(b)
   claim is_normal(result.spans) and sums.has_every_sum(result.spans, a, operator, b)
   claim result.is_exact == is_within_pair_limit(a, b, max_steps)
   claim every n: Integer {
@@ -43,7 +43,7 @@ pub fn find_values(
   max_pieces: PieceCount,
   max_steps: Size,
 ) -> Found {
-  proved require is_normal(a) and has_int_ends(a) and is_normal(b) and has_int_ends(b)
+  proved require is_set(a) and is_set(b)
   proved require is_normal(within)
   claim is_normal(result.spans)
   claim every n: Integer {
@@ -72,7 +72,7 @@ pub fn find_values(
 
 // Closes each set's narrowest gaps until they make few enough pairs. Returns none if they do now.
 fn coarsen(a: [Span], b: [Span], max_steps: Size) -> (List<Span>, List<Span>)? {
-  proved require is_normal(a) and has_int_ends(a) and is_normal(b) and has_int_ends(b)
+  proved require is_set(a) and is_set(b)
   claim (result is none) == is_within_pair_limit(a, b, max_steps)
   claim if result is some((xs, ys)) {
     is_within_pair_limit(xs, ys, max_steps) and is_coarser(xs, a) and is_coarser(ys, b)
@@ -91,8 +91,5 @@ fn coarsen(a: [Span], b: [Span], max_steps: Size) -> (List<Span>, List<Span>)? {
 
 // Gaps have been filled in, but the bounds are the same.
 spec fn is_coarser(coarse: [Span], fine: [Span]) -> Bool {
-  is_normal(coarse)
-    and has_int_ends(coarse)
-    and is_inside(fine, coarse)
-    and is_inside(coarse, hull(fine))
+  is_set(coarse) and is_inside(fine, coarse) and is_inside(coarse, hull(fine))
 }

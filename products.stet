@@ -5,7 +5,7 @@
 part proofs/products
 
 import ./kinds { Stretch, gives, is_hull, is_solid, is_stretch_at, is_vacant, witness }
-import ./magnitudes { Magnitude, Magnitudes, largest, over_up, times }
+import ./magnitudes { Magnitude, Magnitudes, over_up, times }
 import ./spans { Integer, Point, Span, far }
 
 pub fn hull(a: Magnitudes, b: Magnitudes) -> Span {

@@ -1,8 +1,8 @@
 // Narrows a network's sets through each of its equations, round after round.
 
 import ./budget { Plan }
-import ./network { Assignment, Network, Role, Equation, is_single, share_no_operand }
-import ./spans { Integer, is_inside }
+import ./network { Network, Role, is_single, share_no_operand }
+import ./spans
 import ./supports { Supported }
 import ./trees { has_support, is_settled, is_undone }
 

@@ -14,6 +14,7 @@ import ./reach { is_in_reach }
 import ./search { Found }
 import ./spans {
   Integer, Span, are_singles, everything, far, has_int_ends, holds, hull, is_inside, is_normal,
+  is_set,
 }
 import ./sums { Operator }
 import ./tightness { has_only }
@@ -49,8 +50,7 @@ pub data Limits {
 
 // A set of integers. If it isn't exact, it has all the values that it should, and maybe others.
 pub type RangeSet { internal readonly spans: List<Span>, pub readonly is_exact: Bool }
-  claim is_normal(@spans)
-  claim has_int_ends(@spans)
+  claim is_set(@spans)
   claim if @spans.is_empty() { @is_exact }
 
 pub RangeSet is Equal

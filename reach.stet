@@ -9,9 +9,7 @@ import ./kinds { Kind }
 import ./magnitudes { Magnitudes, Part, signed }
 import ./products
 import ./quotients
-import ./spans {
-  Integer, Span, are_singles, far, has_int_ends, hull, is_held, is_inside, is_normal,
-}
+import ./spans { Integer, Span, are_singles, far, hull, is_held, is_inside, is_set }
 
 spec type Side = below | above
 

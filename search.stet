@@ -9,11 +9,10 @@ part proofs/search
 import ./gaps { PieceCount, Rank }
 import ./kinds { Kind, Stretch, can_give, is_one_row, needs_no_search, parts_give }
 import ./magnitudes { Part }
-import ./patches { Patch, hull_has_every_value }
+import ./patches { Patch }
 import ./reach { is_in_reach, parts_reach }
 import ./spans {
-  Integer, Point, Span, difference, far, has_int_ends, holds, intersect, is_inside, is_normal,
-  normalize,
+  Integer, Span, difference, far, has_int_ends, holds, intersect, is_inside, is_normal, normalize,
 }
 
 // A few small numbers times a long range make at most this many patches, and rows across each.

@@ -58,6 +58,9 @@ pub spec fn has_int_ends(spans: [Span]) -> Bool {
   }
 }
 
+// The spans could be a RangeSet's.
+pub spec fn is_set(spans: [Span]) -> Bool { is_normal(spans) and has_int_ends(spans) }
+
 pub spec fn are_singles(spans: [Span]) -> Bool {
   every span in spans { span.low == span.high }
 }
@@ -115,8 +118,8 @@ pub fn covers(spans: [Span], part: Span) -> Bool {
 
 // Returns the spans with all of their gaps filled in.
 pub fn hull(spans: [Span]) -> List<Span> {
-  proved require is_normal(spans) and has_int_ends(spans)
-  claim is_normal(result) and has_int_ends(result) and is_inside(spans, result)
+  proved require is_set(spans)
+  claim is_set(result) and is_inside(spans, result)
   claim result.size <= 1
     and every span in result { holds(spans, span.low) and holds(spans, span.high) }
 
@@ -188,7 +191,7 @@ pub fn difference(a: [Span], b: [Span]) -> List<Span> {
 
 // Moves each end that doesn't fit in an Int outward, to the nearest one that a set can hold.
 pub fn widen_to_ints(spans: [Span]) -> List<Span> {
-  claim is_normal(result) and has_int_ends(result)
+  claim is_set(result)
   claim every n: Integer {
     if holds(spans, n.value) { holds(result, n.value) }
   }

@@ -8,7 +8,7 @@ import ./network { Operation, Role, is_supported }
 import ./value_pairs
 import ./rangeset { Limits, RangeSet }
 import ./search { Found }
-import ./spans { Integer, Span, has_int_ends, holds, hull, intersect, is_inside, is_normal }
+import ./spans { Integer, Span, holds, hull, intersect, is_inside, is_normal, is_set }
 import ./squares
 import ./sums { Operator }
 
@@ -226,8 +226,6 @@ fn by_comparison(
   proof spans.ends_are_held(lefts)
   if role is :left or lefts.is_empty() { lefts } else { [Span { low: 0, high: 0 }] }
 }
-
-spec fn is_set(spans: [Span]) -> Bool { is_normal(spans) and has_int_ends(spans) }
 
 // What was found is a part of `own` with every value that's wanted, and no others if it's exact.
 spec fn is_right(found: Found, own: [Span], is_wanted: fn(Int) -> Bool) -> Bool {

@@ -65,7 +65,7 @@ pub proof fn singles_reach_no_further(kind: Kind, a: [Span], b: [Span], xs: [Spa
 
 // Filling in gaps brings nothing into reach that the two sets' bounds don't.
 pub proof fn hulls_reach_as_far(kind: Kind, a: [Span], b: [Span], xs: [Span], ys: [Span]) {
-  require is_normal(a), has_int_ends(a), is_normal(b), has_int_ends(b)
+  require is_set(a), is_set(b)
   require is_inside(xs, hull(a)), is_inside(ys, hull(b))
   claim every n: Integer {
     if is_in_reach(kind, xs, ys, n.value) { is_in_reach(kind, hull(a), hull(b), n.value) }
@@ -76,7 +76,7 @@ pub proof fn hulls_reach_as_far(kind: Kind, a: [Span], b: [Span], xs: [Span], ys
 }
 
 proof fn parts_lie_in_hull(a: [Span], xs: [Span]) {
-  require is_normal(a), has_int_ends(a), is_inside(xs, hull(a))
+  require is_set(a), is_inside(xs, hull(a))
   claim every part: Part {
     if part.is_within(xs) { part.is_within(hull(a)) }
   } by {

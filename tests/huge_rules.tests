@@ -2,7 +2,7 @@
 
 import big { Integer }
 import random
-import rangeset { Limits, RangeSet }
+import rangeset { Limits }
 
 import ./puzzles { Demand, Formula, Maker, Puzzle, Relation }
 import ./samples { Effort, Operator, Pieces, includes, pick, set_of }
