@@ -2,7 +2,9 @@
 
 part proofs/grids
 
-import ./spans { Integer, Point, Span, are_singles, far, has_int_ends, holds, is_inside, is_normal }
+import ./spans {
+  Integer, Marked, Point, Span, are_singles, far, has_int_ends, holds, is_inside, is_normal,
+}
 
 pub type Spacing = Int where it >= 1
 
@@ -38,12 +40,9 @@ const all_ints: i128 = (1 << 64) + 1
 fn Window.high(self) -> Point { @size / 2 }
 fn Window.low(self) -> Point { @high() - @size + 1 }
 
-// If it's exact, all of its values are on the grid.
-pub data Thinned { spans: List<Span>, is_exact: Bool }
-
 // Returns spans that have all of these spans' values on the grid. The max_count that are nearest
 // zero get a span each, and the gaps between any others stay filled.
-pub fn Grid.thin(self, given: [Span], max_count: Size) -> Thinned {
+pub fn Grid.thin(self, given: [Span], max_count: Size) -> Marked {
   proved require has_int_ends(given)
   claim is_normal(result.spans) and @is_thinning(given, result.spans)
   claim if result.is_exact { @has_all(result.spans) }
@@ -57,7 +56,7 @@ pub fn Grid.thin(self, given: [Span], max_count: Size) -> Thinned {
     kept.append(@thin_span(span, window))
   }
 
-  Thinned { is_exact: kept.all(span => span.low == span.high), spans: spans.normalize(kept) }
+  Marked { is_exact: kept.all(span => span.low == span.high), spans: spans.normalize(kept) }
 }
 
 // Lists the span's values in the window, and only trims what's on either side of it.

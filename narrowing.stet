@@ -321,7 +321,7 @@ fn narrow_term(
   operator: Operator,
   b: RangeSet,
   limits: Limits,
-) -> Found {
+) -> Marked {
   claim is_normal(result.spans) and result.is_exact == a.pairs_up_with(b, limits)
   claim every n: Integer {
     if operand.includes(n.value) and sums.can_give(a.spans, operator, b.spans, n.value) {
@@ -338,7 +338,7 @@ fn narrow_term(
   }
 
   found = piece_pairs.combine(a.spans, operator, b.spans, limits.max_steps)
-  Found { spans: spans.intersect(operand.spans, found.spans), is_exact: found.is_exact }
+  Marked { spans: spans.intersect(operand.spans, found.spans), is_exact: found.is_exact }
 }
 
 fn narrow_by_search(
@@ -347,17 +347,24 @@ fn narrow_by_search(
   a: RangeSet,
   b: RangeSet,
   limits: Limits,
-) -> Found {
+) -> Marked {
   // The search mustn't stop at max_pieces, since gaps that look narrow may join up, or trim an end.
-  piece_pairs.find_values(kind, a.spans, b.spans, operand.spans, Int.max_value(), limits.max_steps)
+  piece_pairs.find_values(
+    kind,
+    a.spans,
+    b.spans,
+    operand.spans,
+    Int.max_value(),
+    limits.max_steps,
+  ).found
 }
 
 fn narrowed(
   left: RangeSet,
   right: RangeSet,
   required: RangeSet,
-  lefts: Found,
-  rights: Found,
+  lefts: Marked,
+  rights: Marked,
   limits: Limits,
 ) -> Narrowed {
   proved require is_normal(lefts.spans) and is_normal(rights.spans)

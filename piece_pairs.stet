@@ -4,8 +4,8 @@
 import ./gaps { PieceCount }
 import ./kinds { Kind, can_give, needs_no_search }
 import ./reach { is_in_reach }
-import ./search { Found }
-import ./spans { Integer, Span, everything, holds, hull, is_inside, is_normal, is_set }
+import ./search { Searched }
+import ./spans { Integer, Marked, Span, everything, holds, hull, is_inside, is_normal, is_set }
 import ./sums { Operator }
 
 // This many pairs are allowed however low the step limit is.
@@ -18,7 +18,7 @@ pub spec fn is_within_pair_limit(a: [Span], b: [Span], max_steps: Int) -> Bool {
 }
 
 // This is `sums.combine`, for sets of any size.
-pub fn combine(a: [Span], operator: Operator, b: [Span], max_steps: Size) -> Found {
+pub fn combine(a: [Span], operator: Operator, b: [Span], max_steps: Size) -> Marked {
   proved require is_set(a) and is_set(b)
   claim is_normal(result.spans) and sums.has_every_sum(result.spans, a, operator, b)
   claim result.is_exact == is_within_pair_limit(a, b, max_steps)
@@ -30,8 +30,8 @@ pub fn combine(a: [Span], operator: Operator, b: [Span], max_steps: Size) -> Fou
   }
 
   (xs, ys) = coarsen(a, b, max_steps)
-    else return Found { spans: sums.combine(a, operator, b), is_exact: true }
-  Found { spans: sums.combine(xs, operator, ys), is_exact: false }
+    else return Marked { spans: sums.combine(a, operator, b), is_exact: true }
+  Marked { spans: sums.combine(xs, operator, ys), is_exact: false }
 }
 
 // This is `search.find_values`, for sets of any size.
@@ -42,32 +42,35 @@ pub fn find_values(
   within: [Span],
   max_pieces: PieceCount,
   max_steps: Size,
-) -> Found {
+) -> Searched {
   proved require is_set(a) and is_set(b)
   proved require is_normal(within)
-  claim is_normal(result.spans)
+  claim is_normal(result.found.spans)
   claim every n: Integer {
-    if can_give(kind, a, b, n.value) and holds(within, n.value) { holds(result.spans, n.value) }
+    if can_give(kind, a, b, n.value) and holds(within, n.value) {
+      holds(result.found.spans, n.value)
+    }
   }
 
   claim every n: Integer {
-    if holds(result.spans, n.value) {
+    if holds(result.found.spans, n.value) {
       holds(within, n.value)
         and is_in_reach(kind, hull(a), hull(b), n.value)
         and (if is_within_pair_limit(a, b, max_steps) { is_in_reach(kind, a, b, n.value) })
-        and (if result.is_exact { can_give(kind, a, b, n.value) })
+        and (if result.found.is_exact { can_give(kind, a, b, n.value) })
     }
   }
 
   claim if is_within_pair_limit(a, b, max_steps) and needs_no_search(kind, a, b) {
-    result.is_exact and not result.ran_out_of_steps
+    result.found.is_exact and not result.ran_out_of_steps
   }
 
   proof reach.hulls_reach_as_far(kind, a, b, a, b)
   (xs, ys) = coarsen(a, b, max_steps)
     else return search.find_values(kind, a, b, within, max_pieces, max_steps)
   proof reach.hulls_reach_as_far(kind, a, b, xs, ys)
-  Found { ..search.find_values(kind, xs, ys, within, max_pieces, max_steps), is_exact: false }
+  coarse = search.find_values(kind, xs, ys, within, max_pieces, max_steps)
+  Searched { ..coarse, found: coarse.found.as_approximate() }
 }
 
 // Closes each set's narrowest gaps until they make few enough pairs. Returns none if they do now.

@@ -11,10 +11,10 @@ import ./grids { Grid }
 import ./kinds { Kind, can_give, needs_no_search }
 import ./piece_pairs { is_within_pair_limit }
 import ./reach { is_in_reach }
-import ./search { Found }
+import ./search
 import ./spans {
-  Integer, Span, are_singles, everything, far, has_int_ends, holds, hull, is_inside, is_normal,
-  is_set,
+  Integer, Marked, Span, are_singles, everything, far, has_int_ends, holds, hull, is_inside,
+  is_normal, is_set,
 }
 import ./sums { Operator }
 import ./tightness { has_only }
@@ -510,18 +510,19 @@ fn multiply_or_divide(kind: Kind, a: RangeSet, b: RangeSet, limits: Limits) -> R
   }
 
   Limits { max_pieces, max_steps } = limits
-  var found = piece_pairs.find_values(kind, a.spans, b.spans, [everything], max_pieces, max_steps)
+  var searched =
+    piece_pairs.find_values(kind, a.spans, b.spans, [everything], max_pieces, max_steps)
 
   // The search is nearly always quicker, but trying every pair is sure to find every gap.
-  if found.ran_out_of_steps
+  if searched.ran_out_of_steps
       and spans.one_by_one(a.spans, max_steps) is some(xs)
       and spans.one_by_one(b.spans, max_steps / max(xs.size, 1)) is some(ys) {
     proof reach.singles_reach_no_further(kind, a.spans, b.spans, xs, ys)
     proof reach.hulls_reach_as_far(kind, a.spans, b.spans, xs, ys)
-    found = search.find_values(kind, xs, ys, [everything], max_pieces, max_steps)
+    searched = search.find_values(kind, xs, ys, [everything], max_pieces, max_steps)
   }
 
-  finish(found.spans, found.is_exact and a.is_exact and b.is_exact, limits)
+  finish(searched.found.spans, searched.found.is_exact and a.is_exact and b.is_exact, limits)
 }
 
 // Turns what an operation worked out into its result. Only gaps that lie in `within` may close.

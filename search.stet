@@ -12,7 +12,8 @@ import ./magnitudes { Part }
 import ./patches { Patch }
 import ./reach { is_in_reach, parts_reach }
 import ./spans {
-  Integer, Span, difference, far, has_int_ends, holds, intersect, is_inside, is_normal, normalize,
+  Integer, Marked, Span, difference, far, has_int_ends, holds, intersect, is_inside, is_normal,
+  normalize,
 }
 
 // A few small numbers times a long range make at most this many patches, and rows across each.
@@ -21,13 +22,8 @@ const few_rows = 16
 
 const near_zero = 1 << 20
 
-pub data Found {
-  spans: List<Span>,
-  is_exact: Bool,
-  ran_out_of_steps: Bool = false,
-  // How much of max_steps the search used.
-  steps: u64 = 0,
-}
+// What a search found, and how much of max_steps it used.
+pub data Searched { found: Marked, steps: u64 = 0, ran_out_of_steps: Bool = false }
 
 // What's known before any search.
 data Survey {
@@ -62,22 +58,28 @@ pub fn find_values(
   within: [Span],
   max_pieces: PieceCount,
   max_steps: Size,
-) -> Found {
+) -> Searched {
   proved require has_int_ends(a) and has_int_ends(b) and is_normal(within)
-  claim is_normal(result.spans)
+  claim is_normal(result.found.spans)
   claim every n: Integer {
-    if can_give(kind, a, b, n.value) and holds(within, n.value) { holds(result.spans, n.value) }
+    if can_give(kind, a, b, n.value) and holds(within, n.value) {
+      holds(result.found.spans, n.value)
+    }
   }
 
   claim every n: Integer {
-    if holds(result.spans, n.value) { holds(within, n.value) and is_in_reach(kind, a, b, n.value) }
+    if holds(result.found.spans, n.value) {
+      holds(within, n.value) and is_in_reach(kind, a, b, n.value)
+    }
   }
 
   claim every n: Integer {
-    if result.is_exact and holds(result.spans, n.value) { can_give(kind, a, b, n.value) }
+    if result.found.is_exact and holds(result.found.spans, n.value) {
+      can_give(kind, a, b, n.value)
+    }
   }
 
-  claim if needs_no_search(kind, a, b) { result.is_exact and not result.ran_out_of_steps }
+  claim if needs_no_search(kind, a, b) { result.found.is_exact and not result.ran_out_of_steps }
 
   Survey { hulls, inner, patches } = survey(kind, a, b)
   outer = intersect(hulls, within)
@@ -85,7 +87,7 @@ pub fn find_values(
   // No probe of a patch may use up more than a small share of the steps.
   costly = patches.filter_map(patch => patch.costly_span(u32(max_steps.isqrt())))
   open = difference(outer, normalize(inner + costly))
-  if open.is_empty() { return conclude(outer, inner, []) }
+  if open.is_empty() { return Searched { found: conclude(outer, inner, []) } }
 
   var widest = Widest { capacity: max_pieces }
   ints = spans.widen_to_ints(outer)
@@ -94,7 +96,7 @@ pub fn find_values(
   var steps_left: i128 = max_steps
   stretches = explore(patches, open, first_cuts(patches, outer), widest, edit steps_left)
   steps = u64(max_steps - steps_left.clamp(0, max_steps))
-  Found { ..conclude(outer, inner, stretches), ran_out_of_steps: steps_left <= 0, steps }
+  Searched { found: conclude(outer, inner, stretches), steps, ran_out_of_steps: steps_left <= 0 }
 }
 
 fn survey(kind: Kind, a: [Span], b: [Span]) -> Survey {
@@ -291,7 +293,7 @@ fn probe(
   Stretch { span: gap, is_gap: true }
 }
 
-fn conclude(outer: [Span], inner: [Span], stretches: [Stretch]) -> Found {
+fn conclude(outer: [Span], inner: [Span], stretches: [Stretch]) -> Marked {
   proved require is_normal(outer)
   claim is_normal(result.spans)
   claim every n: Integer {
@@ -309,7 +311,7 @@ fn conclude(outer: [Span], inner: [Span], stretches: [Stretch]) -> Found {
   holes = stretches.filter(stretch => stretch.is_gap).map(stretch => stretch.span)
   values = stretches.filter(stretch => not stretch.is_gap).map(stretch => stretch.span)
   kept = difference(outer, normalize(holes))
-  Found { is_exact: difference(kept, normalize(values + inner)).is_empty(), spans: kept }
+  Marked { is_exact: difference(kept, normalize(values + inner)).is_empty(), spans: kept }
 }
 
 // Returns the part of low..=high that the candidates' hulls reach, or none if they don't.

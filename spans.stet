@@ -14,6 +14,11 @@ pub data Span { low: Point, high: Point } where low <= high
 
 pub const everything = Span { low: -far, high: far }
 
+// Spans that have every value that's wanted. If they're marked exact, they have no others.
+pub data Marked { spans: List<Span>, is_exact: Bool }
+
+pub fn Marked.as_approximate(take self) -> Marked { Marked { ..self, is_exact: false } }
+
 // Returns none if low is above high.
 pub fn between(low: Point, high: Point) -> Span? {
   if low <= high { Span { low, high } } else { none }

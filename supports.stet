@@ -7,8 +7,8 @@ import ./kinds { Kind, can_give }
 import ./network { Operation, Role, is_supported }
 import ./value_pairs
 import ./rangeset { Limits, RangeSet }
-import ./search { Found }
-import ./spans { Integer, Span, holds, hull, intersect, is_inside, is_normal, is_set }
+import ./search { Searched }
+import ./spans { Integer, Marked, Span, holds, hull, intersect, is_inside, is_normal, is_set }
 import ./squares
 import ./sums { Operator }
 
@@ -56,7 +56,7 @@ pub fn narrow(
   needs_no_pairs = operation.is_comparison() or operation is :square and role is not :out
   piece_pairs = if needs_no_pairs { 1 } else { i128(a) * b }
   can_pair_up = piece_pairs <= max_pairs
-  found = if can_pair_up {
+  Searched { found, steps, .. } = if can_pair_up {
     find_or_list(operation, role, left.spans, right.spans, out.spans, limits)
   } else {
     find_by_bounds(operation, role, left.spans, right.spans, out.spans, limits)
@@ -67,7 +67,7 @@ pub fn narrow(
   copying = (own.spans.size + a + b) / pieces_per_step
   Supported {
     set: rangeset.finish(found.spans, found.is_exact, cap, own.spans),
-    steps: 1 + copying + (if can_pair_up { piece_pairs } else { 1 }) + found.steps,
+    steps: 1 + copying + (if can_pair_up { piece_pairs } else { 1 }) + steps,
   }
 }
 
@@ -80,23 +80,23 @@ fn find_or_list(
   right: [Span],
   out: [Span],
   limits: Limits,
-) -> Found {
+) -> Searched {
   proved require is_set(left) and is_set(right) and is_set(out)
   claim is_right(
-    result,
+    result.found,
     role.pick(left, right, out),
     n => is_supported(operation, role, left, right, out, n),
   )
 
   count = value_pairs.count(left, right, limits.max_steps)
     else return find(operation, role, left, right, out, limits)
-  found = find(operation, role, left, right, out, Limits { ..limits, max_steps: count })
-  if found.ran_out_of_steps
+  searched = find(operation, role, left, right, out, Limits { ..limits, max_steps: count })
+  if searched.ran_out_of_steps
       and value_pairs.try_all(operation, role, left, right, out, count) is some(all) {
-    return Found { spans: all, is_exact: true, steps: u64(2 * count) }
+    return Searched { found: Marked { spans: all, is_exact: true }, steps: u64(2 * count) }
   }
 
-  found
+  searched
 }
 
 // This is `find`, with the gaps in the other two sets filled in.
@@ -107,15 +107,15 @@ fn find_by_bounds(
   right: [Span],
   out: [Span],
   limits: Limits,
-) -> Found {
+) -> Searched {
   proved require is_set(left) and is_set(right) and is_set(out)
   claim is_right(
-    result,
+    result.found,
     role.pick(left, right, out),
     n => is_supported(operation, role, left, right, out, n),
   )
 
-  found = match role {
+  searched = match role {
     :left => find(operation, role, left, hull(right), hull(out), limits)
     :right => find(operation, role, hull(left), right, hull(out), limits)
     // A square's lower bound depends on the gap around zero.
@@ -124,7 +124,7 @@ fn find_by_bounds(
     :out => find(operation, role, hull(left), hull(right), out, limits)
   }
 
-  Found { ..found, is_exact: false }
+  Searched { ..searched, found: searched.found.as_approximate() }
 }
 
 // Fills in every gap but the one that follows the last negative span.
@@ -145,10 +145,10 @@ fn find(
   right: [Span],
   out: [Span],
   limits: Limits,
-) -> Found {
+) -> Searched {
   proved require is_set(left) and is_set(right) and is_set(out)
   claim is_right(
-    result,
+    result.found,
     role.pick(left, right, out),
     n => is_supported(operation, role, left, right, out, n),
   )
@@ -164,27 +164,28 @@ fn find(
     (:times, :left) => by_search(left, :factor, out, right, limits)
     (:times, :right) => by_search(right, :factor, out, left, limits)
     (:square, :out) => by_square(out, left, right, limits)
-    (:square, _) => Found {
-      spans: intersect(intersect(left, right), squares.roots(out)),
-      is_exact: true,
-    }
+    (:square, _) => exactly(intersect(intersect(left, right), squares.roots(out)))
     (:over, :out) => by_search(out, :quotient, left, right, limits)
     (:over, :left) => by_search(left, :dividend, out, right, limits)
     (:over, :right) => by_search(right, :divisor, left, out, limits)
-    else => Found { spans: by_comparison(operation, role, left, right, out), is_exact: true }
+    else => exactly(by_comparison(operation, role, left, right, out))
   }
 }
 
-fn by_sum(own: [Span], a: [Span], operator: Operator, b: [Span]) -> Found {
+fn by_sum(own: [Span], a: [Span], operator: Operator, b: [Span]) -> Searched {
   proved require is_set(own) and is_set(a) and is_set(b)
-  claim is_right(result, own, n => holds(own, n) and sums.can_give(a, operator, b, n))
+  claim is_right(result.found, own, n => holds(own, n) and sums.can_give(a, operator, b, n))
 
-  Found { spans: intersect(own, sums.combine(a, operator, b)), is_exact: true }
+  exactly(intersect(own, sums.combine(a, operator, b)))
 }
 
-fn by_search(own: [Span], kind: Kind, a: [Span], b: [Span], limits: Limits) -> Found {
+fn exactly(take spans: List<Span>) -> Searched {
+  Searched { found: Marked { spans, is_exact: true } }
+}
+
+fn by_search(own: [Span], kind: Kind, a: [Span], b: [Span], limits: Limits) -> Searched {
   proved require is_normal(own) and is_set(a) and is_set(b)
-  claim is_right(result, own, n => holds(own, n) and can_give(kind, a, b, n))
+  claim is_right(result.found, own, n => holds(own, n) and can_give(kind, a, b, n))
 
   // Going forward, the search may stop once it has more gaps than the cap would leave. It also
   // counts those at the ends of each piece that the set has already. Going backward it mustn't
@@ -199,12 +200,12 @@ fn by_search(own: [Span], kind: Kind, a: [Span], b: [Span], limits: Limits) -> F
 }
 
 // Every square is also a product, so the gaps between products are gaps between squares too.
-fn by_square(own: [Span], left: [Span], right: [Span], limits: Limits) -> Found {
+fn by_square(own: [Span], left: [Span], right: [Span], limits: Limits) -> Searched {
   proved require is_set(own) and is_set(left) and is_set(right)
-  claim is_right(result, own, n => is_supported(:square, :out, left, right, own, n))
+  claim is_right(result.found, own, n => is_supported(:square, :out, left, right, own, n))
 
-  found = by_search(intersect(own, squares.of(left)), :product, left, right, limits)
-  Found { ..found, is_exact: false }
+  searched = by_search(intersect(own, squares.of(left)), :product, left, right, limits)
+  Searched { ..searched, found: searched.found.as_approximate() }
 }
 
 fn by_comparison(
@@ -228,7 +229,7 @@ fn by_comparison(
 }
 
 // What was found is a part of `own` with every value that's wanted, and no others if it's exact.
-spec fn is_right(found: Found, own: [Span], is_wanted: fn(Int) -> Bool) -> Bool {
+spec fn is_right(found: Marked, own: [Span], is_wanted: fn(Int) -> Bool) -> Bool {
   is_normal(found.spans) and is_inside(found.spans, own) and every n: Integer {
     (if is_wanted(n.value) { holds(found.spans, n.value) })
       and (if found.is_exact and holds(found.spans, n.value) { is_wanted(n.value) })
