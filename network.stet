@@ -219,7 +219,7 @@ pub fn Network.trim_to(edit self, other: Network) -> Bool {
     own = @sets[slot].spans
     kept = spans.intersect(own, allowed.spans)
     if kept == own { continue }
-    @sets[slot] = rangeset.finish(kept, false, Limits { max_pieces: Int.max_value() }, own)
+    @sets[slot] = rangeset.finish_uncapped(kept, false, own)
     has_changed = true
   }
 

@@ -149,7 +149,7 @@ pub fn RangeSet.in_steps(
 
   if step == 1 { return self }
   found = Grid { spacing: step, start }.thin(@spans, max_steps)
-  finish(found.spans, @is_exact and found.is_exact, Limits { max_pieces: Int.max_value() }, @spans)
+  finish_uncapped(found.spans, @is_exact and found.is_exact, @spans)
 }
 
 pub fn RangeSet.has(self, n: Int) -> Bool {
@@ -562,6 +562,14 @@ internal fn finish(
 
   // No value is ever lost, so an empty result is exact whatever it came from.
   RangeSet { is_exact: (is_exact or found.is_empty()) and kept == found, spans: kept }
+}
+
+// This is `finish` with no cap, for what was found in `within`. No set has as many pieces as the
+// largest Int, so no gap closes.
+internal fn finish_uncapped(found: [Span], is_exact: Bool, within: [Span]) -> RangeSet {
+  proved require is_normal(within)
+
+  finish(found, is_exact, Limits { max_pieces: Int.max_value() }, within)
 }
 
 fn Range.to_span(self) -> Span? {
