@@ -1,10 +1,31 @@
-// The numbers that can stand on one side of a comparison, given the values on its other side.
+// Narrows a comparison, which needs no search and pairs no pieces up.
 
+import ./goals { Goal }
 import ./network { Operation }
-import ./spans { Integer, Span, everything, far, holds, is_normal, is_set }
+import ./spans { Integer, Marked, Span, everything, far, holds, intersect, is_normal, is_set }
+
+pub fn find(goal: Goal) -> Marked {
+  proved require goal.has_sets() and goal.operation.is_comparison()
+  claim goal.is_met_by(result)
+
+  Marked { spans: supported_values(goal), is_exact: true }
+}
+
+fn supported_values(goal: Goal) -> List<Span> {
+  proved require goal.has_sets() and goal.operation.is_comparison()
+  claim is_normal(result)
+  claim every n: Integer { holds(result, n.value) == goal.supports(n.value) }
+
+  Goal { operation, role, left, right, out } = goal
+  if spans.find(out, 0) is none { return [] }
+  if role is :right { return intersect(right, partners(operation, false, left)) }
+  lefts = intersect(left, partners(operation, true, right))
+  proof spans.ends_are_held(lefts)
+  if role is :left or lefts.is_empty() { lefts } else { [Span { low: 0, high: 0 }] }
+}
 
 // Returns each n that compares as it should with some value of `other`.
-pub fn partners(operation: Operation, is_on_left: Bool, other: [Span]) -> List<Span> {
+fn partners(operation: Operation, is_on_left: Bool, other: [Span]) -> List<Span> {
   proved require operation.is_comparison() and is_set(other)
   claim is_normal(result)
   claim every n: Integer {
@@ -28,7 +49,7 @@ pub fn partners(operation: Operation, is_on_left: Bool, other: [Span]) -> List<S
   }
 }
 
-pub spec fn has_partner(operation: Operation, is_on_left: Bool, other: [Span], n: Int) -> Bool {
+spec fn has_partner(operation: Operation, is_on_left: Bool, other: [Span], n: Int) -> Bool {
   any m: Integer { is_partner(operation, is_on_left, other, n, m.value) }
 }
 

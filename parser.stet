@@ -176,12 +176,18 @@ fn complete(
   var value = right
   while pending.last() is some(:operator(left, operation, binding))
       and Int(binding) >= Int(loosest) {
-    is_square = operation is :times and left == value
-    value = network.add_equation(left, if is_square { :square } else { operation }, value)
+    value = network.add_equation(left, operation_between(left, operation, value), value)
     _ = pending.pop()
   }
 
   value
+}
+
+// A name times itself is a square. Every number and every result gets a new slot, even if it was
+// written before, so two operands only share one if they're the same name. Brackets add no slot.
+fn operation_between(left: Slot, written: Operation, right: Slot) -> Operation {
+  is_same_name = left == right
+  if written is :times and is_same_name { :square } else { written }
 }
 
 fn Reader.is_at_digit(edit self) -> Bool { @input.skip_to_token() is some(c) and c.is_digit() }

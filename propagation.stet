@@ -1,8 +1,8 @@
 // Narrows a network's sets through each of its equations, round after round.
 
 import ./budget { Plan }
+import ./goals { Goal }
 import ./network { Network, Role, is_single, share_no_operand }
-import ./spans
 import ./supports { Supported }
 import ./trees { has_support, is_settled, is_undone }
 
@@ -136,18 +136,21 @@ fn Progress.revise(edit self, at: Size, role: Role, plan: Plan) -> Bool {
   claim if @is_tree and result { has_support(@network, at, role) }
 
   equation = @network.equations[at]
-  left = @network.sets[equation.left]
-  right = @network.sets[equation.right]
-  out = @network.sets[equation.out]
+  goal = Goal {
+    operation: equation.operation,
+    role,
+    left: @network.sets[equation.left].spans,
+    right: @network.sets[equation.right].spans,
+    out: @network.sets[equation.out].spans,
+  }
 
-  piece_count = left.spans.size + right.spans.size + out.spans.size
-  allowance = plan.allowance(@steps_left, piece_count, @is_tree) else {
+  allowance = plan.allowance(@steps_left, goal.piece_count(), @is_tree) else {
     // This leaves the equation to `catch_up_on_bounds`.
     @is_unfinished = true
     return false
   }
 
-  Supported { set, steps } = supports.narrow(equation.operation, role, left, right, out, allowance)
+  Supported { set, steps } = supports.narrow(goal, allowance)
   @spend(steps)
   slot = equation.slot(role)
   if set.spans != @network.sets[slot].spans { @is_unfinished = true }
