@@ -1,4 +1,5 @@
-// Works backward, from a required result to the operands that can give it.
+// Works backward, from a required result to the operands that can give it. In each call's
+// claims, xs and ys are the values that fit the other two sets, on the left and on the right.
 
 part of rangeset
 
@@ -14,63 +15,20 @@ pub fn narrow_add(
   required: RangeSet,
   limits: Limits = Limits {},
 ) -> Narrowed {
+  spec xs = by_sum(required, :minus, right)
+  spec ys = by_sum(required, :minus, left)
+
+  // These always hold.
   claim terminates
   claim before sums.combine(a, _, b) { is_within_pair_limit(a, b, limits.max_steps) }
-  claim result.is_within(left, right)
-  claim result.left.is_empty() == result.right.is_empty()
-  claim result.inherits_approximation(left, right, required)
-  claim result.left.keeps_to_cap(left, limits) and result.right.keeps_to_cap(right, limits)
-  claim every x: Integer {
-    every y: Integer {
-      if left.includes(x.value)
-          and right.includes(y.value)
-          and required.includes(x.value + y.value) {
-        result.left.includes(x.value) and result.right.includes(y.value)
-      }
-    }
-  }
+  claim result.is_narrowing_of(left, right, required, limits)
+  claim every_pair(left, right, (x, y) => if required.includes(x + y) { result.keeps(x, y) })
+  claim result.left.is_marked_truly(xs) and result.left.keeps_to_bounds_in(left, xs, limits)
+  claim result.right.is_marked_truly(ys) and result.right.keeps_to_bounds_in(right, ys, limits)
 
-  claim every x: Integer {
-    if result.left.is_exact and result.left.includes(x.value) {
-      sums.can_give(required.spans, :minus, right.spans, x.value)
-    }
-  }
-
-  claim every y: Integer {
-    if result.right.is_exact and result.right.includes(y.value) {
-      sums.can_give(required.spans, :minus, left.spans, y.value)
-    }
-  }
-
-  spec are_exact = left.is_exact and right.is_exact and required.is_exact
-  claim if required.pairs_up_with(right, limits) {
-    result.left.is_best_part_of(
-      left,
-      x => sums.can_give(required.spans, :minus, right.spans, x),
-      are_exact,
-      limits,
-    )
-  }
-
-  claim result.left.is_tight_part_of(
-    left,
-    x => sums.can_give(hull(required.spans), :minus, hull(right.spans), x),
-    limits,
-  )
-  claim if required.pairs_up_with(left, limits) {
-    result.right.is_best_part_of(
-      right,
-      y => sums.can_give(required.spans, :minus, left.spans, y),
-      are_exact,
-      limits,
-    )
-  }
-
-  claim result.right.is_tight_part_of(
-    right,
-    y => sums.can_give(hull(required.spans), :minus, hull(left.spans), y),
-    limits,
-  )
+  // These say more, but only up to the limit on pairs. See promises.stet.
+  claim if xs.is_within_pair_limit(limits) { result.left.keeps_to_pieces_in(left, xs, limits) }
+  claim if ys.is_within_pair_limit(limits) { result.right.keeps_to_pieces_in(right, ys, limits) }
 
   lefts = narrow_term(left, required, :minus, right, limits)
   rights = narrow_term(right, required, :minus, left, limits)
@@ -84,63 +42,20 @@ pub fn narrow_sub(
   required: RangeSet,
   limits: Limits = Limits {},
 ) -> Narrowed {
+  spec xs = by_sum(required, :plus, right)
+  spec ys = by_sum(left, :minus, required)
+
+  // These always hold.
   claim terminates
   claim before sums.combine(a, _, b) { is_within_pair_limit(a, b, limits.max_steps) }
-  claim result.is_within(left, right)
-  claim result.left.is_empty() == result.right.is_empty()
-  claim result.inherits_approximation(left, right, required)
-  claim result.left.keeps_to_cap(left, limits) and result.right.keeps_to_cap(right, limits)
-  claim every x: Integer {
-    every y: Integer {
-      if left.includes(x.value)
-          and right.includes(y.value)
-          and required.includes(x.value - y.value) {
-        result.left.includes(x.value) and result.right.includes(y.value)
-      }
-    }
-  }
+  claim result.is_narrowing_of(left, right, required, limits)
+  claim every_pair(left, right, (x, y) => if required.includes(x - y) { result.keeps(x, y) })
+  claim result.left.is_marked_truly(xs) and result.left.keeps_to_bounds_in(left, xs, limits)
+  claim result.right.is_marked_truly(ys) and result.right.keeps_to_bounds_in(right, ys, limits)
 
-  claim every x: Integer {
-    if result.left.is_exact and result.left.includes(x.value) {
-      sums.can_give(required.spans, :plus, right.spans, x.value)
-    }
-  }
-
-  claim every y: Integer {
-    if result.right.is_exact and result.right.includes(y.value) {
-      sums.can_give(left.spans, :minus, required.spans, y.value)
-    }
-  }
-
-  spec are_exact = left.is_exact and right.is_exact and required.is_exact
-  claim if required.pairs_up_with(right, limits) {
-    result.left.is_best_part_of(
-      left,
-      x => sums.can_give(required.spans, :plus, right.spans, x),
-      are_exact,
-      limits,
-    )
-  }
-
-  claim result.left.is_tight_part_of(
-    left,
-    x => sums.can_give(hull(required.spans), :plus, hull(right.spans), x),
-    limits,
-  )
-  claim if left.pairs_up_with(required, limits) {
-    result.right.is_best_part_of(
-      right,
-      y => sums.can_give(left.spans, :minus, required.spans, y),
-      are_exact,
-      limits,
-    )
-  }
-
-  claim result.right.is_tight_part_of(
-    right,
-    y => sums.can_give(hull(left.spans), :minus, hull(required.spans), y),
-    limits,
-  )
+  // These say more, but only up to the limit on pairs. See promises.stet.
+  claim if xs.is_within_pair_limit(limits) { result.left.keeps_to_pieces_in(left, xs, limits) }
+  claim if ys.is_within_pair_limit(limits) { result.right.keeps_to_pieces_in(right, ys, limits) }
 
   lefts = narrow_term(left, required, :plus, right, limits)
   rights = narrow_term(right, left, :minus, required, limits)
@@ -154,79 +69,20 @@ pub fn narrow_mul(
   required: RangeSet,
   limits: Limits = Limits {},
 ) -> Narrowed {
+  spec xs = by_search(:factor, required, right)
+  spec ys = by_search(:factor, required, left)
+
+  // These always hold.
   claim terminates
   claim before search.find_values(_, a, b, _, _, _) { is_within_pair_limit(a, b, limits.max_steps) }
-  claim result.is_within(left, right)
-  claim result.left.is_empty() == result.right.is_empty()
-  claim result.inherits_approximation(left, right, required)
-  claim result.left.keeps_to_cap(left, limits) and result.right.keeps_to_cap(right, limits)
-  claim every x: Integer {
-    every y: Integer {
-      if left.includes(x.value)
-          and right.includes(y.value)
-          and required.includes(x.value * y.value) {
-        result.left.includes(x.value) and result.right.includes(y.value)
-      }
-    }
-  }
+  claim result.is_narrowing_of(left, right, required, limits)
+  claim every_pair(left, right, (x, y) => if required.includes(x * y) { result.keeps(x, y) })
+  claim result.left.is_marked_truly(xs) and result.left.keeps_to_bounds_in(left, xs, limits)
+  claim result.right.is_marked_truly(ys) and result.right.keeps_to_bounds_in(right, ys, limits)
 
-  claim every x: Integer {
-    if result.left.is_exact and result.left.includes(x.value) {
-      can_give(:factor, required.spans, right.spans, x.value)
-    }
-  }
-
-  claim every y: Integer {
-    if result.right.is_exact and result.right.includes(y.value) {
-      can_give(:factor, required.spans, left.spans, y.value)
-    }
-  }
-
-  spec are_exact = left.is_exact and right.is_exact and required.is_exact
-  claim if required.pairs_up_with(right, limits) and are_singles(right.spans) {
-    result.left.is_best_part_of(
-      left,
-      x => can_give(:factor, required.spans, right.spans, x),
-      are_exact,
-      limits,
-    )
-  }
-
-  claim if required.pairs_up_with(left, limits) and are_singles(left.spans) {
-    result.right.is_best_part_of(
-      right,
-      y => can_give(:factor, required.spans, left.spans, y),
-      are_exact,
-      limits,
-    )
-  }
-
-  claim if required.pairs_up_with(right, limits) {
-    result.left.is_tight_part_of(
-      left,
-      x => is_in_reach(:factor, required.spans, right.spans, x),
-      limits,
-    )
-  }
-
-  claim result.left.is_tight_part_of(
-    left,
-    x => is_in_reach(:factor, hull(required.spans), hull(right.spans), x),
-    limits,
-  )
-  claim if required.pairs_up_with(left, limits) {
-    result.right.is_tight_part_of(
-      right,
-      y => is_in_reach(:factor, required.spans, left.spans, y),
-      limits,
-    )
-  }
-
-  claim result.right.is_tight_part_of(
-    right,
-    y => is_in_reach(:factor, hull(required.spans), hull(left.spans), y),
-    limits,
-  )
+  // These say more, but only up to the limit on pairs. See promises.stet.
+  claim if xs.is_within_pair_limit(limits) { result.left.keeps_to_pieces_in(left, xs, limits) }
+  claim if ys.is_within_pair_limit(limits) { result.right.keeps_to_pieces_in(right, ys, limits) }
 
   lefts = narrow_by_search(left, :factor, required, right, limits)
   rights = narrow_by_search(right, :factor, required, left, limits)
@@ -241,73 +97,23 @@ pub fn narrow_div(
   required: RangeSet,
   limits: Limits = Limits {},
 ) -> Narrowed {
+  spec xs = by_search(:dividend, required, right)
+  spec ys = by_search(:divisor, left, required)
+
+  // These always hold.
   claim terminates
   claim before search.find_values(_, a, b, _, _, _) { is_within_pair_limit(a, b, limits.max_steps) }
-  claim result.is_within(left, right)
-  claim result.left.is_empty() == result.right.is_empty()
-  claim result.inherits_approximation(left, right, required)
-  claim result.left.keeps_to_cap(left, limits) and result.right.keeps_to_cap(right, limits)
-  claim every x: Integer {
-    every y: Integer {
-      if left.includes(x.value)
-          and right.includes(y.value)
-          and y.value != 0
-          and required.includes(x.value / y.value) {
-        result.left.includes(x.value) and result.right.includes(y.value)
-      }
-    }
-  }
+  claim result.is_narrowing_of(left, right, required, limits)
+  claim every_pair(left, right, (x, y) => if y != 0 and required.includes(x / y) {
+    result.keeps(x, y)
+  })
 
-  claim every x: Integer {
-    if result.left.is_exact and result.left.includes(x.value) {
-      can_give(:dividend, required.spans, right.spans, x.value)
-    }
-  }
+  claim result.left.is_marked_truly(xs) and result.left.keeps_to_bounds_in(left, xs, limits)
+  claim result.right.is_marked_truly(ys) and result.right.keeps_to_bounds_in(right, ys, limits)
 
-  claim every y: Integer {
-    if result.right.is_exact and result.right.includes(y.value) {
-      can_give(:divisor, left.spans, required.spans, y.value)
-    }
-  }
-
-  spec are_exact = left.is_exact and right.is_exact and required.is_exact
-  claim if required.pairs_up_with(right, limits) and are_singles(right.spans) {
-    result.left.is_best_part_of(
-      left,
-      x => can_give(:dividend, required.spans, right.spans, x),
-      are_exact,
-      limits,
-    )
-  }
-
-  claim if left.pairs_up_with(required, limits) {
-    result.right.is_best_part_of(
-      right,
-      y => can_give(:divisor, left.spans, required.spans, y),
-      are_exact,
-      limits,
-    )
-  }
-
-  claim result.right.is_tight_part_of(
-    right,
-    y => is_in_reach(:divisor, hull(left.spans), hull(required.spans), y),
-    limits,
-  )
-
-  claim if required.pairs_up_with(right, limits) {
-    result.left.is_tight_part_of(
-      left,
-      x => is_in_reach(:dividend, required.spans, right.spans, x),
-      limits,
-    )
-  }
-
-  claim result.left.is_tight_part_of(
-    left,
-    x => is_in_reach(:dividend, hull(required.spans), hull(right.spans), x),
-    limits,
-  )
+  // These say more, but only up to the limit on pairs. See promises.stet.
+  claim if xs.is_within_pair_limit(limits) { result.left.keeps_to_pieces_in(left, xs, limits) }
+  claim if ys.is_within_pair_limit(limits) { result.right.keeps_to_pieces_in(right, ys, limits) }
 
   lefts = narrow_by_search(left, :dividend, required, right, limits)
   rights = narrow_by_search(right, :divisor, left, required, limits)
@@ -369,10 +175,7 @@ fn narrowed(
 ) -> Narrowed {
   proved require is_normal(lefts.spans) and is_normal(rights.spans)
   proved require is_inside(lefts.spans, left.spans) and is_inside(rights.spans, right.spans)
-  claim result.is_within(left, right)
-  claim result.left.is_empty() == result.right.is_empty()
-  claim result.inherits_approximation(left, right, required)
-  claim result.left.keeps_to_cap(left, limits) and result.right.keeps_to_cap(right, limits)
+  claim result.is_narrowing_of(left, right, required, limits)
   claim every x: Integer {
     every y: Integer {
       if holds(lefts.spans, x.value) and holds(rights.spans, y.value) {
@@ -419,60 +222,4 @@ fn narrowed(
   proof gaps.no_more_pieces_than(new_left.spans, limits.max_pieces, left.spans)
   proof gaps.no_more_pieces_than(new_right.spans, limits.max_pieces, right.spans)
   Narrowed { left: new_left, right: new_right }
-}
-
-pub spec fn Narrowed.is_within(self, left: RangeSet, right: RangeSet) -> Bool {
-  every n: Integer {
-    (if holds(@left.spans, n.value) { holds(left.spans, n.value) })
-      and (if holds(@right.spans, n.value) { holds(right.spans, n.value) })
-  }
-}
-
-// If any of the three sets is approximate, then so is each operand, unless it's empty.
-pub spec fn Narrowed.inherits_approximation(
-  self,
-  left: RangeSet,
-  right: RangeSet,
-  required: RangeSet,
-) -> Bool {
-  every operand in [@left, @right] {
-    if operand.is_exact {
-      operand.is_empty() or left.is_exact and right.is_exact and required.is_exact
-    }
-  }
-}
-
-// A narrowed operand is over the cap only if each of its gaps takes in one that it had before, and
-// then it has no more pieces than before.
-pub spec fn RangeSet.keeps_to_cap(self, before: RangeSet, limits: Limits) -> Bool {
-  gaps.keeps_to_cap(@spans, limits.max_pieces, before.spans)
-    and @spans.size <= max(limits.max_pieces, before.spans.size)
-}
-
-// This is `is_tight` for a narrowed operand, in which the gaps that it had before may not close.
-// `can_fit` tells which values fit the other two sets.
-pub spec fn RangeSet.is_tight_part_of(
-  self,
-  before: RangeSet,
-  can_fit: fn(Int) -> Bool,
-  limits: Limits,
-) -> Bool {
-  tightness.is_tight(
-    @spans,
-    n => before.includes(n) and can_fit(n),
-    limits.max_pieces,
-    before.spans,
-  )
-}
-
-// This is `is_best` for a narrowed operand.
-pub spec fn RangeSet.is_best_part_of(
-  self,
-  before: RangeSet,
-  can_fit: fn(Int) -> Bool,
-  are_operands_exact: Bool,
-  limits: Limits,
-) -> Bool {
-  @is_tight_part_of(before, can_fit, limits)
-    and if are_operands_exact and has_only(@spans, can_fit) { @is_exact }
 }

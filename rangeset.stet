@@ -4,7 +4,7 @@ pub module
 
 must not panic
 
-part narrowing
+part narrowing, promises
 
 import ./gaps
 import ./grids { Grid }
@@ -13,8 +13,7 @@ import ./piece_pairs { is_within_pair_limit }
 import ./reach { is_in_reach }
 import ./search
 import ./spans {
-  Integer, Marked, Span, are_singles, everything, far, has_int_ends, holds, hull, is_inside,
-  is_normal, is_set,
+  Integer, Marked, Span, everything, far, has_int_ends, holds, hull, is_inside, is_normal, is_set,
 }
 import ./sums { Operator }
 import ./tightness { has_only }
@@ -328,30 +327,17 @@ pub fn RangeSet.is_subset_of(self, other: RangeSet) -> Bool {
 
 // Returns every x + y, for x in this set and y in the other.
 pub fn RangeSet.add(self, other: RangeSet, limits: Limits = Limits {}) -> RangeSet {
+  spec totals = by_sum(self, :plus, other)
+
+  // These always hold.
   claim terminates
   claim before sums.combine(a, _, b) { is_within_pair_limit(a, b, limits.max_steps) }
-  claim result.spans.size <= limits.max_pieces
-  claim if result.is_exact { result.is_empty() or @is_exact and other.is_exact }
-  claim every x: Integer {
-    every y: Integer {
-      if @includes(x.value) and other.includes(y.value) { result.includes(x.value + y.value) }
-    }
-  }
+  claim every_pair(self, other, (x, y) => result.includes(x + y))
+  claim result.is_marked_truly(totals) and result.inherits_approximation(self, other)
+  claim result.spans.size <= limits.max_pieces and result.keeps_to_bounds(totals, limits)
 
-  claim every n: Integer {
-    if result.is_exact and result.includes(n.value) {
-      sums.can_give(@spans, :plus, other.spans, n.value)
-    }
-  }
-
-  claim result.is_tight(n => sums.can_give(hull(@spans), :plus, hull(other.spans), n), limits)
-  claim if @pairs_up_with(other, limits) {
-    result.is_best(
-      n => sums.can_give(@spans, :plus, other.spans, n),
-      @is_exact and other.is_exact,
-      limits,
-    )
-  }
+  // This says more, but only up to the limit on pairs. See promises.stet.
+  claim if totals.is_within_pair_limit(limits) { result.keeps_to_pieces(totals, limits) }
 
   found = piece_pairs.combine(@spans, :plus, other.spans, limits.max_steps)
   finish(found.spans, found.is_exact and @is_exact and other.is_exact, limits)
@@ -359,30 +345,17 @@ pub fn RangeSet.add(self, other: RangeSet, limits: Limits = Limits {}) -> RangeS
 
 // Returns every x - y, for x in this set and y in the other.
 pub fn RangeSet.sub(self, other: RangeSet, limits: Limits = Limits {}) -> RangeSet {
+  spec differences = by_sum(self, :minus, other)
+
+  // These always hold.
   claim terminates
   claim before sums.combine(a, _, b) { is_within_pair_limit(a, b, limits.max_steps) }
-  claim result.spans.size <= limits.max_pieces
-  claim if result.is_exact { result.is_empty() or @is_exact and other.is_exact }
-  claim every x: Integer {
-    every y: Integer {
-      if @includes(x.value) and other.includes(y.value) { result.includes(x.value - y.value) }
-    }
-  }
+  claim every_pair(self, other, (x, y) => result.includes(x - y))
+  claim result.is_marked_truly(differences) and result.inherits_approximation(self, other)
+  claim result.spans.size <= limits.max_pieces and result.keeps_to_bounds(differences, limits)
 
-  claim every n: Integer {
-    if result.is_exact and result.includes(n.value) {
-      sums.can_give(@spans, :minus, other.spans, n.value)
-    }
-  }
-
-  claim result.is_tight(n => sums.can_give(hull(@spans), :minus, hull(other.spans), n), limits)
-  claim if @pairs_up_with(other, limits) {
-    result.is_best(
-      n => sums.can_give(@spans, :minus, other.spans, n),
-      @is_exact and other.is_exact,
-      limits,
-    )
-  }
+  // This says more, but only up to the limit on pairs. See promises.stet.
+  claim if differences.is_within_pair_limit(limits) { result.keeps_to_pieces(differences, limits) }
 
   found = piece_pairs.combine(@spans, :minus, other.spans, limits.max_steps)
   finish(found.spans, found.is_exact and @is_exact and other.is_exact, limits)
@@ -420,34 +393,17 @@ pub fn RangeSet.neg(self, limits: Limits = Limits {}) -> RangeSet {
 
 // Returns every x * y, for x in this set and y in the other.
 pub fn RangeSet.mul(self, other: RangeSet, limits: Limits = Limits {}) -> RangeSet {
+  spec products = by_search(:product, self, other)
+
+  // These always hold.
   claim terminates
   claim before search.find_values(_, a, b, _, _, _) { is_within_pair_limit(a, b, limits.max_steps) }
-  claim result.spans.size <= limits.max_pieces
-  claim if result.is_exact { result.is_empty() or @is_exact and other.is_exact }
-  claim every x: Integer {
-    every y: Integer {
-      if @includes(x.value) and other.includes(y.value) { result.includes(x.value * y.value) }
-    }
-  }
+  claim every_pair(self, other, (x, y) => result.includes(x * y))
+  claim result.is_marked_truly(products) and result.inherits_approximation(self, other)
+  claim result.spans.size <= limits.max_pieces and result.keeps_to_bounds(products, limits)
 
-  claim every n: Integer {
-    if result.is_exact and result.includes(n.value) {
-      can_give(:product, @spans, other.spans, n.value)
-    }
-  }
-
-  claim result.is_tight(n => is_in_reach(:product, hull(@spans), hull(other.spans), n), limits)
-  claim if @pairs_up_with(other, limits) {
-    result.is_tight(n => is_in_reach(:product, @spans, other.spans, n), limits)
-  }
-
-  claim if @pairs_up_with(other, limits) and are_singles(@spans) and are_singles(other.spans) {
-    result.is_best(
-      n => can_give(:product, @spans, other.spans, n),
-      @is_exact and other.is_exact,
-      limits,
-    )
-  }
+  // This says more, but only up to the limit on pairs. See promises.stet.
+  claim if products.is_within_pair_limit(limits) { result.keeps_to_pieces(products, limits) }
 
   multiply_or_divide(:product, self, other, limits)
 }
@@ -455,59 +411,30 @@ pub fn RangeSet.mul(self, other: RangeSet, limits: Limits = Limits {}) -> RangeS
 // Returns every x / y, rounded toward zero, for x in this set and y in the other. A divisor of 0
 // gives no value.
 pub fn RangeSet.div(self, other: RangeSet, limits: Limits = Limits {}) -> RangeSet {
+  spec quotients = by_search(:quotient, self, other)
+
+  // These always hold.
   claim terminates
   claim before search.find_values(_, a, b, _, _, _) { is_within_pair_limit(a, b, limits.max_steps) }
-  claim result.spans.size <= limits.max_pieces
-  claim if result.is_exact { result.is_empty() or @is_exact and other.is_exact }
-  claim every x: Integer {
-    every y: Integer {
-      if @includes(x.value) and other.includes(y.value) and y.value != 0 {
-        result.includes(x.value / y.value)
-      }
-    }
-  }
+  claim every_pair(self, other, (x, y) => y == 0 or result.includes(x / y))
+  claim result.is_marked_truly(quotients) and result.inherits_approximation(self, other)
+  claim result.spans.size <= limits.max_pieces and result.keeps_to_bounds(quotients, limits)
 
-  claim every n: Integer {
-    if result.is_exact and result.includes(n.value) {
-      can_give(:quotient, @spans, other.spans, n.value)
-    }
-  }
-
-  claim result.is_tight(n => is_in_reach(:quotient, hull(@spans), hull(other.spans), n), limits)
-  claim if @pairs_up_with(other, limits) {
-    result.is_tight(n => is_in_reach(:quotient, @spans, other.spans, n), limits)
-  }
-
-  claim if @pairs_up_with(other, limits) and are_singles(other.spans) {
-    result.is_best(
-      n => can_give(:quotient, @spans, other.spans, n),
-      @is_exact and other.is_exact,
-      limits,
-    )
-  }
+  // This says more, but only up to the limit on pairs. See promises.stet.
+  claim if quotients.is_within_pair_limit(limits) { result.keeps_to_pieces(quotients, limits) }
 
   multiply_or_divide(:quotient, self, other, limits)
 }
 
 fn multiply_or_divide(kind: Kind, a: RangeSet, b: RangeSet, limits: Limits) -> RangeSet {
-  claim result.spans.size <= limits.max_pieces
-  claim if result.is_exact { result.is_empty() or a.is_exact and b.is_exact }
+  spec values = by_search(kind, a, b)
   claim every n: Integer {
-    if can_give(kind, a.spans, b.spans, n.value) { result.includes(n.value) }
+    if values.has(n.value) { result.includes(n.value) }
   }
 
-  claim every n: Integer {
-    if result.is_exact and result.includes(n.value) { can_give(kind, a.spans, b.spans, n.value) }
-  }
-
-  claim result.is_tight(n => is_in_reach(kind, hull(a.spans), hull(b.spans), n), limits)
-  claim if a.pairs_up_with(b, limits) {
-    result.is_tight(n => is_in_reach(kind, a.spans, b.spans, n), limits)
-  }
-
-  claim if a.pairs_up_with(b, limits) and needs_no_search(kind, a.spans, b.spans) {
-    result.is_best(n => can_give(kind, a.spans, b.spans, n), a.is_exact and b.is_exact, limits)
-  }
+  claim result.is_marked_truly(values) and result.inherits_approximation(a, b)
+  claim result.spans.size <= limits.max_pieces and result.keeps_to_bounds(values, limits)
+  claim if values.is_within_pair_limit(limits) { result.keeps_to_pieces(values, limits) }
 
   Limits { max_pieces, max_steps } = limits
   var searched =
@@ -583,27 +510,6 @@ fn to_range(span: Span) -> Range { Range(Int.of(span.low), Int.of(span.high)) }
 
 // This is `has` for an integer of any size. Only an end with no bound has those beyond an Int.
 pub spec fn RangeSet.includes(self, n: Int) -> Bool { holds(@spans, n) }
-
-// The two sets make few enough pairs of pieces that none of their gaps is closed to save work.
-pub spec fn RangeSet.pairs_up_with(self, other: RangeSet, limits: Limits) -> Bool {
-  is_within_pair_limit(@spans, other.spans, limits.max_steps)
-}
-
-// The set is no larger than it has to be, with the narrowest gaps closed first.
-pub spec fn RangeSet.is_tight(self, is_possible: fn(Int) -> Bool, limits: Limits) -> Bool {
-  tightness.is_tight(@spans, is_possible, limits.max_pieces, [everything])
-}
-
-// The set is tight, and it's marked exact if its operands were and nothing was filled in.
-pub spec fn RangeSet.is_best(
-  self,
-  is_possible: fn(Int) -> Bool,
-  are_operands_exact: Bool,
-  limits: Limits,
-) -> Bool {
-  @is_tight(is_possible, limits)
-    and if are_operands_exact and has_only(@spans, is_possible) { @is_exact }
-}
 
 // Two sets are equal just if they have the same values, and both are exact or neither is.
 pub proof fn equal_by_values(a: RangeSet, b: RangeSet) {
