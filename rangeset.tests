@@ -1,7 +1,5 @@
+import ./helpers { bottom, expect_narrowed, expect_result, top }
 import ./model { Cap, Sample, values_of }
-
-const top = Int.max_value()
-const bottom = Int.min_value()
 
 test "ranges are sorted, and joined where they overlap or touch" {
   set = RangeSet.of([Range(10, 12), Range(4, 5), Range(2, 3), Range(11, 11), Range(7, 7)])
@@ -30,13 +28,6 @@ test "the largest Int is an end like any other" {
   expect RangeSet.between(bottom, top) != RangeSet.all()
   expect RangeSet.at_least(top).ranges() == [Range(top, none)]
   expect RangeSet.at_most(bottom).ranges() == [Range(none, bottom)]
-}
-
-// Checks that a result is just what the spec asks for, given the values that are really possible.
-fn expect_result(set: RangeSet, possible: [Int], cap: Int) {
-  values = model.tidy(possible)
-  expect set.ranges() == model.capped(values, cap, (_, _) => true).map(((a, b)) => Range(a, b))
-  expect set.is_exact == (model.runs(values).size <= cap)
 }
 
 test "the narrowest gap closes first" {
@@ -217,25 +208,6 @@ test "a quotient with a billion gaps keeps its widest" {
   dividend = RangeSet.of_values([1_000_000_000_000_000_000])
   quotient = dividend.div(RangeSet.between(1_000_000, 1_000_000_000), Limits { max_pieces: 3 })
   expect "{quotient}" == "1000000000..=999998000003, 999999000000, 1000000000000 (approximate)"
-}
-
-// Checks both operands against every pair of their values.
-fn expect_narrowed(
-  narrowed: Narrowed,
-  xs: [Int],
-  ys: [Int],
-  cap: Int,
-  is_solution: fn(Int, Int) -> Bool,
-) {
-  expect_operand(narrowed.left, xs, xs.filter(x => ys.any(y => is_solution(x, y))), cap)
-  expect_operand(narrowed.right, ys, ys.filter(y => xs.any(x => is_solution(x, y))), cap)
-}
-
-fn expect_operand(set: RangeSet, before: [Int], useful: [Int], cap: Int) {
-  pieces = model.narrowed(before, useful, cap)
-  expect set.ranges() == pieces.map(((low, high)) => Range(low, high))
-  expect set.is_exact == (pieces == model.runs(useful))
-  expect pieces.size <= max(cap, model.runs(before).size)
 }
 
 test "narrowing sums and differences agrees with the model" (

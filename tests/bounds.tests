@@ -4,6 +4,7 @@ import random
 import rangeset { Limits, Range, RangeSet }
 import rangeset/rules { Quantity, Requirement, Rules }
 
+import ../helpers { singles }
 import ../model
 import ./puzzles { Demand, Formula, Maker, Puzzle }
 import ./samples { Effort }
@@ -24,7 +25,7 @@ test "a formula of unbounded sets in steps keeps its lower bound" {
 test "a limit on an unbounded set in steps applies wherever it stands" {
   set_time_limit(120s)
   answers = cabinet([:holds("w <= 3000")], each(0..=3)).narrow()
-  widths = List.filled_by(241, i => Range(600 + 10 * i, 600 + 10 * i))
+  widths = singles(600, 10, 241)
   expect answers["w"].ranges() == widths and answers["d"].ranges() == widths
   expect answers["h"].bounds() == Range(600, none)
 }

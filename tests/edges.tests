@@ -4,8 +4,9 @@
 import big { Integer }
 import rangeset { Limits, Range, RangeSet }
 
+import ../helpers { bottom, expect_narrowed, top }
 import ../model { Cap }
-import ./samples { End, Operator, bottom, includes, top }
+import ./samples { End, Operator, includes }
 
 data Run { start: End, extra: Int } where 0 <= extra <= 5
 type Runs = List<Run> where 1 <= it.size <= 3
@@ -71,20 +72,12 @@ test "narrowing huge numbers agrees with the model" (a: Runs, b: Runs, picks: [u
       max_pieces: cap,
     })
 
-    expect_operand(narrowed.left, xs, cap, x => ys.any(y => fits(operator, x, y, required)))
-    expect_operand(narrowed.right, ys, cap, y => xs.any(x => fits(operator, x, y, required)))
+    expect_narrowed(narrowed, xs, ys, cap, (x, y) => fits(operator, x, y, required))
   }
 }
 
 fn fits(operator: Operator, x: Int, y: Int, required: RangeSet) -> Bool {
   give(operator, x, y) is some(n) and includes(required, n)
-}
-
-fn expect_operand(set: RangeSet, before: [Int], cap: Int, is_useful: fn(Int) -> Bool) {
-  useful = before.filter(n => is_useful(n))
-  pieces = model.narrowed(before, useful, cap)
-  expect set.ranges() == pieces.map(((low, high)) => Range(low, high))
-  expect set.is_exact == (pieces == model.runs(useful))
 }
 
 test "a tie far from zero goes to the gap that's further out" {

@@ -3,7 +3,8 @@
 import big { Integer }
 import rangeset { RangeSet }
 
-import ./samples { Effort, Operator, Pieces, bottom, includes, pick, set_of, top }
+import ../helpers { bottom, top }
+import ./samples { Effort, Operator, Pieces, includes, pick, set_of }
 
 fn only(n: Int) -> RangeSet { RangeSet.of_values([n]) }
 

@@ -4,6 +4,7 @@ import big { Integer }
 import random
 import rangeset { Limits }
 
+import ../helpers
 import ./puzzles { Demand, Formula, Maker, Puzzle, Relation }
 import ./samples { Effort, Operator, Pieces, includes, pick, set_of }
 
@@ -69,5 +70,5 @@ test "a comparison of two names is exact" (pieces: [Pieces; 2], relation: Relati
 }
 
 fn is_at_edge(n: Integer) -> Bool {
-  n.to_int() is none | some(samples.top) | some(samples.bottom)
+  n.to_int() is none | some(helpers.top) | some(helpers.bottom)
 }

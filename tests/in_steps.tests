@@ -4,8 +4,9 @@ import big { Integer }
 import rangeset { Range, RangeSet, StepSize }
 import rangeset/rules { Quantity, Rules }
 
+import ../helpers { bottom, expect_pieces, singles, top }
 import ../model { Sample, Small }
-import ./samples { Effort, End, Pieces, bottom, includes, pick, set_of, top }
+import ./samples { Effort, End, Pieces, includes, pick, set_of }
 
 test "steps count from 0 unless a start is given" {
   expect "{RangeSet.between(600, 800).in_steps(50)}" == "600, 650, 700, 750, 800"
@@ -44,7 +45,7 @@ test "a step is at least 1" {
 
 test "no cap applies to a set in steps" {
   width = RangeSet.between(600, 3000).in_steps(10)
-  expect width.ranges() == List.filled_by(241, i => Range(600 + 10 * i, 600 + 10 * i))
+  expect width.ranges() == singles(600, 10, 241)
   expect width.is_exact and width.has(2990) and not width.has(2995)
 }
 
@@ -126,8 +127,7 @@ fn expect_as_model(values: [Int], step: StepSize, start: Int) {
   for max_steps in 0..=on_steps.size + 1 {
     set = RangeSet.of_values(values).in_steps(step, start, max_steps)
     kept = model.in_steps(values, step, start, max_steps)
-    expect set.ranges() == model.runs(kept).map(((low, high)) => Range(low, high))
-    expect set.is_exact == (kept == on_steps)
+    expect_pieces(set, model.runs(kept), on_steps)
   }
 }
 

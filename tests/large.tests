@@ -3,21 +3,15 @@
 import random
 import rangeset { Limits, Narrowed, Range, RangeSet }
 
+import ../helpers { values_in }
 import ../model { Cap }
 
 data Piece { start: Int, length: Int } where -1000 <= start <= 1000 and 1 <= length <= 40
 type Pieces = List<Piece> where 1 <= it.size <= 4
 
-fn list(set: RangeSet) -> List<Int> {
-  set.ranges().flat_map(range => {
-    (some(low), some(high)) = (range.low, range.high) else panic("the set is bounded")
-    List.filled_by(high - low + 1, i => low + i)
-  })
-}
-
 fn expect_as_listed(a: RangeSet, b: RangeSet, max_pieces: Int) {
-  ys = list(b)
-  listed = RangeSet.of_values(list(a).flat_map(x => ys.map(y => x * y)))
+  ys = values_in(b)
+  listed = RangeSet.of_values(values_in(a).flat_map(x => ys.map(y => x * y)))
   expect a.mul(b, Limits { max_pieces }) == listed.capped(max_pieces)
 }
 
@@ -66,7 +60,7 @@ test "a step for each pair is enough for a square table" {
   for low in [1, 2, 30, 1000] {
     for size in 1..=24 {
       a = RangeSet.between(low, low + size - 1)
-      listed = RangeSet.of_values(model.results(list(a), list(a), (x, y) => x * y))
+      listed = RangeSet.of_values(model.results(values_in(a), values_in(a), (x, y) => x * y))
       for max_pieces in [2, 5, 20, 64, 1000] {
         expect a.mul(a, Limits { max_pieces, max_steps: size * size }) == listed.capped(max_pieces)
       }
@@ -87,7 +81,7 @@ test "a few long rows take few steps, wherever they start" (shape: LongTable, ca
   a = RangeSet.between(first_row, first_row + more_rows)
   columns = RangeSet.between(start, start + length)
   b = if is_negative { columns.neg() } else { columns }
-  listed = RangeSet.of_values(model.results(list(a), list(b), (x, y) => x * y))
+  listed = RangeSet.of_values(model.results(values_in(a), values_in(b), (x, y) => x * y))
   limits = Limits { max_pieces: cap, max_steps: 600 }
   expect a.mul(b, limits) == listed.capped(cap) and b.mul(a, limits) == listed.capped(cap)
 }
@@ -108,7 +102,8 @@ test "a few long rows take few steps when they start below zero" (seed: u64) {
 
     (start, end) = (-1 - rng.below([3, 60, 500][rng.below(3)]), 300 + rng.below(1000))
     var columns = RangeSet.between(start, end)
-    var listed = RangeSet.of_values(model.results(list(rows), list(columns), (x, y) => x * y))
+    var listed =
+      RangeSet.of_values(model.results(values_in(rows), values_in(columns), (x, y) => x * y))
     if kind is :endless {
       // The gaps repeat, so those further out are no wider, and would close first.
       columns = RangeSet.at_least(start)
@@ -145,7 +140,7 @@ test "the quotients of a large dividend" {
   set_time_limit(120s)
   a = RangeSet.of([Range(-9_000_020, -9_000_000), Range(1_000_000_000, 1_000_000_005)])
   b = RangeSet.of([Range(-700, 900), Range(30_000, 33_000)])
-  listed = RangeSet.of_values(model.results(list(a), list(b), model.divide))
+  listed = RangeSet.of_values(model.results(values_in(a), values_in(b), model.divide))
   for max_pieces in [64, 100_000] {
     expect a.div(b, Limits { max_pieces }) == listed.capped(max_pieces)
   }
@@ -165,7 +160,7 @@ test "a quotient finds its widest gaps without visiting the rest" (division: Div
   size = scale * 100_000_000_000_000
   (low, high) = if is_negative { (-size - spread, -size) } else { (size, size + spread) }
   divisors = RangeSet.between(first_divisor, first_divisor + more_divisors)
-  listed = RangeSet.of(list(divisors).map(y => Range(low / y, high / y)))
+  listed = RangeSet.of(values_in(divisors).map(y => Range(low / y, high / y)))
   limits = Limits { max_pieces: cap, max_steps: 500 }
   expect RangeSet.between(low, high).div(divisors, limits) == listed.capped(cap)
 }
@@ -174,21 +169,27 @@ test "narrowing long ranges finds every gap, and keeps the widest" {
   set_time_limit(120s)
   (a, b) = (RangeSet.between(-6000, 6000), RangeSet.between(40, 140))
   products = RangeSet.of([Range(-55_441, -55_440), Range(200_000, 200_060)])
-  expect_narrowed(rangeset.narrow_mul(a, b, products), a, b, (x, y) => products.has(x * y))
+  expect_narrowed_as_listed(
+    rangeset.narrow_mul(a, b, products),
+    a,
+    b,
+    (x, y) => products.has(x * y),
+  )
   (divisors, quotients) = (RangeSet.between(-45, 45), RangeSet.of_values([-130, 97]))
-  expect_narrowed(rangeset.narrow_div(a, divisors, quotients), a, divisors, (x, y) => {
+  expect_narrowed_as_listed(rangeset.narrow_div(a, divisors, quotients), a, divisors, (x, y) => {
     y != 0 and quotients.has(x / y)
   })
 }
 
-// Neither operand has gaps of its own, so any gap may close.
-fn expect_narrowed(
+// These are too long for the model to cap. Neither operand has gaps of its own, so any gap may
+// close.
+fn expect_narrowed_as_listed(
   narrowed: Narrowed,
   a: RangeSet,
   b: RangeSet,
   is_solution: fn(Int, Int) -> Bool,
 ) {
-  (xs, ys) = (list(a), list(b))
+  (xs, ys) = (values_in(a), values_in(b))
   lefts = RangeSet.of_values(xs.filter(x => ys.any(y => is_solution(x, y))))
   rights = RangeSet.of_values(ys.filter(y => xs.any(x => is_solution(x, y))))
   expect lefts.ranges().size > 64

@@ -2,13 +2,10 @@
 
 import rangeset { Limits, Range, RangeSet }
 
+import ../helpers { singles }
 import ./samples { Operator }
 
 fn tens(low: Int, high: Int?) -> RangeSet { RangeSet.of([Range(low, high)]).in_steps(10) }
-
-fn singles(first: Int, step: Int, count: Size) -> List<Range> {
-  List.filled_by(count, i => Range(first + step * i, first + step * i))
-}
 
 test "an unbounded set in steps can be multiplied" {
   set_time_limit(60s)

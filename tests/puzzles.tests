@@ -6,6 +6,7 @@ import random { Rng }
 import rangeset { RangeSet }
 import rangeset/rules { Quantity, Requirement, Rules }
 
+import ../helpers { values_in }
 import ./samples { Operator, includes }
 
 pub type Formula = name(Int) | number(Int) | negated(Formula) | joined(Formula, Operator, Formula)
@@ -87,13 +88,6 @@ pub fn Puzzle.solutions(self) -> List<List<Integer>> {
   }
 
   all.filter(values => @demands.all(demand => demand.is_met(values)))
-}
-
-pub fn values_in(set: RangeSet) -> List<Int> {
-  set.ranges().flat_map(range => {
-    (low, high) = (range.low else panic("it's bounded"), range.high else panic("it's bounded"))
-    List.filled_by(high - low + 1, at => low + at)
-  })
 }
 
 // Makes random formulas. Unless names may repeat, it uses each at most once.

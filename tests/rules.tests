@@ -3,7 +3,7 @@
 import rangeset { Limits, Range, RangeSet }
 import rangeset/rules { Quantity, Requirement, RuleError, Rules }
 
-import ./samples { bottom, top }
+import ../helpers { bottom, singles, top }
 
 fn between(name: Str, low: Int, high: Int) -> Quantity {
   Quantity(name, RangeSet.between(low, high))
@@ -218,8 +218,7 @@ test "an unbounded formula keeps its widest gaps" {
 test "an unbounded formula that starts below zero keeps the gaps nearest zero" {
   set_time_limit(120s)
   dozens = rules_of([at_least("n", -10)], []).evaluate("n * 12")
-  listed = List.filled_by(63, i => Range(12 * i - 120, 12 * i - 120))
-  expect dozens.ranges() == listed + [Range(636, none)] and not dozens.is_exact
+  expect dozens.ranges() == singles(-120, 12, 63) + [Range(636, none)] and not dozens.is_exact
 }
 
 // The gaps between its values grow, so that few of their sums coincide.

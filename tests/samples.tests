@@ -3,8 +3,7 @@
 import big { Integer }
 import rangeset { Limits, Narrowed, Range, RangeSet }
 
-pub const top = Int.max_value()
-pub const bottom = Int.min_value()
+import ../helpers { bottom, top }
 
 const landmarks: List<Int> = [
   0,

@@ -1,11 +1,12 @@
 // Compares the answers to random rules with the model's.
 
 import random
-import rangeset { Limits, Range, RangeSet }
+import rangeset { Limits, RangeSet }
 import rangeset/rules { Rules }
 
+import ../helpers { expect_operand, expect_result, values_in }
 import ../model { Cap }
-import ./puzzles { Demand, Formula, Maker, Puzzle, values_in }
+import ./puzzles { Demand, Formula, Maker, Puzzle }
 
 // What the package answered, and the values that are really possible. A narrowed quantity also has
 // the values that it was given.
@@ -25,14 +26,10 @@ fn answers(puzzle: Puzzle, rules: Rules, formula: Formula, limits: Limits) -> Li
 }
 
 fn Answer.expect_best(self, cap: Int) {
-  pieces = if @given is some(given) {
-    model.narrowed(given, @possible, cap)
-  } else {
-    model.capped(@possible, cap, (_, _) => true)
+  match @given {
+    some(given) => expect_operand(@set, given, @possible, cap)
+    none => expect_result(@set, @possible, cap)
   }
-
-  expect @set.ranges() == pieces.map(((low, high)) => Range(low, high))
-  expect @set.is_exact == (pieces == model.runs(@possible))
 }
 
 test "with no more combinations than steps, the answers are the best" (seed: u64, cap: Cap) {
