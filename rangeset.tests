@@ -55,17 +55,17 @@ test "capping agrees with the model" (a: Sample, b: Sample, cap: Cap) {
   expect_result(RangeSet.of_values(values).capped(cap), values, cap)
 }
 
-fn set_of(sample: Sample) -> RangeSet { RangeSet.of_values(values_of(sample)) }
+fn sample_set(sample: Sample) -> RangeSet { RangeSet.of_values(values_of(sample)) }
 
 test "set operations agree with the model" (a: Sample, b: Sample, cap: Cap) {
   xs = values_of(a)
   ys = values_of(b)
   limits = Limits { max_pieces: cap }
-  expect_result(set_of(a).union(set_of(b), limits), xs + ys, cap)
-  expect_result(set_of(a).intersection(set_of(b), limits), xs.filter(x => ys.has(x)), cap)
-  expect_result(set_of(a).difference(set_of(b), limits), xs.filter(x => not ys.has(x)), cap)
-  expect set_of(a).is_subset_of(set_of(b)) == xs.all(x => ys.has(x))
-  expect set_of(a).complement().complement() == set_of(a)
+  expect_result(sample_set(a).union(sample_set(b), limits), xs + ys, cap)
+  expect_result(sample_set(a).intersection(sample_set(b), limits), xs.filter(x => ys.has(x)), cap)
+  expect_result(sample_set(a).difference(sample_set(b), limits), xs.filter(x => not ys.has(x)), cap)
+  expect sample_set(a).is_subset_of(sample_set(b)) == xs.all(x => ys.has(x))
+  expect sample_set(a).complement().complement() == sample_set(a)
 }
 
 test "a complement is unbounded where its set isn't" {
@@ -102,9 +102,17 @@ test "sums and differences agree with the model" (a: Sample, b: Sample, cap: Cap
   xs = values_of(a)
   ys = values_of(b)
   limits = Limits { max_pieces: cap }
-  expect_result(set_of(a).add(set_of(b), limits), model.results(xs, ys, (x, y) => x + y), cap)
-  expect_result(set_of(a).sub(set_of(b), limits), model.results(xs, ys, (x, y) => x - y), cap)
-  expect_result(set_of(a).neg(limits), xs.map(x => -x), cap)
+  expect_result(
+    sample_set(a).add(sample_set(b), limits),
+    model.results(xs, ys, (x, y) => x + y),
+    cap,
+  )
+  expect_result(
+    sample_set(a).sub(sample_set(b), limits),
+    model.results(xs, ys, (x, y) => x - y),
+    cap,
+  )
+  expect_result(sample_set(a).neg(limits), xs.map(x => -x), cap)
 }
 
 test "sums of unbounded sets" {
@@ -126,8 +134,12 @@ test "a sum that doesn't fit in an Int is kept, in an approximate set" {
 
 test "products agree with the model" (a: Sample, b: Sample, cap: Cap) {
   products = model.results(values_of(a), values_of(b), (x, y) => x * y)
-  expect_result(set_of(a).mul(set_of(b), Limits { max_pieces: cap }), products, cap)
-  expect_result(set_of(a).mul(set_of(b), Limits { max_pieces: cap * 200 }), products, cap * 200)
+  expect_result(sample_set(a).mul(sample_set(b), Limits { max_pieces: cap }), products, cap)
+  expect_result(
+    sample_set(a).mul(sample_set(b), Limits { max_pieces: cap * 200 }),
+    products,
+    cap * 200,
+  )
 }
 
 test "a product has gaps" {
@@ -183,7 +195,7 @@ test "quotients agree with the model" (a: Sample, b: Sample, scale: Cap, cap: Ca
   xs = values_of(a).map(x => x + x.sign() * (scale - 1) * 150)
   quotients = model.results(xs, values_of(b), model.divide)
   for max_pieces in [Int(cap), 1000] {
-    quotient = RangeSet.of_values(xs).div(set_of(b), Limits { max_pieces })
+    quotient = RangeSet.of_values(xs).div(sample_set(b), Limits { max_pieces })
     expect_result(quotient, quotients, max_pieces)
   }
 }
@@ -218,9 +230,9 @@ test "narrowing sums and differences agrees with the model" (
 ) {
   (xs, ys, zs) = (values_of(a), values_of(b), values_of(c))
   limits = Limits { max_pieces: cap }
-  added = narrow_add(set_of(a), set_of(b), set_of(c), limits)
+  added = narrow_add(sample_set(a), sample_set(b), sample_set(c), limits)
   expect_narrowed(added, xs, ys, cap, (x, y) => zs.has(x + y))
-  subtracted = narrow_sub(set_of(a), set_of(b), set_of(c), limits)
+  subtracted = narrow_sub(sample_set(a), sample_set(b), sample_set(c), limits)
   expect_narrowed(subtracted, xs, ys, cap, (x, y) => zs.has(x - y))
 }
 
@@ -256,7 +268,8 @@ test "narrowing a product agrees with the model" (
 ) {
   (xs, ys) = (values_of(a), values_of(b))
   zs = values_of(c).map(z => z + z.sign() * (scale - 1) * 20)
-  result = narrow_mul(set_of(a), set_of(b), RangeSet.of_values(zs), Limits { max_pieces: cap })
+  result =
+    narrow_mul(sample_set(a), sample_set(b), RangeSet.of_values(zs), Limits { max_pieces: cap })
   expect_narrowed(result, xs, ys, cap, (x, y) => zs.has(x * y))
 }
 
@@ -300,7 +313,8 @@ test "narrowing a quotient agrees with the model" (
 ) {
   (ys, zs) = (values_of(b), values_of(c))
   xs = model.tidy(values_of(a).flat_map(x => List.filled_by(scale, i => x * scale + i)))
-  result = narrow_div(RangeSet.of_values(xs), set_of(b), set_of(c), Limits { max_pieces: cap })
+  result =
+    narrow_div(RangeSet.of_values(xs), sample_set(b), sample_set(c), Limits { max_pieces: cap })
   expect_narrowed(result, xs, ys, cap, (x, y) => y != 0 and zs.has(x / y))
 }
 
@@ -334,6 +348,10 @@ test "a dividend with more gaps than can be searched keeps its widest" {
 test "a step for each pair of values is always enough" (a: Sample, b: Sample, cap: Cap) {
   (xs, ys) = (values_of(a), values_of(b))
   limits = Limits { max_pieces: cap, max_steps: xs.size * ys.size }
-  expect_result(set_of(a).mul(set_of(b), limits), model.results(xs, ys, (x, y) => x * y), cap)
-  expect_result(set_of(a).div(set_of(b), limits), model.results(xs, ys, model.divide), cap)
+  expect_result(
+    sample_set(a).mul(sample_set(b), limits),
+    model.results(xs, ys, (x, y) => x * y),
+    cap,
+  )
+  expect_result(sample_set(a).div(sample_set(b), limits), model.results(xs, ys, model.divide), cap)
 }

@@ -8,10 +8,10 @@ import ../helpers { bottom, expect_narrowed, top }
 import ../model { Cap }
 import ./samples { End, Operator, includes }
 
-data Run { start: End, extra: Int } where 0 <= extra <= 5
-type Runs = List<Run> where 1 <= it.size <= 3
+data HugeRun { start: End, extra: Int } where 0 <= extra <= 5
+type HugeRuns = List<HugeRun> where 1 <= it.size <= 3
 
-fn values_of(runs: Runs) -> List<Int> {
+fn huge_values(runs: HugeRuns) -> List<Int> {
   model.tidy(runs.flat_map(run => run_from(run.start.value(), run.extra + 1)))
 }
 
@@ -42,10 +42,10 @@ fn expect_forward(operator: Operator, xs: [Int], ys: [Int], cap: Int) {
   expect set.is_exact == (beyond.is_empty() and pieces == model.runs(values))
 }
 
-test "arithmetic on huge numbers agrees with the model" (a: Runs, b: Runs, cap: Cap) {
+test "arithmetic on huge numbers agrees with the model" (a: HugeRuns, b: HugeRuns, cap: Cap) {
   for operator in Operator.all {
     for max_pieces in [Int(cap), cap * 8] {
-      expect_forward(operator, values_of(a), values_of(b), max_pieces)
+      expect_forward(operator, huge_values(a), huge_values(b), max_pieces)
     }
   }
 }
@@ -62,8 +62,13 @@ test "products that straddle an end of Int keep their widest gaps" {
 }
 
 // The required values are some of those that the operands give, so that there are solutions.
-test "narrowing huge numbers agrees with the model" (a: Runs, b: Runs, picks: [u8; 4], cap: Cap) {
-  (xs, ys) = (values_of(a), values_of(b))
+test "narrowing huge numbers agrees with the model" (
+  a: HugeRuns,
+  b: HugeRuns,
+  picks: [u8; 4],
+  cap: Cap,
+) {
+  (xs, ys) = (huge_values(a), huge_values(b))
   for operator in Operator.all {
     results = model.results(xs, ys, (x, y) => give(operator, x, y)?.to_int())
     required =

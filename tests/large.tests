@@ -6,8 +6,8 @@ import rangeset { Limits, Narrowed, Range, RangeSet }
 import ../helpers { values_in }
 import ../model { Cap }
 
-data Piece { start: Int, length: Int } where -1000 <= start <= 1000 and 1 <= length <= 40
-type Pieces = List<Piece> where 1 <= it.size <= 4
+data ShortRange { start: Int, length: Int } where -1000 <= start <= 1000 and 1 <= length <= 40
+type ShortRanges = List<ShortRange> where 1 <= it.size <= 4
 
 fn expect_as_listed(a: RangeSet, b: RangeSet, max_pieces: Int) {
   ys = values_in(b)
@@ -29,13 +29,13 @@ test "the product of two sets of 64 pieces" {
   expect_as_listed(a, b, 64)
 }
 
-test "the product of scattered pieces" (left: Pieces, right: Pieces, extra_pieces: u8) {
+test "the product of scattered pieces" (left: ShortRanges, right: ShortRanges, extra_pieces: u8) {
   set_time_limit(120s)
-  expect_as_listed(set_of(left), set_of(right), Int(extra_pieces) + 1)
+  expect_as_listed(scattered_set(left), scattered_set(right), Int(extra_pieces) + 1)
 }
 
-fn set_of(pieces: Pieces) -> RangeSet {
-  RangeSet.of(pieces.map(piece => Range(piece.start, piece.start + piece.length - 1)))
+fn scattered_set(ranges: ShortRanges) -> RangeSet {
+  RangeSet.of(ranges.map(range => Range(range.start, range.start + range.length - 1)))
 }
 
 // These have too many pairs to list in a test, so the widths come from listing them once. A search
