@@ -6,10 +6,11 @@ import ./spans {
   Integer, Marked, Point, Span, are_singles, far, has_int_ends, holds, is_inside, is_normal,
 }
 
-pub type Spacing = Int where it >= 1
+// This is the public name for a grid's spacing.
+pub type StepSize = Int where it >= 1
 
 // The integers that lie a multiple of the spacing above or below the start.
-pub data Grid { spacing: Spacing, start: Int }
+pub data Grid { spacing: StepSize, start: Int }
 
 pub spec fn Grid.has(self, n: Int) -> Bool { (n - @start) % @spacing == 0 }
 

@@ -35,7 +35,7 @@ pub Range is Shown {
 }
 
 pub type PieceCount = gaps.PieceCount
-pub type StepSize = grids.Spacing
+pub type StepSize = grids.StepSize
 
 pub data Limits {
   // The most ranges that a result may have.
