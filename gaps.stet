@@ -58,6 +58,21 @@ pub fn close_narrowest(spans: [Span], max_pieces: PieceCount, within: [Span]) ->
   prove every i in 0..ranks.size { holds(closed, spans[i].high + 1) == is_chosen[i] }
   prove every i in 0..ranks.size { ranks[i].width == spans[i + 1].low - spans[i].high - 1 }
 
+  // These hints save the proof a long search, which can fail in a program that imports the package.
+  prove every at in 0..closed.size - 1 {
+    if may_close(closed, at, within) {
+      any j in closable {
+        not is_chosen[j] and ranks[j].width == closed[at + 1].low - closed[at].high - 1
+      }
+    }
+  }
+
+  prove every i in 0..ranks.size {
+    if is_chosen[i] {
+      had_to_close(spans[i + 1].low - spans[i].high - 1, closed, max_pieces, within)
+    }
+  }
+
   closed
 }
 
