@@ -188,6 +188,7 @@ fn Odometer.of(network: Network, uses_of: [Use], max_count: Size) -> Odometer? {
 
   var dials = List<Dial>(), count: Size = 1
   for slot, set in network.sets {
+    // Each input so far that has several values has its dial.
     invariant count >= 1 and are_dials(dials, network, slot)
 
     // This is why counting up to `count` misses no solution.

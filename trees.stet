@@ -78,8 +78,10 @@ pub proof fn support_is_kept(before: Network, after: Network, at: Int, role: Rol
         and (if has_support(before, i, :right) { has_support(after, i, :right) })
     }
   } by {
-    // The reason is the same for both operands.
+    // No other equation shares the left operand.
     one_support_is_kept(before, after, at, role, i, :left)
+
+    // The reason is the same for the right one.
     one_support_is_kept(before, after, at, role, i, :right)
   }
 }

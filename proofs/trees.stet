@@ -75,6 +75,8 @@ proof fn extend(network: Network, required_count: Int, at: Int, slot: Int, n: In
     } by {
       // This mirrors the left operand's case.
       extend(network, required_count, at + 1, equation.out, z.value)
+
+      // The later equations are met, and none of them takes these operands.
       extend_to_operands(network, at, x.value, n, z.value)
     }
   } else {
