@@ -61,6 +61,5 @@ What counts as a *possible* value depends on the call.
 - In a formula, tabs and line breaks count as spaces, and a number may have leading zeros.
 - `-9223372036854775808` is a number, since a range can hold it, though its digits alone are too
   large.
-- A quantity that no requirement mentions is only marked exact if a solution is known to exist.
 - Of two values that `in_steps` keeps and that are equally far from zero, the positive one is listed
   first. The gap at zero, where listing starts, is open even if the step limit is 0.
