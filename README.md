@@ -77,8 +77,8 @@ fn main() {
   `complement` rule out none of such a set's values. To take it at face value, use `as_exact()`.
 
 ## Rules
-A solution gives each name one value from its set, and meets every requirement without dividing by
-0. `narrow()` returns a Map from each name to its values, and `evaluate(formula)` returns a
+A solution gives each name one value from its set, and meets every requirement with no division by
+zero. `narrow()` returns a Map from each name to its values, and `evaluate(formula)` returns a
 formula's. `choose(name, set)` returns a copy of the rules with one set replaced, so the old ones
 serve for undo. Once it's found that there's no solution, every answer is empty.
 
